@@ -1,0 +1,72 @@
+// Joins the surviving parts of a master into text, and closes up the holes that removals leave.
+// It only ever changes white space.
+
+// A run of white space. If it breaks the line, `spaces` is the indent of the line that follows.
+pub data Gap { line_breaks: Size = 0, spaces: Text = "" }
+
+pub type Token =
+  | words(Text)  // Text on one line, with no white space at either end.
+  | gap(Gap)
+  | cut            // A place where something was left out.
+  | opening(Text)  // The start of an undecided option, with its label.
+  | closing
+
+const closing_punctuation = ascii_set(".,;:!?)")
+
+// The gap that's left when the text between two gaps is cut.
+fn merge(earlier: Gap, later: Gap) -> Gap {
+  if later.line_breaks > 0 {
+    return Gap { ..later, line_breaks: max(earlier.line_breaks, later.line_breaks) }
+  }
+
+  if earlier == Gap {} { later } else { earlier }
+}
+
+// The punctuation has to be a word by itself, so that ".5 mils" isn't joined to the word before.
+fn starts_with_punctuation(words: Str) -> Bool {
+  words.cut(' ').0.trim_chars(closing_punctuation).is_empty()
+}
+
+// A gap is held back until something visible follows it, since a cut may still change it.
+type Page { text: Text = "", pending: Gap = Gap { line_breaks: 1 }, is_at_cut: Bool = false }
+
+fn Page.add_gap(edit self, gap: Gap) {
+  if not @is_at_cut {
+    @pending = gap
+  } else if gap.line_breaks > 0 or not @text.ends_with("(") {
+    @pending = merge(@pending, gap)
+  }
+
+  @is_at_cut = false
+}
+
+fn Page.write(edit self, visible: Str, is_punctuation: Bool = false) {
+  joins_last_word = is_punctuation and @is_at_cut and @pending.line_breaks < 2
+  if not joins_last_word {
+    if not @text.is_empty() { @text.add("\n".repeat(@pending.line_breaks)) }
+    @text.add(@pending.spaces)
+  }
+
+  @text.add(visible)
+  @pending = Gap {}
+  @is_at_cut = false
+}
+
+pub fn lay_out(tokens: [Token]) -> Text {
+  var page = Page {}
+  for token in tokens {
+    match token {
+      :words(words) => page.write(words, starts_with_punctuation(words))
+      :gap(gap) => page.add_gap(gap)
+      :cut => page.is_at_cut = true
+      :opening(label) => {
+        page.write("[{label}:")
+        page.pending = Gap { spaces: " " }
+        page.is_at_cut = true
+      }
+      :closing => page.write("]", is_punctuation: true)
+    }
+  }
+
+  if page.text.is_empty() { "" } else { "{page.text}\n" }
+}
