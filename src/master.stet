@@ -1,0 +1,51 @@
+// A master specification, as it is once it has been read.
+import ./layout { Gap }
+
+pub type QuestionId = index of Master.questions
+pub type OptionId = index of Master.options
+pub type BracketId = index of Master.brackets
+
+pub data Master {
+  pieces: List<Piece> = [],
+  questions: List<Question> = [],  // In order of first appearance.
+  options: List<Option> = [],
+  brackets: List<Bracket> = [],  // In the order in which they open.
+  question_ids: Map<Text, QuestionId> = Map(),
+}
+
+// The text is a flat list of pieces, so that brackets can nest to any depth.
+pub data Piece { content: Content, inside: BracketId? }
+
+// A bracket's own opening and closing are inside its parent.
+pub type Content =
+  | words(Text)
+  | gap(Gap)
+  | opening(BracketId)
+  | closing(BracketId)
+  | blank(QuestionId)
+
+// Something for the editor to decide. It's answered by one of its options, or if it has none, by
+// filling in a blank.
+pub data Question { name: Text, line: Int, options: List<OptionId> = [] }
+
+// The "no" of optional text is an option too, which usually has no brackets.
+pub data Option { question: QuestionId, name: Text, brackets: List<BracketId> = [] }
+
+// One passage of an option's text.
+pub data Bracket { option: OptionId, parent: BracketId?, line: Int }
+
+// Something that's wrong with a master or a file of decisions.
+pub data Mistake { line: Int, message: Text }
+
+pub fn Question.is_blank(self) -> Bool { @options.is_empty() }
+
+// Names an option as a master does, where "logo" is short for "logo=yes".
+pub fn Master.label(self, id: OptionId) -> Text {
+  option = @options[id]
+  question = @questions[option.question].name
+  if option.name == "yes" { question } else { "{question}={option.name}" }
+}
+
+pub fn Master.find_option(self, question: QuestionId, name: Str) -> OptionId? {
+  try @questions[question].options.first_where(id => @options[id].name == name)
+}

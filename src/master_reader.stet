@@ -1,0 +1,181 @@
+// Reads the markup of a master, which README.md describes.
+import scan
+import ./layout { Gap }
+import ./master {
+  Bracket, BracketId, Content, Master, Mistake, Option, OptionId, Piece, Question, QuestionId,
+}
+
+const name_characters = ascii_set_where(c => c.is_letter() or c.is_digit() or c is '_' | '-' | '.')
+const spaces = ascii_set(" \t")
+const white_space = ascii_set(" \t\r\n")
+const markup = ascii_set(`[]{}\`)
+const markup_or_line_end = ascii_set("[]\{}\\\r\n")
+
+type Reader {
+  input: scan.Scanner,
+  lines: scan.LineIndex,
+  master: Master = Master {},
+  inside: BracketId? = none,
+}
+
+pub fn read_master(text: Str) -> Master {
+  var reader = Reader { input: scan.new(text), lines: scan.LineIndex.new(text) }
+  while reader.input.peek_byte() is some(next) {
+    line = reader.lines.line_at(reader.input.offset())
+    match next {
+      '[' => reader.read_opening(line)
+      ']' => reader.read_closing(line)
+      '{' | '}' => fail Mistake { line, message: `write \ before a brace that's part of the text` }
+      ' ' | '\t' | '\r' | '\n' => reader.read_gap()
+      else => reader.read_words()
+    }
+  }
+
+  var master = take reader.master
+  if reader.inside is some(id) {
+    bracket = master.brackets[id]
+    fail Mistake { line: bracket.line, message: "[{master.label(bracket.option)}: is never closed" }
+  }
+
+  complete_questions(edit master)
+  master
+}
+
+fn Reader.add(edit self, take content: Content) {
+  @master.pieces.push(Piece { content, inside: @inside })
+}
+
+fn Reader.read_gap(edit self) {
+  run = @input.eat_while(white_space).replace("\r\n", "\n").replace("\r", "\n")
+  (before, after) = run.cut_last('\n')
+  @add(:gap(Gap { line_breaks: run.count("\n"), spaces: after else before }))
+}
+
+// A backslash takes the meaning away from a character of markup, and is plain text before any
+// other.
+fn Reader.read_after_backslash(edit self) -> Text {
+  if @input.peek_byte() is some(next) and markup.has(next) {
+    escaped = "{Char(next)}"
+    _ = @input.eat(escaped)
+    return escaped
+  }
+
+  `\`
+}
+
+fn Reader.read_words(edit self) {
+  var run = ""
+  loop {
+    run.add(@input.eat_until_one_of(markup_or_line_end))
+    if not @input.eat(`\`) { break }
+    run.add(@read_after_backslash())
+  }
+
+  words = run.trim_end_chars(spaces)
+  @add(:words(words))
+  if @input.peek_byte() is not some('\r' | '\n') and words.size < run.size {
+    @add(:gap(Gap { spaces: run[words.size..] }))
+  }
+}
+
+fn Reader.read_name(edit self) -> Text {
+  @input.skip_while(spaces)
+  name: Text = @input.eat_while(name_characters)
+  @input.skip_while(spaces)
+  name
+}
+
+// Reads "[name:", "[name=option:" or the whole of "[name: ____]".
+fn Reader.read_opening(edit self, line: Int) {
+  _ = @input.eat("[")
+  name = @read_name()
+  option_name: Text? = if @input.eat("=") { @read_name() } else { none }
+  if name.is_empty() or option_name == "" or not @input.eat(":") {
+    message =
+      `a bracket begins with [name: or [name=option: (write \[ for one that's part of the text)`
+    fail Mistake { line, message }
+  }
+
+  @input.skip_while(spaces)
+  is_blank = @eat_blank()
+  if is_blank and option_name is some(option) {
+    fail Mistake {
+      line,
+      message: "a blank needs its own name, as in [{name}={option}: [other: ____]]",
+    }
+  }
+
+  question = @question_named(name, is_blank, line)
+  if is_blank { return @add(:blank(question)) }
+
+  option = find_or_add_option(edit @master, question, option_name else "yes")
+  @master.brackets.push(Bracket { option, parent: @inside, line })
+  bracket = BracketId.at(@master.brackets, @master.brackets.size - 1)
+  @master.options[option].brackets.push(bracket)
+  @add(:opening(bracket))
+  @inside = bracket
+}
+
+// Consumes the underscores and the closing bracket of a blank, if they come next.
+fn Reader.eat_blank(edit self) -> Bool {
+  var ahead = copy @input
+  ahead.skip_while(white_space)
+  if ahead.eat_while("_").is_empty() or not ahead.eat_token("]") { return false }
+  @input = ahead
+  true
+}
+
+fn Reader.read_closing(edit self, line: Int) {
+  bracket = @inside else fail Mistake { line, message: "this ] closes no bracket" }
+  _ = @input.eat("]")
+  @inside = @master.brackets[bracket].parent
+  @add(:closing(bracket))
+}
+
+fn Reader.question_named(edit self, name: Str, is_blank: Bool, line: Int) -> QuestionId {
+  if @master.question_ids.get(name) is some(id) {
+    earlier = @master.questions[id]
+    if earlier.is_blank() == is_blank { return id }
+    kind = if is_blank { "an option" } else { "a blank" }
+    fail Mistake { line, message: "{name} is already {kind}, on line {earlier.line}" }
+  }
+
+  @master.questions.push(Question { name, line })
+  id = QuestionId.at(@master.questions, @master.questions.size - 1)
+  @master.question_ids[name] = id
+  id
+}
+
+fn find_or_add_option(edit master: Master, question: QuestionId, name: Str) -> OptionId {
+  if master.find_option(question, name) is some(id) { return id }
+  master.options.push(Option { question, name })
+  id = OptionId.at(master.options, master.options.size - 1)
+  master.questions[question].options.push(id)
+  id
+}
+
+// Gives optional text both its yes and its no, and refuses what's likely to be a misspelled name.
+fn complete_questions(edit master: Master) {
+  for name, id in copy master.question_ids {
+    question = master.questions[id]
+    Question { line, options, .. } = question
+    if question.is_blank() { continue }
+    yes_or_no_count = options.count(option => master.options[option].name is "yes" | "no")
+    if yes_or_no_count == options.size {
+      master.questions[id].options = [
+        find_or_add_option(edit master, id, "yes"),
+        find_or_add_option(edit master, id, "no"),
+      ]
+    } else if yes_or_no_count > 0 {
+      fail Mistake {
+        line,
+        message: "{name} is both a yes-or-no question and a choice of named options",
+      }
+    } else if options.size == 1 {
+      fail Mistake {
+        line,
+        message: "{name} has only one option (write [{name}: for optional text)",
+      }
+    }
+  }
+}

@@ -1,0 +1,55 @@
+// Lists each question with its options, and how many brackets each of those has.
+fn outline(text: Str) -> Text {
+  master = read_master(text)
+  master.questions
+    .map(question => {
+      options =
+        question.options.map(id => " {master.options[id].name}*{master.options[id].brackets.size}")
+      "{question.name}{options.join("")}"
+    })
+    .join(", ")
+}
+
+fn mistake_in(text: Str) -> Text {
+  _ = read_master(text) catch e { return "{e.line}: {e.message}" }
+  "no mistake"
+}
+
+test "brackets with the same name are one question" {
+  expect outline(
+    "[coat=epoxy: a][coat = zinc: b] [color: ____] [coat=epoxy: c [logo: d]] [color:_]"
+  ) == "coat epoxy*2 zinc*1, color, logo yes*1 no*0"
+  expect outline("[lead=no: a] [lead: b] [lead=yes: c]") == "lead yes*2 no*1"
+  expect outline("[signed: ____ date]") == "signed yes*1 no*0"
+}
+
+test "a bracket knows what it stands inside" {
+  master = read_master("[a: [b:\n[c: x]] [d: y]] [e: z]")
+  expect master.brackets.map(bracket => bracket.parent.map(id => Int(id))) == [none, 0, 1, 0, none]
+  expect master.brackets.map(bracket => bracket.line) == [1, 1, 2, 2, 2]
+}
+
+test "a backslash makes markup plain text" {
+  expect read_master(`\[a\] \{b\} \\ C:\dir\`).pieces.map(piece => piece.content)
+    == [:words(`[a] {b} \ C:\dir\`)]
+}
+
+test "brackets that don't pair are refused" {
+  expect mistake_in("a\n[x=y: b [z: c]\n") == "2: [x=y: is never closed"
+  expect mistake_in("[x: a]\n]") == "2: this ] closes no bracket"
+}
+
+test "a bracket needs a name" {
+  expect mistake_in(each("[epoxy]", "[: a]", "[x=: a]", "[two words: a]", "[_____]", "["))
+    .starts_with("1: a bracket begins with [name: or [name=option:")
+  expect mistake_in("[x=y: ____]") == "1: a blank needs its own name, as in [x=y: [other: ____]]"
+}
+
+test "a name has one meaning" {
+  expect mistake_in("[x: ____]\n[x: a]") == "2: x is already a blank, on line 1"
+  expect mistake_in("[x: a]\n[x: ____]") == "2: x is already an option, on line 1"
+  expect mistake_in("[x: a][x=b: c]")
+    == "1: x is both a yes-or-no question and a choice of named options"
+  expect mistake_in("[coat=a: a][caot=b: b]")
+    == "1: coat has only one option (write [coat: for optional text)"
+}
