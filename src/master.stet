@@ -49,3 +49,10 @@ pub fn Master.label(self, id: OptionId) -> Text {
 pub fn Master.find_option(self, question: QuestionId, name: Str) -> OptionId? {
   try @questions[question].options.first_where(id => @options[id].name == name)
 }
+
+// The message for a name that `find_option` didn't find.
+pub fn Master.no_such_option(self, question: QuestionId, name: Str) -> Text {
+  Question { name: question_name, options, .. } = @questions[question]
+  names = options.map(id => @options[id].name).join(", ")
+  "{question_name} has no option \"{name}\" (it has {names})"
+}

@@ -1,0 +1,45 @@
+// Reads a file of decisions, which has a line such as "coating = epoxy" for each.
+import ./master { Master, Mistake, OptionId, QuestionId }
+
+pub type Answer = option(OptionId) | text(Text)
+pub data Decision { line: Int, question: QuestionId, answer: Answer }
+
+const placeholder = ascii_set("_ \t")
+
+pub fn read_decisions(master: Master, text: Str) -> List<Decision> {
+  var decisions = List<Decision>()
+  for index, line in text.lines() {
+    if read_line(master, line.trim(), index + 1) is some(decision) { decisions.push(decision) }
+  }
+
+  decisions
+}
+
+// Returns none if the line decides nothing. Only a whole line can be a comment, because the text
+// for a blank may hold a #.
+fn read_line(master: Master, text: Str, line: Int) -> Decision? {
+  if text.is_empty() or text.starts_with("#") { return none }
+  (left, some(right)) = text.cut('=') else fail Mistake { line, message: "expected NAME = ANSWER" }
+  name = left.trim()
+  value = right.trim()
+  question = master.question_ids.get(name)
+    else fail Mistake { line, message: "the master has no question named \"{name}\"" }
+
+  if value.trim_chars(placeholder).is_empty() { return none }
+  if master.questions[question].is_blank() {
+    return Decision { line, question, answer: :text(value) }
+  }
+
+  option = master.find_option(question, value)
+    else fail Mistake { line, message: master.no_such_option(question, value) }
+  Decision { line, question, answer: :option(option) }
+}
+
+pub fn Decision.describe(self, master: Master) -> Text {
+  value = match @answer {
+    :option(id) => master.options[id].name
+    :text(text) => text
+  }
+
+  "{master.questions[@question].name} = {value}"
+}

@@ -1,0 +1,23 @@
+import ./master_reader { read_master }
+
+fn read_back(text: Str) -> Text {
+  master = read_master("[coat=epoxy: a][coat=zinc: b] [logo: c] [color: ____]")
+  decisions = read_decisions(master, text) catch e { return "{e.line}: {e.message}" }
+  decisions.map(decision => "{decision.line}: {decision.describe(master)}").join("; ")
+}
+
+test "each line answers a question" {
+  expect read_back("# The tower\r\ncoat=zinc\r\n\r\n  logo = no  \r\ncolor = Blue #2, gloss = 60")
+    == "2: coat = zinc; 4: logo = no; 5: color = Blue #2, gloss = 60"
+}
+
+test "a missing answer decides nothing" {
+  expect read_back("coat =\nlogo = ____\ncolor =\ncolor = ____") == ""
+}
+
+test "a line that the master has no place for is refused" {
+  expect read_back("\ncoat zinc") == "2: expected NAME = ANSWER"
+  expect read_back("caot = zinc") == `1: the master has no question named "caot"`
+  expect read_back("coat = Zinc") == `1: coat has no option "Zinc" (it has epoxy, zinc)`
+  expect read_back("logo = maybe") == `1: logo has no option "maybe" (it has yes, no)`
+}
