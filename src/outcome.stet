@@ -1,0 +1,41 @@
+// What follows from a master and its decisions.
+import ./decisions { Decision }
+import ./inference { Reason, Rulebook, index_rules }
+import ./master { BracketId, Master, OptionId, QuestionId }
+import ./rules { Cause, Fact, rules_of }
+
+pub type Outcome {
+  pub readonly rulebook: Rulebook<Fact, Cause>,
+  pub readonly facts: Map<Fact, Reason>,
+  // The first decision to give each answer.
+  pub readonly choices: Map<OptionId, Decision>,
+  pub readonly fillings: Map<QuestionId, Decision>,
+}
+
+pub fn resolve(master: Master, decisions: [Decision]) -> Outcome {
+  var choices = Map<OptionId, Decision>(), fillings = Map<QuestionId, Decision>()
+  for decision in decisions {
+    match decision.answer {
+      :option(id) => _ = choices.get_or_insert(id, decision)
+      :text(_) => _ = fillings.get_or_insert(decision.question, decision)
+    }
+  }
+
+  rulebook = index_rules(rules_of(master))
+  facts = rulebook.follow(Map(), choices.keys().map(id => Fact.chosen(id)))
+  Outcome { rulebook, facts, choices, fillings }
+}
+
+pub fn Outcome.is_chosen(self, option: OptionId) -> Bool { @facts.has(:chosen(option)) }
+pub fn Outcome.is_ruled_out(self, option: OptionId) -> Bool { @facts.has(:ruled_out(option)) }
+
+// Whether text that stands directly inside this bracket, or outside all of them, is in the copy.
+pub fn Outcome.survives(self, inside: BracketId?) -> Bool {
+  bracket = inside else return true
+  not @facts.has(:removed(bracket))
+}
+
+// Whether a bracket is printed with its brackets on.
+pub fn Outcome.is_bracketed(self, master: Master, bracket: BracketId) -> Bool {
+  @survives(bracket) and not @is_chosen(master.brackets[bracket].option)
+}
