@@ -20,19 +20,14 @@ pub fn read_decisions(master: Master, text: Str) -> List<Decision> {
 fn read_line(master: Master, text: Str, line: Int) -> Decision? {
   if text.is_empty() or text.starts_with("#") { return none }
   (left, some(right)) = text.cut('=') else fail Mistake { line, message: "expected NAME = ANSWER" }
-  name = left.trim()
+  question = master.question_named(left.trim(), line)
   value = right.trim()
-  question = master.question_ids.get(name)
-    else fail Mistake { line, message: "the master has no question named \"{name}\"" }
-
   if value.trim_chars(placeholder).is_empty() { return none }
   if master.questions[question].is_blank() {
     return Decision { line, question, answer: :text(value) }
   }
 
-  option = master.find_option(question, value)
-    else fail Mistake { line, message: master.no_such_option(question, value) }
-  Decision { line, question, answer: :option(option) }
+  Decision { line, question, answer: :option(master.option_named(question, value, line)) }
 }
 
 pub fn Decision.describe(self, master: Master) -> Text {

@@ -10,6 +10,8 @@ pub data Master {
   questions: List<Question> = [],  // In order of first appearance.
   options: List<Option> = [],
   brackets: List<Bracket> = [],  // In the order in which they open.
+  marks: List<Mark> = [],
+  notes: List<Note> = [],
   question_ids: Map<Text, QuestionId> = Map(),
 }
 
@@ -23,6 +25,7 @@ pub type Content =
   | opening(BracketId)
   | closing(BracketId)
   | blank(QuestionId)
+  | unprinted  // Where a mark or a note stood.
 
 // Something for the editor to decide. It's answered by one of its options, or if it has none, by
 // filling in a blank.
@@ -33,6 +36,13 @@ pub data Option { question: QuestionId, name: Text, brackets: List<BracketId> = 
 
 // One passage of an option's text.
 pub data Bracket { option: OptionId, parent: BracketId?, line: Int }
+
+// A mark takes effect once the bracket that it stands in is kept.
+pub data Mark { effect: Effect, target: OptionId, inside: BracketId, line: Int }
+pub type Effect = requires | removes
+
+// Advice to the editor about one question.
+pub data Note { question: QuestionId, text: Text, inside: BracketId? }
 
 // Something that's wrong with a master or a file of decisions.
 pub data Mistake { line: Int, message: Text }
@@ -50,9 +60,15 @@ pub fn Master.find_option(self, question: QuestionId, name: Str) -> OptionId? {
   try @questions[question].options.first_where(id => @options[id].name == name)
 }
 
-// The message for a name that `find_option` didn't find.
-pub fn Master.no_such_option(self, question: QuestionId, name: Str) -> Text {
-  Question { name: question_name, options, .. } = @questions[question]
-  names = options.map(id => @options[id].name).join(", ")
-  "{question_name} has no option \"{name}\" (it has {names})"
+// These two look up a name that a file gives on `line`.
+pub fn Master.question_named(self, name: Str, line: Int) -> QuestionId {
+  @question_ids.get(name)
+    else fail Mistake { line, message: "the master has no question named \"{name}\"" }
+}
+
+pub fn Master.option_named(self, id: QuestionId, name: Str, line: Int) -> OptionId {
+  if @find_option(id, name) is some(option) { return option }
+  question = @questions[id]
+  names = question.options.map(option => @options[option].name).join(", ")
+  fail Mistake { line, message: "{question.name} has no option \"{name}\" (it has {names})" }
 }

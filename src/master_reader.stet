@@ -1,8 +1,11 @@
 // Reads the markup of a master, which README.md describes.
+part mark_reader
+
 import scan
 import ./layout { Gap }
 import ./master {
-  Bracket, BracketId, Content, Master, Mistake, Option, OptionId, Piece, Question, QuestionId,
+  Bracket, BracketId, Content, Effect, Mark, Master, Mistake, Note, Option, OptionId, Piece,
+  Question, QuestionId,
 }
 
 const name_characters = ascii_set_where(c => c.is_letter() or c.is_digit() or c is '_' | '-' | '.')
@@ -16,6 +19,8 @@ type Reader {
   lines: scan.LineIndex,
   master: Master = Master {},
   inside: BracketId? = none,
+  marks: List<UnlinkedMark> = [],
+  notes: List<UnlinkedNote> = [],
 }
 
 pub fn read_master(text: Str) -> Master {
@@ -25,7 +30,8 @@ pub fn read_master(text: Str) -> Master {
     match next {
       '[' => reader.read_opening(line)
       ']' => reader.read_closing(line)
-      '{' | '}' => fail Mistake { line, message: `write \ before a brace that's part of the text` }
+      '{' => reader.read_braces(line)
+      '}' => fail Mistake { line, message: "this } closes no mark or note" }
       ' ' | '\t' | '\r' | '\n' => reader.read_gap()
       else => reader.read_words()
     }
@@ -38,6 +44,8 @@ pub fn read_master(text: Str) -> Master {
   }
 
   complete_questions(edit master)
+  master.marks = reader.marks.map(mark => link_mark(master, mark))
+  master.notes = reader.notes.map(note => link_note(master, note))
   master
 }
 
@@ -105,7 +113,7 @@ fn Reader.read_opening(edit self, line: Int) {
     }
   }
 
-  question = @question_named(name, is_blank, line)
+  question = @find_or_add_question(name, is_blank, line)
   if is_blank { return @add(:blank(question)) }
 
   option = find_or_add_option(edit @master, question, option_name else "yes")
@@ -132,7 +140,7 @@ fn Reader.read_closing(edit self, line: Int) {
   @add(:closing(bracket))
 }
 
-fn Reader.question_named(edit self, name: Str, is_blank: Bool, line: Int) -> QuestionId {
+fn Reader.find_or_add_question(edit self, name: Str, is_blank: Bool, line: Int) -> QuestionId {
   if @master.question_ids.get(name) is some(id) {
     earlier = @master.questions[id]
     if earlier.is_blank() == is_blank { return id }

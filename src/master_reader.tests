@@ -53,3 +53,32 @@ test "a name has one meaning" {
   expect mistake_in("[coat=a: a][caot=b: b]")
     == "1: coat has only one option (write [coat: for optional text)"
 }
+
+test "a mark can name several options, earlier or later" {
+  master = read_master("[a: x] [b: \{requires a,\n c = two}\n\{removes a=no}] [c=one: y][c=two: z]")
+  expect master.marks.map(mark => "{mark.line} {mark.effect.name} {master.label(mark.target)}")
+    == ["1 requires a", "1 requires c=two", "3 removes a=no"]
+}
+
+test "markup in a note is only talked about" {
+  master = read_master("\{note: any [thing}\n\{note a: Add \{requires b}\n  or \\} [c].} [a: x]")
+  expect master.notes.map(note => note.text) == [`Add {requires b} or } [c].`]
+  expect master.marks.is_empty() and master.questions.size == 1
+}
+
+test "a mark or a note that points at nothing is refused" {
+  expect mistake_in(`[a: {requires b}]`) == `1: the master has no question named "b"`
+  expect mistake_in(`[a: {removes}]`) == `1: the master has no question named ""`
+  expect mistake_in(`{note b: Ask.}`) == `1: the master has no question named "b"`
+  expect mistake_in(`[a: {removes a=b}]`) == `1: a has no option "b" (it has yes, no)`
+  expect mistake_in(`[a: {requires b}] [b: ____]`)
+    == "1: b is a blank, and a mark has to name an option"
+}
+
+test "braces that aren't a mark or a note are refused" {
+  expect mistake_in(`[a: x] {requires a}`) == "1: a requires mark has to be inside a bracket"
+  expect mistake_in(`[a: {needs a}]`).starts_with("1: expected requires, removes")
+  expect mistake_in(`{note Ask the owner.}`) == `1: a note begins with {note: or {note name:`
+  expect mistake_in(`{note: a {b}`) == `1: this { is never closed`
+  expect mistake_in("a }") == "1: this } closes no mark or note"
+}

@@ -35,3 +35,23 @@ test "a bracket can hold paragraphs" {
   expect copy_of(master, "lead = yes") == "One.\n\nTwo.\n\n  Three.\n\nFour."
   expect copy_of(master, "lead = no") == "One.\n\nFour."
 }
+
+test "marks are followed from one bracket to the next" {
+  master = `[tent: Tent. {removes rinse}] [zinc: Zinc. {requires blast}] [blast: Blast. {requires tent}] [rinse: Rinse.]`
+  expect copy_of(master, "zinc = yes") == "Tent. Zinc. Blast."
+}
+
+test "a mark waits until its text is kept" {
+  master = `[inside: [heat: Heat. {requires vent}]] [vent: Vent.]`
+  expect copy_of(master, "heat = yes") == "[inside: Heat.] [vent: Vent.]"
+  expect copy_of(master, "heat = yes; inside = no") == "[vent: Vent.]"
+  expect copy_of(master, "heat = yes; inside = yes") == "Heat. Vent."
+}
+
+test "the last option left isn't chosen" {
+  expect copy_of(`[cold: {removes coat=a}] [coat=a: A][coat=b: B]`, "cold = yes") == "[coat=b: B]"
+  expect copy_of(`[new: {removes lead}] [lead: A][lead=no: B]`, "new = yes") == "[lead=no: B]"
+}
+
+expect copy_of(`[lead: Abate. {requires tent}] [tent: Tent.]`, "tent = no") == "[lead: Abate.]"
+expect copy_of("A.\n\n\{note a: Ask the\n\nowner.}\n\n[a: B \{note: why}.]") == "A.\n\n[a: B.]"

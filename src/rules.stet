@@ -1,14 +1,14 @@
 // Turns a master into the rules that carry a decision to its consequences. They all run forward,
 // from what has been chosen, so no rule chooses an option because the others are gone.
 import ./inference
-import ./master { Bracket, BracketId, Master, OptionId }
+import ./master { Bracket, BracketId, Mark, Master, OptionId }
 
 // An option that's neither chosen nor ruled out is undecided. A bracket that's neither kept nor
 // removed waits on its own option, or on one around it.
 pub type Fact = chosen(OptionId) | ruled_out(OptionId) | kept(BracketId) | removed(BracketId)
 
 // What a rule stands for, if that's worth telling the editor.
-pub type Cause = obvious | nesting(BracketId)
+pub type Cause = obvious | nesting(BracketId) | mark(Mark)
 
 pub type Rule = inference.Rule<Fact, Cause>
 
@@ -20,6 +20,7 @@ pub fn rules_of(master: Master) -> List<Rule> {
   var rules = List<Rule>()
   for id: OptionId, _ in master.options { rules.append(option_rules(master, id)) }
   for id: BracketId, bracket in master.brackets { rules.append(bracket_rules(id, bracket)) }
+  rules.append(master.marks.map(mark_rule))
   rules
 }
 
@@ -38,4 +39,13 @@ fn bracket_rules(id: BracketId, bracket: Bracket) -> List<Rule> {
     rule([:removed(parent)], :removed(id), :nesting(id)),
     rule([:kept(parent), :chosen(bracket.option)], :kept(id), :nesting(id)),
   ]
+}
+
+fn mark_rule(mark: Mark) -> Rule {
+  conclusion: Fact = match mark.effect {
+    :requires => :chosen(mark.target)
+    :removes => :ruled_out(mark.target)
+  }
+
+  rule([:kept(mark.inside)], conclusion, :mark(mark))
 }

@@ -1,0 +1,87 @@
+// Reads what a master has in braces.
+part of master_reader
+
+// Marks and notes may name what comes later in the master, so they're looked up at its end.
+type UnlinkedMark { effect: Effect, target: Text, inside: BracketId, line: Int }
+type UnlinkedNote { question: Text, text: Text, inside: BracketId?, line: Int }
+
+const braces_or_backslash = ascii_set(`{}\`)
+
+fn Reader.read_braces(edit self, line: Int) {
+  _ = @input.eat("\{")
+  keyword = @read_name()
+  if keyword == "note" { return @read_note(line) }
+  effect = Effect.from_name(keyword) else fail Mistake {
+    line,
+    message: `expected requires, removes or note after { (write \{ for one that's part of the text)`,
+  }
+
+  @read_marks(effect, line)
+}
+
+// Reads to the closing brace, and returns the text as one line. Braces inside it have to pair up.
+fn Reader.read_body(edit self, line: Int) -> Text {
+  var body = "", depth = 1
+  loop {
+    body.add(@input.eat_until_one_of(braces_or_backslash))
+    if @input.eat(`\`) {
+      body.add(@read_after_backslash())
+    } else if @input.eat("\{") {
+      depth += 1
+      body.push('{')
+    } else if @input.eat("}") {
+      depth -= 1
+      if depth == 0 { return body.words().list().join(" ") }
+      body.push('}')
+    } else {
+      fail Mistake { line, message: "this \{ is never closed" }
+    }
+  }
+}
+
+fn Reader.read_note(edit self, line: Int) {
+  question = @read_name()
+  if not @input.eat(":") {
+    fail Mistake { line, message: `a note begins with {note: or {note name:` }
+  }
+
+  text = @read_body(line)
+  if not question.is_empty() {
+    @notes.push(UnlinkedNote { question, text, inside: @inside, line })
+  }
+
+  @add(:unprinted)
+}
+
+// A mark outside every bracket would decide something before the editor had been asked.
+fn Reader.read_marks(edit self, effect: Effect, line: Int) {
+  inside = @inside
+    else fail Mistake { line, message: "a {effect.name} mark has to be inside a bracket" }
+  body = @read_body(line)
+  for target in body.split(',') { @marks.push(UnlinkedMark { effect, target, inside, line }) }
+  @add(:unprinted)
+}
+
+fn link_mark(master: Master, mark: UnlinkedMark) -> Mark {
+  UnlinkedMark { effect, inside, line, .. } = mark
+  (name, option_name) = mark.target.cut('=')
+  question = master.question_named(name.trim(), line)
+  if master.questions[question].is_blank() {
+    fail Mistake { line, message: "{name.trim()} is a blank, and a mark has to name an option" }
+  }
+
+  Mark {
+    effect,
+    target: master.option_named(question, (option_name else "yes").trim(), line),
+    inside,
+    line,
+  }
+}
+
+fn link_note(master: Master, note: UnlinkedNote) -> Note {
+  Note {
+    question: master.question_named(note.question, note.line),
+    text: note.text,
+    inside: note.inside,
+  }
+}
