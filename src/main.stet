@@ -3,6 +3,7 @@ import cli
 import io
 import system
 import ./decisions { read_decisions }
+import ./explanation { FileNames }
 import ./master { Mistake }
 import ./master_reader { read_master }
 import ./outcome { resolve }
@@ -17,7 +18,7 @@ data Options {
 Options is cli.Cli { master as "MASTER", decisions as "DECISIONS" }
 
 // The ways that a run can fail. Each one holds the message for the user.
-type Failure = bad_input(Text) | write_failed(Text)
+type Failure = conflict(Text) | bad_input(Text) | write_failed(Text)
 
 fn read_file(file: cli.File) -> Text {
   text = io.read_text(file.path()) catch e { fail Failure.bad_input(e.unquoted()) }
@@ -35,14 +36,18 @@ fn print(text: Str) {
 }
 
 fn run(options: Options) {
-  master_name = "{options.master.path()}"
-  decisions_name = if options.decisions is some(file) { "{file.path()}" } else { "" }
+  names = FileNames {
+    master: "{options.master.path()}",
+    decisions: if options.decisions is some(file) { "{file.path()}" } else { "" },
+  }
+
   master_text = read_file(options.master)
   decisions_text = if options.decisions is some(file) { read_file(file) } else { "" }
 
-  master = read_master(master_text) catch e { fail refusal(master_name, e) }
-  decisions = read_decisions(master, decisions_text) catch e { fail refusal(decisions_name, e) }
-  print(project_copy(master, resolve(master, decisions)))
+  master = read_master(master_text) catch e { fail refusal(names.master, e) }
+  decisions = read_decisions(master, decisions_text) catch e { fail refusal(names.decisions, e) }
+  outcome = resolve(master, decisions) catch e { fail Failure.conflict(e.describe(master, names)) }
+  print(project_copy(master, outcome))
 }
 
 // Prints the message on standard error, with any control characters escaped, and returns the code.
@@ -54,6 +59,10 @@ fn main() -> u8 {
   options = cli.read<Options>("specedit") catch e { return cli.report(e) }
   run(options) catch failure {
     return match failure {
+      :conflict(report) => {
+        io.print_error(report)
+        1
+      }
       :bad_input(message) => report_error(2, message)
       :write_failed(message) => report_error(3, message)
     }

@@ -20,6 +20,19 @@ test "the project copy is printed" with scenarios {
   })
 }
 
+test "conflicting decisions give no copy" with scenarios {
+  with_files("[zinc: Prime. \{requires blast}]\n[blast: Blast.]", "zinc = yes\nblast = no", () => {
+    report = """
+      Conflict: blast is both chosen and ruled out.
+        decisions:1: zinc = yes
+        master:1: zinc requires blast
+        decisions:2: blast = no
+
+      """
+    expect run_command("master decisions") == CommandResult { exit_code: 1, stderr: report }
+  })
+}
+
 test "input that can't be used is refused, with its place" with scenarios {
   with_files("[logo: Paint it.]", "\nlogo = maybe", () => {
     expect run_command("master decisions")

@@ -1,4 +1,5 @@
 // What follows from a master and its decisions.
+import ./conflicts { Conflicts, find_conflicts }
 import ./decisions { Decision }
 import ./inference { Reason, Rulebook, index_rules }
 import ./master { BracketId, Master, OptionId, QuestionId }
@@ -12,6 +13,7 @@ pub type Outcome {
   pub readonly fillings: Map<QuestionId, Decision>,
 }
 
+// Fails if the decisions conflict.
 pub fn resolve(master: Master, decisions: [Decision]) -> Outcome {
   var choices = Map<OptionId, Decision>(), fillings = Map<QuestionId, Decision>()
   for decision in decisions {
@@ -23,6 +25,8 @@ pub fn resolve(master: Master, decisions: [Decision]) -> Outcome {
 
   rulebook = index_rules(rules_of(master))
   facts = rulebook.follow(Map(), choices.keys().map(id => Fact.chosen(id)))
+  conflicts = find_conflicts(decisions, rulebook, facts, choices)
+  if not conflicts.is_empty() { fail Conflicts { conflicts } }
   Outcome { rulebook, facts, choices, fillings }
 }
 

@@ -44,7 +44,7 @@ test "marks are followed from one bracket to the next" {
 test "a mark waits until its text is kept" {
   master = `[inside: [heat: Heat. {requires vent}]] [vent: Vent.]`
   expect copy_of(master, "heat = yes") == "[inside: Heat.] [vent: Vent.]"
-  expect copy_of(master, "heat = yes; inside = no") == "[vent: Vent.]"
+  expect copy_of(master, "inside = no") == "[vent: Vent.]"
   expect copy_of(master, "heat = yes; inside = yes") == "Heat. Vent."
 }
 

@@ -1,51 +1,116 @@
 // Turns a master into the rules that carry a decision to its consequences. They all run forward,
 // from what has been chosen, so no rule chooses an option because the others are gone.
 import ./inference
-import ./master { Bracket, BracketId, Mark, Master, OptionId }
+import ./master { Bracket, BracketId, Mark, Master, OptionId, Question, QuestionId }
 
 // An option that's neither chosen nor ruled out is undecided. A bracket that's neither kept nor
 // removed waits on its own option, or on one around it.
-pub type Fact = chosen(OptionId) | ruled_out(OptionId) | kept(BracketId) | removed(BracketId)
+pub type Fact =
+  | chosen(OptionId)
+  | ruled_out(OptionId)
+  | kept(BracketId)
+  | removed(BracketId)
+  | cut_off(OptionId)      // All of the option's brackets stand inside removed text.
+  | moot(QuestionId)       // So do all of the question's.
+  | exhausted(QuestionId)  // All of the question's options are ruled out.
+  | problem(Problem)
+
+// The ways in which decisions can conflict.
+pub type Problem =
+  | two_answers(QuestionId)
+  | chosen_but_ruled_out(OptionId)
+  | chosen_but_cut_off(OptionId)
+  | no_option_left(QuestionId)
 
 // What a rule stands for, if that's worth telling the editor.
-pub type Cause = obvious | nesting(BracketId) | mark(Mark)
+pub type Cause = obvious | nesting(List<BracketId>) | mark(Mark)
 
 pub type Rule = inference.Rule<Fact, Cause>
 
-fn rule(take conditions: List<Fact>, conclusion: Fact, cause: Cause = :obvious) -> Rule {
+fn rule(take conditions: List<Fact>, conclusion: Fact, take cause: Cause = :obvious) -> Rule {
   Rule { conditions, conclusion, cause }
 }
 
 pub fn rules_of(master: Master) -> List<Rule> {
   var rules = List<Rule>()
+  for id: QuestionId, question in master.questions {
+    if not question.is_blank() { rules.append(question_rules(master, id, question)) }
+  }
+
   for id: OptionId, _ in master.options { rules.append(option_rules(master, id)) }
-  for id: BracketId, bracket in master.brackets { rules.append(bracket_rules(id, bracket)) }
-  rules.append(master.marks.map(mark_rule))
+  for id: BracketId, _ in master.brackets { rules.append(bracket_rules(master, id)) }
+  rules.append(master.marks.flat_map(mark_rules))
   rules
 }
 
-// Choosing an option rules out its rivals.
-fn option_rules(master: Master, id: OptionId) -> List<Rule> {
-  rivals = master.questions[master.options[id].question].options.filter(other => other != id)
-  rivals.map(rival => rule([:chosen(id)], :ruled_out(rival)))
+fn question_rules(master: Master, id: QuestionId, question: Question) -> List<Rule> {
+  with_text = question.options.filter(option => not master.options[option].brackets.is_empty())
+  var rules: List<Rule> = [
+    rule(question.options.map(option => Fact.ruled_out(option)), :exhausted(id)),
+    rule(with_text.map(option => Fact.cut_off(option)), :moot(id)),
+  ]
+
+  for at, option in question.options {
+    for earlier in question.options[..at] {
+      rules.push(rule([:chosen(earlier), :chosen(option)], :problem(:two_answers(id))))
+    }
+  }
+
+  // While some of a question is still in the copy, any of its options can be the answer, even one
+  // whose own text has gone.
+  for option in with_text {
+    rules.push(rule([:chosen(option), :moot(id)], :problem(:chosen_but_cut_off(option))))
+  }
+
+  rules
 }
 
-// A bracket follows its option, and the bracket around it.
-fn bracket_rules(id: BracketId, bracket: Bracket) -> List<Rule> {
-  removal = rule([:ruled_out(bracket.option)], :removed(id))
-  parent = bracket.parent else return [removal, rule([:chosen(bracket.option)], :kept(id))]
+fn option_rules(master: Master, id: OptionId) -> List<Rule> {
+  option = master.options[id]
+  rivals = master.questions[option.question].options.filter(other => other != id)
+  var rules = rivals.map(rival => rule([:chosen(id)], :ruled_out(rival)))
+  rules.push(rule([:chosen(id), :ruled_out(id)], :problem(:chosen_but_ruled_out(id))))
+
+  parents = option.brackets.filter_map(bracket => master.brackets[bracket].parent)
+  if not parents.is_empty() and parents.size == option.brackets.size {
+    rules.push(
+      rule(parents.map(parent => Fact.removed(parent)), :cut_off(id), :nesting(option.brackets))
+    )
+  }
+
+  rules
+}
+
+// A bracket follows its option, and the bracket around it. If it stands in kept text, its question
+// needs an answer.
+fn bracket_rules(master: Master, id: BracketId) -> List<Rule> {
+  option = master.brackets[id].option
+  question = master.options[option].question
+  parent = master.brackets[id].parent else return [
+    rule([:ruled_out(option)], :removed(id)),
+    rule([:chosen(option)], :kept(id)),
+    rule([:exhausted(question)], :problem(:no_option_left(question))),
+  ]
+
   [
-    removal,
-    rule([:removed(parent)], :removed(id), :nesting(id)),
-    rule([:kept(parent), :chosen(bracket.option)], :kept(id), :nesting(id)),
+    rule([:ruled_out(option)], :removed(id)),
+    rule([:removed(parent)], :removed(id), :nesting([id])),
+    rule([:kept(parent), :chosen(option)], :kept(id), :nesting([id])),
+    rule(
+      [:kept(parent), :exhausted(question)],
+      :problem(:no_option_left(question)),
+      :nesting([id]),
+    ),
   ]
 }
 
-fn mark_rule(mark: Mark) -> Rule {
-  conclusion: Fact = match mark.effect {
-    :requires => :chosen(mark.target)
-    :removes => :ruled_out(mark.target)
+fn mark_rules(mark: Mark) -> List<Rule> {
+  Mark { effect, target, inside, .. } = mark
+  match effect {
+    :requires => [
+      rule([:kept(inside)], :chosen(target), :mark(mark)),
+      rule([:kept(inside), :cut_off(target)], :problem(:chosen_but_cut_off(target)), :mark(mark)),
+    ]
+    :removes => [rule([:kept(inside)], :ruled_out(target), :mark(mark))]
   }
-
-  rule([:kept(mark.inside)], conclusion, :mark(mark))
 }

@@ -1,0 +1,75 @@
+// Finds and reports the decisions that can't all stand.
+import ./decisions { Decision }
+import ./explanation { FileNames, Step, decisions_in, steps_of }
+import ./inference { Reason, Rulebook }
+import ./master { Master, OptionId, QuestionId }
+import ./rules { Cause, Fact, Problem }
+
+pub data Conflict { problem: Problem, steps: List<Step> }
+pub data Conflicts { conflicts: List<Conflict> }
+
+pub fn find_conflicts(
+  decisions: [Decision],
+  rulebook: Rulebook<Fact, Cause>,
+  facts: Map<Fact, Reason>,
+  choices: Map<OptionId, Decision>,
+) -> List<Conflict> {
+  var conflicts = blanks_filled_twice(decisions)
+  for fact, _ in facts {
+    :problem(problem) = fact else continue
+    steps = steps_of(rulebook.derivation(facts, Map(), fact), rulebook, choices)
+    conflicts.push(Conflict { problem, steps })
+  }
+
+  without_echoes(conflicts)
+}
+
+fn blanks_filled_twice(decisions: [Decision]) -> List<Conflict> {
+  var first_decisions = Map<QuestionId, Decision>(), conflicts = List<Conflict>()
+  for decision in decisions {
+    if decision.answer is not :text(_) { continue }
+    first = first_decisions.get_or_insert(decision.question, decision)
+    if first.answer != decision.answer {
+      steps: List<Step> = [:decision(first), :decision(decision)]
+      conflicts.push(Conflict { problem: :two_answers(decision.question), steps })
+    }
+  }
+
+  conflicts
+}
+
+fn Conflict.decision_lines(self) -> List<Int> {
+  decisions_in(@steps).map(decision => decision.line).sorted()
+}
+
+// One conflict sets off others further on. A conflict is left out if it involves all the decisions
+// of another, and the rest are put in the order of the file of decisions.
+fn without_echoes(conflicts: [Conflict]) -> List<Conflict> {
+  var reported = List<(List<Int>, Conflict)>()
+  with_lines = conflicts.map(conflict => (conflict.decision_lines(), conflict))
+  for (lines, conflict) in with_lines.sorted_by(((lines, _)) => lines.size) {
+    involved = Set.of(lines)
+    is_echo = reported.any(((earlier, _)) => earlier.all(line => involved.has(line)))
+    if not is_echo { reported.push((lines, conflict)) }
+  }
+
+  reported.sorted_by(((lines, _)) => lines[..]).map(((_, conflict)) => conflict)
+}
+
+fn headline(master: Master, problem: Problem) -> Text {
+  match problem {
+    :two_answers(id) => "{master.questions[id].name} has two answers"
+    :chosen_but_ruled_out(id) => "{master.label(id)} is both chosen and ruled out"
+    :chosen_but_cut_off(id) => "{master.label(id)} is chosen, but the text around it is removed"
+    :no_option_left(id) => "every option of {master.questions[id].name} is removed"
+  }
+}
+
+pub fn Conflicts.describe(self, master: Master, names: FileNames) -> Text {
+  @conflicts
+    .map(conflict => {
+      steps = conflict.steps.map(step => "\n  {step.describe(master, names)}")
+      "Conflict: {headline(master, conflict.problem)}.{steps.join("")}"
+    })
+    .join("\n\n")
+}
