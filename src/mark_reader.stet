@@ -1,22 +1,27 @@
 // Reads what a master has in braces.
 part of master_reader
 
-// Marks and notes may name what comes later in the master, so they're looked up at its end.
+// Marks, notes and citations may name what comes later in the master, so they're looked up at its
+// end.
 type UnlinkedMark { effect: Effect, target: Text, inside: BracketId, line: Int }
 type UnlinkedNote { question: Text, text: Text, inside: BracketId?, line: Int }
+type UnlinkedCitation { designation: Text, line: Int }
 
 const braces_or_backslash = ascii_set(`{}\`)
 
 fn Reader.read_braces(edit self, line: Int) {
   _ = @input.eat("\{")
-  keyword = @read_name()
-  if keyword == "note" { return @read_note(line) }
-  effect = Effect.from_name(keyword) else fail Mistake {
-    line,
-    message: `expected requires, removes or note after { (write \{ for one that's part of the text)`,
+  match @read_name() {
+    "requires" => @read_marks(:requires, line)
+    "removes" => @read_marks(:removes, line)
+    "note" => @read_note(line)
+    "cite" => @read_citation(line)
+    "document" => @read_document(line)
+    else => fail Mistake {
+      line,
+      message: `expected requires, removes, note, cite or document after { (write \{ for one that's part of the text)`,
+    }
   }
-
-  @read_marks(effect, line)
 }
 
 // Reads to the closing brace, and returns the text as one line. Braces inside it have to pair up.
@@ -31,7 +36,7 @@ fn Reader.read_body(edit self, line: Int) -> Text {
       body.push('{')
     } else if @input.eat("}") {
       depth -= 1
-      if depth == 0 { return body.words().list().join(" ") }
+      if depth == 0 { return single_spaced(body) }
       body.push('}')
     } else {
       fail Mistake { line, message: "this \{ is never closed" }
@@ -60,6 +65,42 @@ fn Reader.read_marks(edit self, effect: Effect, line: Int) {
   body = @read_body(line)
   for target in body.split(',') { @marks.push(UnlinkedMark { effect, target, inside, line }) }
   @add(:unprinted)
+}
+
+fn Reader.read_citation(edit self, line: Int) {
+  designation = @read_body(line)
+  @citations.push(UnlinkedCitation { designation, line })
+  @add(:citation(designation))
+}
+
+// An entry inside a bracket could be removed while its document was still cited. The designation
+// ends at a colon and a space, since one such as "ISO 8501-1:2007" has a colon of its own.
+fn Reader.read_document(edit self, line: Int) {
+  if @inside is not none {
+    fail Mistake { line, message: "a document can't be listed inside a bracket" }
+  }
+
+  body = @read_body(line)
+  (before, after) = body.cut_text(": ")
+  designation = before.trim()
+  title = after else ""
+  if designation.is_empty() or title.is_empty() {
+    fail Mistake { line, message: `a document is listed as {document DESIGNATION: Title}` }
+  }
+
+  if @master.documents.get(designation) is some(earlier) {
+    fail Mistake { line, message: "{designation} is already listed, on line {earlier.line}" }
+  }
+
+  @master.documents[designation] = Document { title, line }
+  @add(:entry(designation))
+}
+
+fn check_citation(master: Master, citation: UnlinkedCitation) {
+  UnlinkedCitation { designation, line } = citation
+  if not master.documents.has(designation) {
+    fail Mistake { line, message: "\"{designation}\" is cited, but isn't listed as a document" }
+  }
 }
 
 fn link_mark(master: Master, mark: UnlinkedMark) -> Mark {

@@ -12,6 +12,7 @@ pub data Master {
   brackets: List<Bracket> = [],  // In the order in which they open.
   marks: List<Mark> = [],
   notes: List<Note> = [],
+  documents: Map<Text, Document> = Map(),  // By designation.
   question_ids: Map<Text, QuestionId> = Map(),
 }
 
@@ -25,7 +26,9 @@ pub type Content =
   | opening(BracketId)
   | closing(BracketId)
   | blank(QuestionId)
-  | unprinted  // Where a mark or a note stood.
+  | citation(Text)
+  | entry(Text)  // A document's place in the list of references.
+  | unprinted    // Where a mark or a note stood.
 
 // Something for the editor to decide. It's answered by one of its options, or if it has none, by
 // filling in a blank.
@@ -43,6 +46,8 @@ pub type Effect = requires | removes
 
 // Advice to the editor about one question.
 pub data Note { question: QuestionId, text: Text, inside: BracketId? }
+
+pub data Document { title: Text, line: Int }
 
 // Something that's wrong with a master or a file of decisions.
 pub data Mistake { line: Int, message: Text }

@@ -4,9 +4,10 @@ part mark_reader
 import scan
 import ./layout { Gap }
 import ./master {
-  Bracket, BracketId, Content, Effect, Mark, Master, Mistake, Note, Option, OptionId, Piece,
-  Question, QuestionId,
+  Bracket, BracketId, Content, Document, Effect, Mark, Master, Mistake, Note, Option, OptionId,
+  Piece, Question, QuestionId,
 }
+import ./references { single_spaced }
 
 const name_characters = ascii_set_where(c => c.is_letter() or c.is_digit() or c is '_' | '-' | '.')
 const spaces = ascii_set(" \t")
@@ -21,6 +22,7 @@ type Reader {
   inside: BracketId? = none,
   marks: List<UnlinkedMark> = [],
   notes: List<UnlinkedNote> = [],
+  citations: List<UnlinkedCitation> = [],
 }
 
 pub fn read_master(text: Str) -> Master {
@@ -46,6 +48,7 @@ pub fn read_master(text: Str) -> Master {
   complete_questions(edit master)
   master.marks = reader.marks.map(mark => link_mark(master, mark))
   master.notes = reader.notes.map(note => link_note(master, note))
+  for citation in reader.citations { check_citation(master, citation) }
   master
 }
 

@@ -82,3 +82,13 @@ test "braces that aren't a mark or a note are refused" {
   expect mistake_in(`{note: a {b}`) == `1: this { is never closed`
   expect mistake_in("a }") == "1: this } closes no mark or note"
 }
+
+test "every citation has one entry, which no decision can remove" {
+  expect mistake_in(`{cite ISO  1:2007} {document ISO 1:2007: Rust: grades}`) == "no mistake"
+  expect mistake_in(`{cite A 2} {document A 1: One}`)
+    == `1: "A 2" is cited, but isn't listed as a document`
+  expect mistake_in("\{document A: One}\n\{document A: Two}") == "2: A is already listed, on line 1"
+  expect mistake_in(`[x: {document A: One}]`) == "1: a document can't be listed inside a bracket"
+  expect mistake_in(each(`{document A}`, `{document : One}`, `{document A: }`))
+    == `1: a document is listed as {document DESIGNATION: Title}`
+}

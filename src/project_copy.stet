@@ -2,15 +2,43 @@
 import ./layout { Token, lay_out }
 import ./master { Content, Master }
 import ./outcome { Outcome }
+import ./references { designations_in }
 
 pub fn project_copy(master: Master, outcome: Outcome) -> Text {
-  surviving = master.pieces.filter(piece => outcome.survives(piece.inside))
-  lay_out(surviving.flat_map(piece => tokens_for(master, outcome, piece.content)))
+  surviving =
+    master.pieces.filter(piece => outcome.survives(piece.inside)).map(piece => piece.content)
+  named = designations_in(wording(master, outcome, surviving), Set.of(master.documents.keys()))
+  printed = without_uncited_entries(surviving, named)
+  lay_out(printed.flat_map(content => tokens_for(master, outcome, content)))
+}
+
+// The surviving text without the list of references or the labels of brackets, which cite nothing.
+fn wording(master: Master, outcome: Outcome, surviving: [Content]) -> Text {
+  prose = surviving.filter(content => content is not :entry(_))
+  tokens = prose.flat_map(content => tokens_for(master, outcome, content))
+  lay_out(tokens.map(token => if token is :opening(_) { Token.opening("") } else { token }))
+}
+
+// A document is cited by a citation in the surviving text, or by being `named` in its wording.
+fn without_uncited_entries(surviving: [Content], named: Set<Text>) -> List<Content> {
+  var cited = copy named
+  for content in surviving {
+    if content is :citation(designation) { cited.add(designation) }
+  }
+
+  surviving.map(content => {
+    if content is :entry(designation) and not cited.has(designation) {
+      Content.unprinted
+    } else {
+      content
+    }
+  })
 }
 
 fn tokens_for(master: Master, outcome: Outcome, content: Content) -> List<Token> {
   match content {
-    :words(words) => [:words(words)]
+    :words(words) | :citation(words) => [:words(words)]
+    :entry(designation) => [:words("{designation}  {master.documents[designation].title}")]
     :gap(gap) => [:gap(gap)]
     :opening(id) if outcome.is_bracketed(master, id) => [
       :opening(master.label(master.brackets[id].option)),

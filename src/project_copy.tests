@@ -55,3 +55,27 @@ test "the last option left isn't chosen" {
 
 expect copy_of(`[lead: Abate. {requires tent}] [tent: Tent.]`, "tent = no") == "[lead: Abate.]"
 expect copy_of("A.\n\n\{note a: Ask the\n\nowner.}\n\n[a: B \{note: why}.]") == "A.\n\n[a: B.]"
+
+fn with_references(text: Str, decisions: Str = "") -> Text {
+  copy_of(
+    "\{document SP 6: Unlike SP 10}\n\{document SP 10: White}\n\{document N1: Water}\n{text}",
+    decisions,
+  )
+}
+
+test "the references are those that the surviving text cites" {
+  text = `[blast=a: {cite SP 6}][blast=b: {cite SP 10}]`
+  expect with_references(text)
+    == "SP 6  Unlike SP 10\nSP 10  White\n[blast=a: SP 6][blast=b: SP 10]"
+  expect with_references(text, "blast = a") == "SP 6  Unlike SP 10\nSP 6"
+  expect with_references("{text} \{cite SP 6}", "blast = b")
+    == "SP 6  Unlike SP 10\nSP 10  White\nSP 10 SP 6"
+}
+
+test "a document is cited by its bare name too, however that got into the text" {
+  expect with_references("Meet N1.") == "N1  Water\nMeet N1."
+  expect with_references("Meet [rule: ____].", "rule = N1") == "N1  Water\nMeet N1."
+  expect with_references("SP [blast=a: 6][blast=b: 10]", "blast = b") == "SP 10  White\nSP 10"
+}
+
+expect with_references(`{note: See N1 and {cite SP 6}.} [N1: Rinse.]`) == "[N1: Rinse.]"
