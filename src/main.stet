@@ -1,4 +1,4 @@
-// specedit MASTER [DECISIONS]
+// specedit [--questions] MASTER [DECISIONS]
 import cli
 import io
 import system
@@ -8,11 +8,14 @@ import ./master { Mistake }
 import ./master_reader { read_master }
 import ./outcome { resolve }
 import ./project_copy { project_copy }
+import ./questions { describe_questions }
 
-// Resolves the bracketed choices in a master specification, and prints the project copy.
+// Resolves the bracketed choices in a master specification, and prints the project copy. The
+// questions that are still open are listed on standard error.
 data Options {
   master: cli.File,      // the master specification
   decisions: cli.File?,  // lines of NAME = ANSWER
+  questions: Bool,       // print the open questions in place of the copy
 }
 
 Options is cli.Cli { master as "MASTER", decisions as "DECISIONS" }
@@ -47,7 +50,9 @@ fn run(options: Options) {
   master = read_master(master_text) catch e { fail refusal(names.master, e) }
   decisions = read_decisions(master, decisions_text) catch e { fail refusal(names.decisions, e) }
   outcome = resolve(master, decisions) catch e { fail Failure.conflict(e.describe(master, names)) }
+  if options.questions { return print("{describe_questions(master, outcome)}\n") }
   print(project_copy(master, outcome))
+  io.print_error(describe_questions(master, outcome))
 }
 
 // Prints the message on standard error, with any control characters escaped, and returns the code.

@@ -16,7 +16,23 @@ fn refused(message: Str) -> CommandResult {
 
 test "the project copy is printed" with scenarios {
   with_files("\u{feff}Use [coat=a: epoxy][coat=b: zinc] at 20 °C.", "\u{feff}coat = b", () => {
-    expect run_command("master decisions") == CommandResult { stdout: "Use zinc at 20 °C.\n" }
+    expect run_command("master decisions")
+      == CommandResult { stdout: "Use zinc at 20 °C.\n", stderr: "No questions are open.\n" }
+  })
+}
+
+test "open questions are listed beside the copy, or in its place" with scenarios {
+  questions = """
+    Open questions, starting with those that control the most text:
+
+    1. color (line 1) controls 1 word
+       color = ____
+
+    """
+  with_files("Paint it [color: ____].", "", () => {
+    expect run_command("master")
+      == CommandResult { stdout: "Paint it [color: ____].\n", stderr: questions }
+    expect run_command("--questions master decisions") == CommandResult { stdout: questions }
   })
 }
 

@@ -1,0 +1,46 @@
+// Measures how much of the surviving text lies within a set of brackets.
+import ./master { BracketId, Content, Master }
+import ./outcome { Outcome }
+
+// Positions count the surviving words before a place.
+type Span { start: Int, end: Int }
+
+pub type Extents { spans: SideTable<BracketId, Span> }
+
+// Punctuation on its own isn't a word, and a blank is one word, whatever it's filled with.
+fn word_count(content: Content) -> Int {
+  match content {
+    :words(text) | :citation(text) => text.words()
+      .list()
+      .count(word => word.bytes.any(b => b.is_letter() or b.is_digit() or b >= 128))
+    :blank(_) => 1
+    :gap(_) | :opening(_) | :closing(_) | :entry(_) | :unprinted => 0
+  }
+}
+
+pub fn Extents.new(master: Master, outcome: Outcome) -> Extents {
+  var spans = SideTable<BracketId, Span>.filled(master.brackets, Span { start: 0, end: 0 })
+  var position = 0
+  for piece in master.pieces {
+    if not outcome.survives(piece.inside) { continue }
+    if piece.content is :opening(id) { spans[id].start = position }
+    if piece.content is :closing(id) { spans[id].end = position }
+    position += word_count(piece.content)
+  }
+
+  Extents { spans }
+}
+
+// A word that's inside several of the brackets counts once.
+pub fn Extents.words_within(self, brackets: [BracketId]) -> Int {
+  var total = 0, counted_to = 0
+  for id in brackets.sorted() {
+    span = @spans[id]
+    if span.end > counted_to {
+      total += span.end - max(span.start, counted_to)
+      counted_to = span.end
+    }
+  }
+
+  total
+}

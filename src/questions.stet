@@ -1,0 +1,118 @@
+// Lists the questions that are still open.
+import ./decisions { Decision }
+import ./explanation { decisions_in, steps_of }
+import ./extent { Extents }
+import ./master { Master, OptionId, QuestionId }
+import ./outcome { Outcome }
+
+// `words` is how much text the question controls. A blank has no offers.
+pub data OpenQuestion { id: QuestionId, words: Int, offers: List<Offer> }
+
+// An option that hasn't been ruled out, and what choosing it would do.
+pub data Offer { option: OptionId, prospect: Prospect }
+pub type Prospect = possible | conflicts(with_decisions: List<Decision>)
+
+// Questions that control as much as each other stay in the master's order.
+pub fn open_questions(master: Master, outcome: Outcome) -> List<OpenQuestion> {
+  extents = Extents.new(master, outcome)
+  blank_counts = count_empty_blanks(master, outcome)
+  var open = List<OpenQuestion>()
+  for id: QuestionId, question in master.questions {
+    if blank_counts.get(id) is some(words) {
+      open.push(OpenQuestion { id, words, offers: [] })
+    } else if question.options.any(option => is_undecided(master, outcome, option)) {
+      open.push(try_each_option(master, outcome, extents, id))
+    }
+  }
+
+  open.sorted_by(question => -question.words)
+}
+
+fn count_empty_blanks(master: Master, outcome: Outcome) -> Map<QuestionId, Int> {
+  var counts = Map<QuestionId, Int>()
+  for piece in master.pieces {
+    if piece.content is :blank(id)
+        and outcome.survives(piece.inside)
+        and not outcome.fillings.has(id) {
+      counts.increment(id)
+    }
+  }
+
+  counts
+}
+
+fn is_undecided(master: Master, outcome: Outcome, option: OptionId) -> Bool {
+  master.options[option].brackets.any(bracket => outcome.is_bracketed(master, bracket))
+}
+
+// A question controls the text of its own options, and of all that some answer to it would settle.
+fn try_each_option(
+  master: Master,
+  outcome: Outcome,
+  extents: Extents,
+  id: QuestionId,
+) -> OpenQuestion {
+  options = master.questions[id].options.filter(option => not outcome.is_ruled_out(option))
+  var settled = Set.of(options), offers = List<Offer>()
+  for option in options {
+    found = outcome.rulebook.follow(outcome.facts, [:chosen(option)])
+    facts = found.keys()
+    if facts.first_where(fact => fact is :problem(_)) is some(problem) {
+      derivation = outcome.rulebook.derivation(outcome.facts, found, problem)
+      decisions = decisions_in(steps_of(derivation, outcome.rulebook, outcome.choices))
+      offers.push(Offer {
+        option,
+        prospect: :conflicts(decisions.sorted_by(decision => decision.line)),
+      })
+
+      continue
+    }
+
+    offers.push(Offer { option, prospect: :possible })
+    for fact in facts {
+      if fact is :chosen(other) | :ruled_out(other) { settled.add(other) }
+    }
+  }
+
+  brackets = settled.keys().flat_map(option => master.options[option].brackets)
+  OpenQuestion {
+    id,
+    words: extents.words_within(brackets.filter(bracket => outcome.survives(bracket))),
+    offers,
+  }
+}
+
+// Each answer is written as it would be in the file of decisions.
+pub fn describe_questions(master: Master, outcome: Outcome) -> Text {
+  open = open_questions(master, outcome)
+  if open.is_empty() { return "No questions are open." }
+
+  notes = master.notes.filter(note => outcome.survives(note.inside)).group_by(note => note.question)
+  var report = "Open questions, starting with those that control the most text:"
+  for index, entry in open {
+    question = master.questions[entry.id]
+    amount = entry.words.with_noun("word", "words")
+    report.add("\n\n{index + 1}. {question.name} (line {question.line}) controls {amount}")
+    if notes.get(entry.id) is some(advice) {
+      for note in advice { report.add("\n   Note: {note.text}") }
+    }
+
+    if question.is_blank() { report.add("\n   {question.name} = ____") }
+    for offer in entry.offers {
+      remark = offer.remark(master, is_last_left: entry.offers.size == 1)
+      report.add("\n   {question.name} = {master.options[offer.option].name}{remark}")
+    }
+  }
+
+  report
+}
+
+fn Offer.remark(self, master: Master, is_last_left: Bool) -> Text {
+  match @prospect {
+    :possible => if is_last_left { "  (the only option left)" } else { "" }
+    :conflicts(decisions) if decisions.is_empty() => "  (would conflict with its own consequences)"
+    :conflicts(decisions) => {
+      "  (would conflict with {decisions.map(decision => decision.describe(master)).join(" and ")})"
+    }
+  }
+}
