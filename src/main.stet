@@ -1,4 +1,4 @@
-// specedit [--questions] MASTER [DECISIONS]
+// specedit [--questions | --consequences] MASTER [DECISIONS]
 import cli
 import io
 import system
@@ -16,7 +16,8 @@ data Options {
   master: cli.File,      // the master specification
   decisions: cli.File?,  // lines of NAME = ANSWER
   questions: Bool,       // print the open questions in place of the copy
-}
+  consequences: Bool,    // print the marks that took effect in place of the copy
+} where not (questions and consequences), "give --questions or --consequences, but not both"
 
 Options is cli.Cli { master as "MASTER", decisions as "DECISIONS" }
 
@@ -51,6 +52,7 @@ fn run(options: Options) {
   decisions = read_decisions(master, decisions_text) catch e { fail refusal(names.decisions, e) }
   outcome = resolve(master, decisions) catch e { fail Failure.conflict(e.describe(master, names)) }
   if options.questions { return print("{describe_questions(master, outcome)}\n") }
+  if options.consequences { return print(outcome.describe_consequences(master, names)) }
   print(project_copy(master, outcome))
   io.print_error(describe_questions(master, outcome))
 }

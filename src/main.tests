@@ -36,6 +36,15 @@ test "open questions are listed beside the copy, or in its place" with scenarios
   })
 }
 
+test "the consequences are listed in the order that they were followed" with scenarios {
+  master = "[blast: \{removes rinse}]\n[zinc: \{requires blast}]\n[rinse: \{requires zinc}]"
+  with_files(master, "zinc = yes", () => {
+    expect run_command("--consequences master decisions")
+      == CommandResult { stdout: "master:2: zinc requires blast\nmaster:1: blast removes rinse\n" }
+    expect run_command("--consequences --questions master").exit_code == 2
+  })
+}
+
 test "conflicting decisions give no copy" with scenarios {
   with_files("[zinc: Prime. \{requires blast}]\n[blast: Blast.]", "zinc = yes\nblast = no", () => {
     report = """

@@ -1,6 +1,7 @@
 // What follows from a master and its decisions.
 import ./conflicts { Conflicts, find_conflicts }
 import ./decisions { Decision }
+import ./explanation { FileNames, steps_of }
 import ./inference { Reason, Rulebook, index_rules }
 import ./master { BracketId, Master, OptionId, QuestionId }
 import ./rules { Cause, Fact, rules_of }
@@ -42,4 +43,10 @@ pub fn Outcome.survives(self, inside: BracketId?) -> Bool {
 // Whether a bracket is printed with its brackets on.
 pub fn Outcome.is_bracketed(self, master: Master, bracket: BracketId) -> Bool {
   @survives(bracket) and not @is_chosen(master.brackets[bracket].option)
+}
+
+// Lists the marks that settled an option, each after the one that set it off.
+pub fn Outcome.describe_consequences(self, master: Master, names: FileNames) -> Text {
+  marks = steps_of(@facts, @rulebook, @choices).filter(step => step is :mark(_))
+  marks.map(step => "{step.describe(master, names)}\n").join("")
 }
