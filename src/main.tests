@@ -78,3 +78,15 @@ test "a reader that goes away ends the tool with 141" with scenarios {
     expect process.wait_for_exit(1m) == 141
   })
 }
+
+const tower_master: [u8] = embed "../example/tower.master"
+const tower_decisions: [u8] = embed "../example/tower.decisions"
+const tower_copy: [u8] = embed "../example/tower.copy"
+
+test "the example gives its copy, and asks about the lead first" with scenarios {
+  with_files(tower_master.utf8_lossy(), tower_decisions.utf8_lossy(), () => {
+    run = run_command("master decisions")
+    expect run.exit_code == 0 and run.stdout == tower_copy.utf8_lossy()
+    expect run.stderr.contains("\n1. lead (line 26) controls 26 words\n")
+  })
+}

@@ -1,0 +1,3 @@
+# These two can't both stand.
+coating = zinc
+containment = no
