@@ -31,7 +31,7 @@ fn blanks_filled_twice(decisions: [Decision]) -> List<Conflict> {
     first = first_decisions.get_or_insert(decision.question, decision)
     if first.answer != decision.answer {
       steps: List<Step> = [:decision(first), :decision(decision)]
-      conflicts.push(Conflict { problem: :two_answers(decision.question), steps })
+      conflicts.push(Conflict { problem: :filled_twice(decision.question), steps })
     }
   }
 
@@ -58,7 +58,7 @@ fn without_echoes(conflicts: [Conflict]) -> List<Conflict> {
 
 fn headline(master: Master, problem: Problem) -> Text {
   match problem {
-    :two_answers(id) => "{master.questions[id].name} has two answers"
+    :filled_twice(id) => "{master.questions[id].name} has two answers"
     :chosen_but_ruled_out(id) => "{master.label(id)} is both chosen and ruled out"
     :chosen_but_cut_off(id) => "{master.label(id)} is chosen, but the text around it is removed"
     :no_option_left(id) => "every option of {master.questions[id].name} is removed"

@@ -31,9 +31,9 @@ test "a question can't be answered two ways, but an answer can be repeated" {
   master = [`[a=x: X][a=y: Y] [color: ____]`]
   expect report(master, "a = x; a = x; color = red; color = red") == "no conflict"
   expect report(master, "a = x; color = red; a = y; color = blue") == """
-    Conflict: a has two answers.
-      d:1: a = x
+    Conflict: a=y is both chosen and ruled out.
       d:3: a = y
+      d:1: a = x
 
     Conflict: color has two answers.
       d:2: color = red

@@ -31,13 +31,14 @@ pub fn Extents.new(master: Master, outcome: Outcome) -> Extents {
   Extents { spans }
 }
 
-// A word that's inside several of the brackets counts once.
+// A word that's inside several of the brackets counts once. In the order of their ids, a bracket
+// comes before all those inside it.
 pub fn Extents.words_within(self, brackets: [BracketId]) -> Int {
   var total = 0, counted_to = 0
   for id in brackets.sorted() {
     span = @spans[id]
-    if span.end > counted_to {
-      total += span.end - max(span.start, counted_to)
+    if span.start >= counted_to {
+      total += span.end - span.start
       counted_to = span.end
     }
   }

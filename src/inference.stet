@@ -35,15 +35,24 @@ pub fn Rulebook.follow(self, known: Map<F, Reason>, assumed: [F]) -> Map<F, Reas
     if not known.has(fact) { found[fact] = :assumed }
   }
 
-  var next = 0
+  // How many of each rule's first conditions hold, so that a long rule isn't read again each time.
+  var met_counts = Map<Size, Size>(), next = 0
   while next < found.size {
     fact = found.key_at(next)
     next += 1
     for at in @watchers.get(fact) else continue {
       rule = @rules[at]
       if known.has(rule.conclusion) or found.has(rule.conclusion) { continue }
-      if rule.conditions.all(condition => known.has(condition) or found.has(condition)) {
+      var met = met_counts.get(at) else 0
+      while rule.conditions.get(met) is some(condition)
+          and (known.has(condition) or found.has(condition)) {
+        met += 1
+      }
+
+      if met == rule.conditions.size {
         found[rule.conclusion] = :rule(at)
+      } else {
+        met_counts[at] = met
       }
     }
   }

@@ -17,7 +17,7 @@ pub type Fact =
 
 // The ways in which decisions can conflict.
 pub type Problem =
-  | two_answers(QuestionId)
+  | filled_twice(QuestionId)
   | chosen_but_ruled_out(OptionId)
   | chosen_but_cut_off(OptionId)
   | no_option_left(QuestionId)
@@ -49,12 +49,6 @@ fn question_rules(master: Master, id: QuestionId, question: Question) -> List<Ru
     rule(question.options.map(option => Fact.ruled_out(option)), :exhausted(id)),
     rule(with_text.map(option => Fact.cut_off(option)), :moot(id)),
   ]
-
-  for at, option in question.options {
-    for earlier in question.options[..at] {
-      rules.push(rule([:chosen(earlier), :chosen(option)], :problem(:two_answers(id))))
-    }
-  }
 
   // While some of a question is still in the copy, any of its options can be the answer, even one
   // whose own text has gone.

@@ -1,0 +1,44 @@
+#!/bin/sh
+# Runs the built program, $PROGRAM, on masters far larger than real ones. It runs in an empty folder.
+set -eu
+
+# 20,000 paragraphs, each with a choice that cites a document and requires another paragraph.
+awk 'BEGIN {
+  for (i = 0; i < 2000; i++) print "{document ASTM D" i ": Title}"
+  for (i = 0; i < 20000; i++) {
+    print "\n[q" i "=a: {cite ASTM D" i % 2000 "} {requires extra" i "}][q" i "=b: other]"
+    print "[extra" i ": more]"
+  }
+}' > master
+awk 'BEGIN { for (i = 0; i < 20000; i += 2) print "q" i " = b" }' > decisions
+"$PROGRAM" master decisions > out 2> err
+test "$(grep -c '  Title$' out)" = 1000
+test "$(grep -c ' controls ' err)" = 30000
+
+# A chain of 100,000 marks, followed to its end and then into a conflict.
+awk 'BEGIN {
+  for (i = 0; i < 100000; i++) print "[c" i ": {requires c" i + 1 "}]"
+  print "[c100000: end]"
+}' > master
+echo 'c0 = yes' > decisions
+test "$("$PROGRAM" master decisions 2> err)" = end
+echo 'c100000 = no' >> decisions
+code=0
+"$PROGRAM" master decisions > out 2> err || code=$?
+test "$code" = 1
+test ! -s out
+test "$(grep -c ' requires ' err)" = 100000
+
+# Brackets nested 100,000 deep.
+awk 'BEGIN {
+  for (i = 0; i < 100000; i++) print "[c" i ": word"
+  for (i = 0; i < 100000; i++) print "]"
+  print "end"
+}' > master
+echo 'c0 = no' > decisions
+test "$("$PROGRAM" master decisions 2> err)" = end
+
+# One question with 1,000 options.
+awk 'BEGIN { for (i = 0; i < 1000; i++) print "[color=c" i ": word]" }' > master
+"$PROGRAM" --questions master > out
+test "$(grep -c ' color = ' out)" = 1000
