@@ -15,6 +15,9 @@ pub type Rulebook<F: Key + Copy, C: Copy> {
   claim every at, rule in @rules {
     every condition in rule.conditions { @watchers.has(condition) and @watchers[condition].has(at) }
   }
+  claim every _, watching in @watchers {
+    every at in watching { at < @rules.size }
+  }
 
 pub fn index_rules<F: Key + Copy, C: Copy>(take rules: List<Rule<F, C>>) -> Rulebook<F, C> {
   claim identical(result.rules, old rules)
@@ -30,34 +33,168 @@ pub fn index_rules<F: Key + Copy, C: Copy>(take rules: List<Rule<F, C>>) -> Rule
 // Returns the facts that `assumed` adds to those that are already known, nearest first. A rule with
 // no conditions never applies.
 pub fn Rulebook.follow(self, known: Map<F, Reason>, assumed: [F]) -> Map<F, Reason> {
+  claim every fact in assumed { holds(known, result, fact) }
+
+  // No consequence is missed.
+  claim every rule in @rules {
+    if applies(rule, known, result) and any fact in rule.conditions { result.has(fact) } {
+      holds(known, result, rule.conclusion)
+    }
+  }
+
+  // None is made up.
+  claim is_supported(@rules, known, assumed, result)
+
+  // A circle of rules doesn't hold itself up: whatever obeys the rules has all of these facts.
+  claim every world: Set<F> {
+    if obeys(world, @rules, known, assumed) {
+      every fact, _ in result { world.has(fact) }
+    }
+  }
+
   var found = Map<F, Reason>()
-  for fact in assumed {
+  for done, fact in assumed {
+    invariant every earlier in assumed[..done] { holds(known, found, earlier) }
+    invariant every earlier, _ in found { assumed.has(earlier) }
+
     if not known.has(fact) { found[fact] = :assumed }
   }
 
   // How many of each rule's first conditions hold, so that a long rule isn't read again each time.
   var met_counts = Map<Size, Size>(), next = 0
   while next < found.size {
-    fact = found.key_at(next)
-    next += 1
-    for at in @watchers.get(fact) else continue {
-      rule = @rules[at]
-      if known.has(rule.conclusion) or found.has(rule.conclusion) { continue }
-      var met = met_counts.get(at) else 0
-      while rule.conditions.get(met) is some(condition)
-          and (known.has(condition) or found.has(condition)) {
-        met += 1
-      }
-
-      if met == rule.conditions.size {
-        found[rule.conclusion] = :rule(at)
-      } else {
-        met_counts[at] = met
+    invariant 0 <= next <= found.size
+    invariant every fact in assumed { holds(known, found, fact) }
+    invariant is_supported(@rules, known, assumed, found)
+    invariant every world: Set<F> {
+      if obeys(world, @rules, known, assumed) {
+        every fact, _ in found { world.has(fact) }
       }
     }
+
+    invariant are_met(@rules, met_counts, known, found)
+    invariant every rule in @rules { is_settled(rule, known, found, next) }
+
+    fact = copy found.key_at(next)
+    if @watchers.get(fact) is some(watching) {
+      for done, at in watching {
+        invariant next < found.size and found.key_at(next) == fact
+        invariant every start in assumed { holds(known, found, start) }
+        invariant is_supported(@rules, known, assumed, found)
+        invariant every world: Set<F> {
+          if obeys(world, @rules, known, assumed) {
+            every other, _ in found { world.has(other) }
+          }
+        }
+
+        invariant are_met(@rules, met_counts, known, found)
+        invariant every rule in @rules { is_settled(rule, known, found, next) }
+        invariant every i in 0..done {
+          0 <= watching[i] < @rules.size and is_settled(@rules[watching[i]], known, found, next + 1)
+        }
+
+        rule = @rules[at]
+        if known.has(rule.conclusion) or found.has(rule.conclusion) { continue }
+        met = count_met(rule.conditions, known, found, met_counts.get(at) else 0)
+        if met == rule.conditions.size {
+          found[rule.conclusion] = :rule(at)
+        } else {
+          met_counts[at] = met
+        }
+      }
+    }
+
+    next += 1
   }
 
   found
+}
+
+// Returns how many of the first conditions hold, given that `at_least` of them do.
+fn count_met<F: Key + Copy>(
+  conditions: [F],
+  known: Map<F, Reason>,
+  found: Map<F, Reason>,
+  at_least: Size,
+) -> Size {
+  proved require at_least <= conditions.size
+    and every i in 0..at_least { holds(known, found, conditions[i]) }
+  claim result <= conditions.size and every i in 0..result { holds(known, found, conditions[i]) }
+  claim result == conditions.size or not holds(known, found, conditions[result])
+
+  for at in at_least..conditions.size {
+    invariant every i in 0..at { holds(known, found, conditions[i]) }
+
+    if not known.has(conditions[at]) and not found.has(conditions[at]) { return at }
+  }
+
+  conditions.size
+}
+
+pub spec fn holds<F: Key + Copy>(known: Map<F, Reason>, found: Map<F, Reason>, fact: F) -> Bool {
+  known.has(fact) or found.has(fact)
+}
+
+pub spec fn applies<F: Key + Copy, C: Copy>(
+  rule: Rule<F, C>,
+  known: Map<F, Reason>,
+  found: Map<F, Reason>,
+) -> Bool {
+  every condition in rule.conditions { holds(known, found, condition) }
+}
+
+pub spec fn is_supported<F: Key + Copy, C: Copy>(
+  rules: [Rule<F, C>],
+  known: Map<F, Reason>,
+  assumed: [F],
+  found: Map<F, Reason>,
+) -> Bool {
+  every fact, _ in found {
+    assumed.has(fact)
+      or any rule in rules { rule.conclusion == fact and applies(rule, known, found) }
+  }
+}
+
+pub spec fn obeys<F: Key + Copy, C: Copy>(
+  world: Set<F>,
+  rules: [Rule<F, C>],
+  known: Map<F, Reason>,
+  assumed: [F],
+) -> Bool {
+  (every fact, _ in known { world.has(fact) })
+    and (every fact in assumed { world.has(fact) })
+    and every rule in rules {
+      if every condition in rule.conditions { world.has(condition) } { world.has(rule.conclusion) }
+    }
+}
+
+spec fn are_met<F: Key + Copy, C: Copy>(
+  rules: [Rule<F, C>],
+  met_counts: Map<Size, Size>,
+  known: Map<F, Reason>,
+  found: Map<F, Reason>,
+) -> Bool {
+  every at, met in met_counts {
+    at < rules.size
+      and met <= rules[at].conditions.size
+      and every i in 0..met { holds(known, found, rules[at].conditions[i]) }
+  }
+}
+
+spec fn is_followed<F: Key + Copy>(found: Map<F, Reason>, count: Int, fact: F) -> Bool {
+  found.position(fact) is some(at) and at < count
+}
+
+// Whether a rule has been applied, if following the first `count` facts should have applied it.
+spec fn is_settled<F: Key + Copy, C: Copy>(
+  rule: Rule<F, C>,
+  known: Map<F, Reason>,
+  found: Map<F, Reason>,
+  count: Int,
+) -> Bool {
+  holds(known, found, rule.conclusion)
+    or (every fact in rule.conditions { not is_followed(found, count, fact) })
+    or any fact in rule.conditions { not known.has(fact) and not is_followed(found, count, fact) }
 }
 
 // Returns the facts that `goal` rests on, each after its own conditions, and ending with `goal`.
