@@ -14,6 +14,12 @@ pub fn find_conflicts(
   facts: Map<Fact, Reason>,
   choices: Map<OptionId, Decision>,
 ) -> List<Conflict> {
+  claim if result.is_empty() {
+    every fact, _ in facts { fact is not :problem(_) }
+  }
+
+  claim if decisions.is_empty() and facts.is_empty() { result.is_empty() }
+
   var conflicts = blanks_filled_twice(decisions)
   for fact, _ in facts {
     :problem(problem) = fact else continue
@@ -45,6 +51,8 @@ fn Conflict.decision_lines(self) -> List<Int> {
 // One conflict sets off others further on. A conflict is left out if it involves all the decisions
 // of another, and the rest are put in the order of the file of decisions.
 fn without_echoes(conflicts: [Conflict]) -> List<Conflict> {
+  claim result.is_empty() == conflicts.is_empty()
+
   var reported = List<(List<Int>, Conflict)>()
   with_lines = conflicts.map(conflict => (conflict.decision_lines(), conflict))
   for (lines, conflict) in with_lines.sorted_by(((lines, _)) => lines.size) {

@@ -35,6 +35,8 @@ pub fn index_rules<F: Key + Copy, C: Copy>(take rules: List<Rule<F, C>>) -> Rule
 pub fn Rulebook.follow(self, known: Map<F, Reason>, assumed: [F]) -> Map<F, Reason> {
   claim every fact in assumed { holds(known, result, fact) }
 
+  claim if assumed.is_empty() { result.is_empty() }
+
   // No consequence is missed.
   claim every rule in @rules {
     if applies(rule, known, result) and any fact in rule.conditions { result.has(fact) } {

@@ -4,6 +4,10 @@ import ./decisions { Decision }
 import ./explanation { FileNames, steps_of }
 import ./inference { Reason, Rulebook, index_rules }
 import ./master { BracketId, Master, OptionId, QuestionId }
+import ./meaning {
+  chooses_as_told, closure_has_its_meaning, is_decided, keeps_as_told, removes_as_told,
+  rules_out_as_told,
+}
 import ./rules { Cause, Fact, rules_of }
 
 pub type Outcome {
@@ -16,8 +20,26 @@ pub type Outcome {
 
 // Fails if the decisions conflict.
 pub fn resolve(master: Master, decisions: [Decision]) -> Outcome {
+  claim if succeeds { chooses_as_told(master, decisions, result.facts) }
+  claim if succeeds { rules_out_as_told(master, result.facts) }
+  claim if succeeds {
+    keeps_as_told(master, result.facts) and removes_as_told(master, result.facts)
+  }
+
+  // No outcome both chooses an option and rules it out, so no question gets two answers.
+  claim if succeeds {
+    every id: OptionId, _ in master.options {
+      not (result.is_chosen(id) and result.is_ruled_out(id))
+    }
+  }
+
+  // With no decisions, nothing is settled and nothing conflicts.
+  claim if decisions.is_empty() { succeeds and result.facts.is_empty() }
+
   var choices = Map<OptionId, Decision>(), fillings = Map<QuestionId, Decision>()
-  for decision in decisions {
+  for at, decision in decisions {
+    invariant every id: OptionId { choices.has(id) == is_decided(decisions[..at], id) }
+
     match decision.answer {
       :option(id) => _ = choices.get_or_insert(id, decision)
       :text(_) => _ = fillings.get_or_insert(decision.question, decision)
@@ -25,7 +47,9 @@ pub fn resolve(master: Master, decisions: [Decision]) -> Outcome {
   }
 
   rulebook = index_rules(rules_of(master))
-  facts = rulebook.follow(Map(), choices.keys().map(id => Fact.chosen(id)))
+  assumed = choices.keys().map(id => Fact.chosen(id))
+  facts = rulebook.follow(Map(), assumed)
+  proof closure_has_its_meaning(master, decisions, rulebook.rules, assumed, facts)
   conflicts = find_conflicts(decisions, rulebook, facts, choices)
   if not conflicts.is_empty() { fail Conflicts { conflicts } }
   Outcome { rulebook, facts, choices, fillings }

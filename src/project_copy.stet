@@ -21,8 +21,23 @@ fn wording(master: Master, outcome: Outcome, surviving: [Content]) -> Text {
 
 // A document is cited by a citation in the surviving text, or by being `named` in its wording.
 fn without_uncited_entries(surviving: [Content], named: Set<Text>) -> List<Content> {
+  claim result.size == surviving.size
+  claim every at, content in surviving {
+    if content is :entry(designation) {
+      is_cited = named.has(designation) or surviving.has(:citation(designation))
+      result[at] == if is_cited { content } else { Content.unprinted }
+    } else {
+      result[at] == content
+    }
+  }
+
   var cited = copy named
-  for content in surviving {
+  for at, content in surviving {
+    invariant every designation: Text {
+      cited.has(designation)
+        == (named.has(designation) or surviving[..at].has(:citation(designation)))
+    }
+
     if content is :citation(designation) { cited.add(designation) }
   }
 
@@ -36,6 +51,16 @@ fn without_uncited_entries(surviving: [Content], named: Set<Text>) -> List<Conte
 }
 
 fn tokens_for(master: Master, outcome: Outcome, content: Content) -> List<Token> {
+  // An undecided option and an empty blank stay visible.
+  claim if content is :opening(id) and master.brackets.get(Int(id)) is some(bracket) {
+    is_settled = outcome.facts.has(:removed(id)) or outcome.facts.has(:chosen(bracket.option))
+    result.size == 1 and (result[0] is :opening(_)) == not is_settled
+  }
+
+  claim if content is :blank(id) and not outcome.fillings.has(id) {
+    result.first() is some(:opening(_))
+  }
+
   match content {
     :words(words) | :citation(words) => [:words(words)]
     :entry(designation) => [:words("{designation}  {master.documents[designation].title}")]

@@ -14,6 +14,8 @@ pub type Prospect = possible | conflicts(with_decisions: List<Decision>)
 
 // Questions that control as much as each other stay in the master's order.
 pub fn open_questions(master: Master, outcome: Outcome) -> List<OpenQuestion> {
+  claim every at in 1..result.size { result[at - 1].words >= result[at].words }
+
   extents = Extents.new(master, outcome)
   blank_counts = count_empty_blanks(master, outcome)
   var open = List<OpenQuestion>()

@@ -1,7 +1,10 @@
 // Turns a master into the rules that carry a decision to its consequences. They all run forward,
 // from what has been chosen, so no rule chooses an option because the others are gone.
+part proofs/rules
+
 import ./inference
 import ./master { Bracket, BracketId, Mark, Master, OptionId, Question, QuestionId }
+import ./meaning { are_rivals }
 
 // An option that's neither chosen nor ruled out is undecided. A bracket that's neither kept nor
 // removed waits on its own option, or on one around it.
@@ -32,18 +35,52 @@ fn rule(take conditions: List<Fact>, conclusion: Fact, take cause: Cause = :obvi
 }
 
 pub fn rules_of(master: Master) -> List<Rule> {
+  claim are_faithful(master, result)
+  claim every id: OptionId, _ in master.options { covers_option(master, result, id) }
+  claim every id: BracketId, bracket in master.brackets { covers_bracket(result, id, bracket) }
+  claim every mark in master.marks { covers_mark(result, mark) }
+
   var rules = List<Rule>()
   for id: QuestionId, question in master.questions {
+    invariant are_faithful(master, rules)
+
     if not question.is_blank() { rules.append(question_rules(master, id, question)) }
   }
 
-  for id: OptionId, _ in master.options { rules.append(option_rules(master, id)) }
-  for id: BracketId, _ in master.brackets { rules.append(bracket_rules(master, id)) }
-  rules.append(master.marks.flat_map(mark_rules))
+  for id: OptionId, _ in master.options {
+    invariant are_faithful(master, rules)
+    invariant every done: OptionId, _ in master.options {
+      if Int(done) < id { covers_option(master, rules, done) }
+    }
+
+    rules.append(option_rules(master, id))
+  }
+
+  for id: BracketId, _ in master.brackets {
+    invariant are_faithful(master, rules)
+    invariant every option: OptionId, _ in master.options { covers_option(master, rules, option) }
+    invariant every done: BracketId, bracket in master.brackets {
+      if Int(done) < id { covers_bracket(rules, done, bracket) }
+    }
+
+    rules.append(bracket_rules(master, id))
+  }
+
+  for at, mark in master.marks {
+    invariant are_faithful(master, rules)
+    invariant every option: OptionId, _ in master.options { covers_option(master, rules, option) }
+    invariant every id: BracketId, bracket in master.brackets { covers_bracket(rules, id, bracket) }
+    invariant every done in master.marks[..at] { covers_mark(rules, done) }
+
+    rules.append(mark_rules(mark))
+  }
+
   rules
 }
 
 fn question_rules(master: Master, id: QuestionId, question: Question) -> List<Rule> {
+  claim are_faithful(master, result)
+
   with_text = question.options.filter(option => not master.options[option].brackets.is_empty())
   var rules: List<Rule> = [
     rule(question.options.map(option => Fact.ruled_out(option)), :exhausted(id)),
@@ -60,6 +97,8 @@ fn question_rules(master: Master, id: QuestionId, question: Question) -> List<Ru
 }
 
 fn option_rules(master: Master, id: OptionId) -> List<Rule> {
+  claim are_faithful(master, result) and covers_option(master, result, id)
+
   option = master.options[id]
   rivals = master.questions[option.question].options.filter(other => other != id)
   var rules = rivals.map(rival => rule([:chosen(id)], :ruled_out(rival)))
@@ -78,6 +117,8 @@ fn option_rules(master: Master, id: OptionId) -> List<Rule> {
 // A bracket follows its option, and the bracket around it. If it stands in kept text, its question
 // needs an answer.
 fn bracket_rules(master: Master, id: BracketId) -> List<Rule> {
+  claim are_faithful(master, result) and covers_bracket(result, id, master.brackets[id])
+
   option = master.brackets[id].option
   question = master.options[option].question
   parent = master.brackets[id].parent else return [
@@ -99,6 +140,8 @@ fn bracket_rules(master: Master, id: BracketId) -> List<Rule> {
 }
 
 fn mark_rules(mark: Mark) -> List<Rule> {
+  claim covers_mark(result, mark)
+
   Mark { effect, target, inside, .. } = mark
   match effect {
     :requires => [

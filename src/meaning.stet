@@ -1,0 +1,65 @@
+// What a master and its decisions mean, in terms that owe nothing to how it's worked out. Only
+// claims use these.
+part proofs/meaning
+
+import ./decisions { Decision }
+import ./inference { Reason, applies, is_supported }
+import ./master { BracketId, Effect, Master, OptionId }
+import ./rules { Fact, Rule, are_faithful, covers_bracket, covers_mark, covers_option }
+
+// An option is chosen exactly when a decision or a mark in kept text says so.
+pub spec fn chooses_as_told(
+  master: Master,
+  decisions: [Decision],
+  facts: Map<Fact, Reason>,
+) -> Bool {
+  every id: OptionId {
+    facts.has(:chosen(id)) == (is_decided(decisions, id) or is_marked(master, facts, :requires, id))
+  }
+}
+
+// It's ruled out exactly when a rival is chosen or a mark in kept text removes it.
+pub spec fn rules_out_as_told(master: Master, facts: Map<Fact, Reason>) -> Bool {
+  every id: OptionId {
+    facts.has(:ruled_out(id))
+      == (has_chosen_rival(master, facts, id) or is_marked(master, facts, :removes, id))
+  }
+}
+
+// A bracket is kept exactly when its option is chosen and any bracket around it is kept.
+pub spec fn keeps_as_told(master: Master, facts: Map<Fact, Reason>) -> Bool {
+  every id: BracketId, bracket in master.brackets {
+    is_in_kept_text = if bracket.parent is some(parent) { facts.has(:kept(parent)) } else { true }
+    facts.has(:kept(id)) == (facts.has(:chosen(bracket.option)) and is_in_kept_text)
+  }
+}
+
+// It's removed exactly when its option is ruled out or the bracket around it is removed.
+pub spec fn removes_as_told(master: Master, facts: Map<Fact, Reason>) -> Bool {
+  every id: BracketId, bracket in master.brackets {
+    is_in_removed_text = bracket.parent is some(parent) and facts.has(:removed(parent))
+    facts.has(:removed(id)) == (facts.has(:ruled_out(bracket.option)) or is_in_removed_text)
+  }
+}
+
+pub spec fn is_decided(decisions: [Decision], id: OptionId) -> Bool {
+  any decision in decisions { decision.answer == :option(id) }
+}
+
+spec fn is_marked(master: Master, facts: Map<Fact, Reason>, effect: Effect, id: OptionId) -> Bool {
+  any mark in master.marks {
+    mark.effect == effect and mark.target == id and facts.has(:kept(mark.inside))
+  }
+}
+
+spec fn has_chosen_rival(master: Master, facts: Map<Fact, Reason>, id: OptionId) -> Bool {
+  any rival: OptionId { are_rivals(master, rival, id) and facts.has(:chosen(rival)) }
+}
+
+// Whether choosing `chosen` rules out `other`.
+pub spec fn are_rivals(master: Master, chosen: OptionId, other: OptionId) -> Bool {
+  chosen != other
+    and master.options.get(Int(chosen)) is some(option)
+    and master.questions.get(Int(option.question)) is some(question)
+    and question.options.has(other)
+}
