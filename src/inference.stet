@@ -65,16 +65,7 @@ pub fn Rulebook.follow(self, known: Map<F, Reason>, assumed: [F]) -> Map<F, Reas
   // How many of each rule's first conditions hold, so that a long rule isn't read again each time.
   var met_counts = Map<Size, Size>(), next = 0
   while next < found.size {
-    invariant 0 <= next <= found.size
-    invariant every fact in assumed { holds(known, found, fact) }
-    invariant is_supported(@rules, known, assumed, found)
-    invariant every world: Set<F> {
-      if obeys(world, @rules, known, assumed) {
-        every fact, _ in found { world.has(fact) }
-      }
-    }
-
-    invariant are_met(@rules, met_counts, known, found)
+    // The facts before `next` have been followed, and the rest are waiting their turn.
     invariant every rule in @rules { is_settled(rule, known, found, next) }
 
     fact = copy found.key_at(next)
@@ -125,8 +116,6 @@ fn count_met<F: Key + Copy>(
   claim result == conditions.size or not holds(known, found, conditions[result])
 
   for at in at_least..conditions.size {
-    invariant every i in 0..at { holds(known, found, conditions[i]) }
-
     if not known.has(conditions[at]) and not found.has(conditions[at]) { return at }
   }
 

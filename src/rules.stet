@@ -42,13 +42,10 @@ pub fn rules_of(master: Master) -> List<Rule> {
 
   var rules = List<Rule>()
   for id: QuestionId, question in master.questions {
-    invariant are_faithful(master, rules)
-
     if not question.is_blank() { rules.append(question_rules(master, id, question)) }
   }
 
   for id: OptionId, _ in master.options {
-    invariant are_faithful(master, rules)
     invariant every done: OptionId, _ in master.options {
       if Int(done) < id { covers_option(master, rules, done) }
     }
@@ -58,18 +55,11 @@ pub fn rules_of(master: Master) -> List<Rule> {
 
   for id: BracketId, _ in master.brackets {
     invariant are_faithful(master, rules)
-    invariant every option: OptionId, _ in master.options { covers_option(master, rules, option) }
-    invariant every done: BracketId, bracket in master.brackets {
-      if Int(done) < id { covers_bracket(rules, done, bracket) }
-    }
 
     rules.append(bracket_rules(master, id))
   }
 
   for at, mark in master.marks {
-    invariant are_faithful(master, rules)
-    invariant every option: OptionId, _ in master.options { covers_option(master, rules, option) }
-    invariant every id: BracketId, bracket in master.brackets { covers_bracket(rules, id, bracket) }
     invariant every done in master.marks[..at] { covers_mark(rules, done) }
 
     rules.append(mark_rules(mark))

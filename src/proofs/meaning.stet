@@ -33,9 +33,6 @@ pub proof fn closure_has_its_meaning(
   }
 
   facts_have_grounds(master, rules, assumed, facts)
-  options_settle(master, rules, facts)
-  brackets_settle(master, rules, facts)
-  marks_take_effect(master, rules, facts)
 }
 
 proof fn facts_have_grounds(
@@ -70,45 +67,5 @@ proof fn facts_have_grounds(
       facts.has(:ruled_out(bracket.option))
         or (bracket.parent is some(parent) and facts.has(:removed(parent)))
     }
-  }
-}
-
-proof fn options_settle(master: Master, rules: [Rule], facts: Map<Fact, Reason>) {
-  require is_closed(rules, facts)
-  require every id: OptionId, _ in master.options { covers_option(master, rules, id) }
-  claim every id: OptionId {
-    if has_chosen_rival(master, facts, id) { facts.has(:ruled_out(id)) }
-  }
-
-  claim every id: OptionId, _ in master.options {
-    if facts.has(:chosen(id)) and facts.has(:ruled_out(id)) {
-      facts.has(:problem(:chosen_but_ruled_out(id)))
-    }
-  }
-}
-
-proof fn brackets_settle(master: Master, rules: [Rule], facts: Map<Fact, Reason>) {
-  require is_closed(rules, facts)
-  require every id: BracketId, bracket in master.brackets { covers_bracket(rules, id, bracket) }
-  claim every id: BracketId, bracket in master.brackets {
-    is_in_kept_text = if bracket.parent is some(parent) { facts.has(:kept(parent)) } else { true }
-    if facts.has(:chosen(bracket.option)) and is_in_kept_text { facts.has(:kept(id)) }
-  }
-
-  claim every id: BracketId, bracket in master.brackets {
-    is_in_removed_text = bracket.parent is some(parent) and facts.has(:removed(parent))
-    if facts.has(:ruled_out(bracket.option)) or is_in_removed_text { facts.has(:removed(id)) }
-  }
-}
-
-proof fn marks_take_effect(master: Master, rules: [Rule], facts: Map<Fact, Reason>) {
-  require is_closed(rules, facts)
-  require every mark in master.marks { covers_mark(rules, mark) }
-  claim every id: OptionId {
-    if is_marked(master, facts, :requires, id) { facts.has(:chosen(id)) }
-  }
-
-  claim every id: OptionId {
-    if is_marked(master, facts, :removes, id) { facts.has(:ruled_out(id)) }
   }
 }

@@ -24,7 +24,7 @@ pub spec fn is_faithful(master: Master, conditions: [Fact], conclusion: Fact) ->
   }
 }
 
-// Whether some rule has just these conditions, which may be the same one twice.
+// Whether some rule has just these conditions. For a rule that has one, they're the same.
 pub spec fn has_rule(rules: [Rule], first: Fact, last: Fact, conclusion: Fact) -> Bool {
   any rule in rules {
     rule.conclusion == conclusion
