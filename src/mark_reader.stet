@@ -24,14 +24,19 @@ fn Reader.read_braces(edit self, line: Int) {
   }
 }
 
-// Reads to the closing brace, and returns the text as one line. Braces inside it have to pair up.
-fn Reader.read_body(edit self, line: Int) -> Text {
+// Reads to the closing brace, and returns the text as one line. A note may talk about marks,
+// so it can have braces that pair up.
+fn Reader.read_body(edit self, line: Int, is_note: Bool = false) -> Text {
   var body = "", depth = 1
   loop {
     body.add(@input.eat_until_one_of(braces_or_backslash))
     if @input.eat(`\`) {
       body.add(@read_after_backslash())
     } else if @input.eat("\{") {
+      if not is_note {
+        fail Mistake { line, message: "only a note can have braces inside it" }
+      }
+
       depth += 1
       body.push('{')
     } else if @input.eat("}") {
@@ -50,7 +55,7 @@ fn Reader.read_note(edit self, line: Int) {
     fail Mistake { line, message: `a note begins with {note: or {note name:` }
   }
 
-  text = @read_body(line)
+  text = @read_body(line, is_note: true)
   if not question.is_empty() {
     @notes.push(UnlinkedNote { question, text, inside: @inside, line })
   }

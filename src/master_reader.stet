@@ -108,7 +108,7 @@ fn Reader.read_opening(edit self, line: Int) {
   }
 
   @input.skip_while(spaces)
-  is_blank = @eat_blank()
+  is_blank = @eat_blank(line)
   if is_blank and option_name is some(option) {
     fail Mistake {
       line,
@@ -127,12 +127,15 @@ fn Reader.read_opening(edit self, line: Int) {
   @inside = bracket
 }
 
-// Consumes the underscores and the closing bracket of a blank, if they come next.
-fn Reader.eat_blank(edit self) -> Bool {
-  var ahead = copy @input
-  ahead.skip_while(white_space)
-  if ahead.eat_while("_").is_empty() or not ahead.eat_token("]") { return false }
-  @input = ahead
+// Consumes the underscores and the closing bracket of a blank, if they come next. "[mils: ____
+// mils]" is refused, since as optional text it would leave a blank that nobody was asked to fill.
+fn Reader.eat_blank(edit self, line: Int) -> Bool {
+  if not @input.rest.trim_start().starts_with("__") { return false }
+  _ = @input.eat_word("_")
+  if not @input.eat_token("]") {
+    fail Mistake { line, message: "a blank holds only underscores, as in [name: ____]" }
+  }
+
   true
 }
 

@@ -17,10 +17,9 @@ fn mistake_in(text: Str) -> Text {
 
 test "brackets with the same name are one question" {
   expect outline(
-    "[coat=epoxy: a][coat = zinc: b] [color: ____] [coat=epoxy: c [logo: d]] [color:_]"
+    "[coat=epoxy: a][coat = zinc: b] [color: ____] [coat=epoxy: c [logo: d]] [color:__]"
   ) == "coat epoxy*2 zinc*1, color, logo yes*1 no*0"
   expect outline("[lead=no: a] [lead: b] [lead=yes: c]") == "lead yes*2 no*1"
-  expect outline("[signed: ____ date]") == "signed yes*1 no*0"
 }
 
 test "a bracket knows what it stands inside" {
@@ -44,6 +43,8 @@ test "a bracket needs a name" {
     .starts_with("1: a bracket begins with [name: or [name=option:")
   expect mistake_in("[x=y: ____]") == "1: a blank needs its own name, as in [x=y: [other: ____]]"
 }
+
+expect mistake_in("[mils: ____ mils]") == "1: a blank holds only underscores, as in [name: ____]"
 
 test "a name has one meaning" {
   expect mistake_in("[x: ____]\n[x: a]") == "2: x is already a blank, on line 1"
@@ -80,6 +81,7 @@ test "braces that aren't a mark or a note are refused" {
   expect mistake_in(`[a: {needs a}]`).starts_with("1: expected requires, removes")
   expect mistake_in(`{note Ask the owner.}`) == `1: a note begins with {note: or {note name:`
   expect mistake_in(`{note: a {b}`) == `1: this { is never closed`
+  expect mistake_in(`{document A: One {note: Old.}}`) == "1: only a note can have braces inside it"
   expect mistake_in("a }") == "1: this } closes no mark or note"
 }
 
