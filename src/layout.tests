@@ -54,3 +54,22 @@ test "an undecided option keeps its brackets" {
   expect lay_out_sketch("a <b |> c <>") == "a [x: b] c [x:]\n"
   expect lay_out_sketch("<\nb\n|\n>") == "[x:\nb\n]\n"
 }
+
+table Stroke  | sketch: Str {
+  word        | "a"
+  stop        | "."
+  parenthesis | "("
+  space       | " "
+  line_break  | "\n"
+  cut         | "|"
+}
+
+test "nothing but white space is changed, and words that were apart stay apart" (
+  strokes: List<Stroke>,
+) {
+  sketch = strokes.map(stroke => stroke.sketch).join("")
+  uncut = sketch.replace("|", "")
+  text = lay_out_sketch(sketch)
+  expect text.words().list().join("") == uncut.words().list().join("")
+  expect text.count("aa") == uncut.count("aa")
+}
