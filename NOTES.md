@@ -6,8 +6,8 @@
 - **Do consequences run backward?** No. If lead abatement requires containment, `containment = no`
   doesn't remove the lead abatement. It stays open, and the list of questions says that yes would
   conflict. Otherwise work could leave the contract without anybody having been asked about it.
-- **Is it a conflict to choose text that something else has removed?** Yes, so that a decision is
-  never dropped unseen. The cost is that such a line has to be taken out of the decisions.
+- **Is it a conflict to choose text that something else has removed?** Yes, so that it isn't
+  dropped unseen. The cost is that such a line has to be taken out of the decisions.
 - **What format is a master in?** SPEC.md names none, so README.md gives one in plain text. Every
   bracket needs a name there, so a publisher's master has to be marked up first.
 
@@ -23,4 +23,19 @@
 
 ## Other rules
 - The editor's notes never appear in the copy.
-- Paragraphs aren't renumbered and lines aren't refilled.
+- Paragraphs aren't renumbered and lines aren't refilled. The white space around a removal closes
+  up, and the spaces after a bracket's colon aren't part of its text.
+- Choosing or requiring an inner bracket doesn't choose the one around it. Its marks wait for that.
+- A decision only conflicts with the removal of its text if every bracket of its question stands in
+  removed text. A `requires` mark conflicts once every bracket of its own option does.
+- Filling a blank in removed text is allowed, and so is choosing an option that has no text.
+- The same decision can be given twice. An answer for a blank is printed as written, with no markup.
+- A conflict is shown by one of its chains of marks, and is left out if it involves all the
+  decisions of another. So mending one may uncover another.
+- An answer that would conflict adds nothing to the text that its question controls. A blank counts
+  as one word, and questions that tie stay in the master's order.
+- Undecided text cites its documents. Notes, the labels of brackets and the titles of entries don't.
+- A bare name has to match an entry's designation as whole words, in the same case, and the longest
+  match wins. A document with no entry can't be listed, and only `{cite}` reports that.
+- Underscores outside a blank's brackets are plain text, as for a signature.
+- Only the first mistake in the input is reported.
