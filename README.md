@@ -60,10 +60,9 @@ Proved, from the master and the decisions as they've been read:
 - A bracket is removed exactly when its option is ruled out or the bracket around it is removed.
 - The search for consequences misses none, and a circle of marks can't set itself off.
 - Decisions that both choose an option and rule it out are refused.
-- An undecided option or an empty blank in surviving text is handed to the layout with its opening
-  bracket.
-- An entry stays in the references exactly when its document has a surviving `{cite}` or was found
-  by name. Finding names is only tested.
+- Given the surviving text, each undecided option and empty blank in it gets its opening bracket,
+  and an entry stays in the references exactly when its document has a `{cite}` there or was found
+  by name. Picking out that text, and finding the names, are only tested.
 - The questions are in order of their counts of words. Counting them is only tested.
 
 The rest is only tested: reading the files, the layout, the other kinds of conflict, that sound
