@@ -2,87 +2,24 @@
 // model is written from the rules in README.md and NOTES.md, and calls none of the program's code.
 import random
 import ./conflicts { Conflicts }
-import ./explanation { decisions_in }
-import ./helpers { resolved }
-import ./project_copy { project_copy }
-import ./questions { open_questions }
-
-table Pick | question: Str | answer: Str {
-  a_yes    | "a"           | "yes"
-  a_no     | "a"           | "no"
-  b_yes    | "b"           | "yes"
-  b_no     | "b"           | "no"
-  c_yes    | "c"           | "yes"
-  c_no     | "c"           | "no"
-  d_x      | "d"           | "x"
-  d_y      | "d"           | "y"
-  e_x      | "e"           | "x"
-  e_y      | "e"           | "y"
-  e_z      | "e"           | "z"
+import ./decisions { read_decisions }
+import ./drawing {
+  Blank, Item, Line, Pick, decisions_text, documents, draw_decisions, draw_master, master_text,
 }
+import ./explanation { decisions_in }
+import ./master { Master }
+import ./master_reader { read_master }
+import ./outcome { resolve }
+import ./project_copy { project_copy }
+import ./questions { describe_questions }
 
 fn picks_of(question: Str) -> List<Pick> { Pick.all.filter(pick => pick.question == question) }
 
-fn Pick.label(self) -> Text {
-  if @answer == "yes" { @question } else { "{@question}={@answer}" }
-}
+type Model { items: List<Item>, decisions: List<Line>, chosen: List<Pick> }
 
-type Kind = word(Text) | opening(Pick) | closing(Pick) | requires(Pick) | removes(Pick)
-
-// Each item is on a line of its own. `path` has the options of all the brackets around it.
-type Item { kind: Kind, path: List<Pick> }
-
-const documents: List<Text> = ["D1", "D2", "D3"]
-
-fn draw_master(edit rng: random.Rng) -> List<Item> {
-  var items = List<Item>(), path = List<Pick>()
-  for at in 0..rng.below(50) {
-    pick = Pick.all[rng.below(Pick.all.size)]
-    roll = rng.below(20)
-    if roll < 6 {
-      items.push(Item { kind: :opening(pick), path })
-      path.push(pick)
-    } else if roll < 12 and path.pop() is some(last) {
-      items.push(Item { kind: :closing(last), path })
-    } else if roll < 17 and not path.is_empty() {
-      items.push(Item { kind: if roll < 15 { :requires(pick) } else { :removes(pick) }, path })
-    } else {
-      items.push(Item {
-        kind: :word(if roll == 19 { documents[rng.below(3)] } else { "w{at}" }),
-        path,
-      })
-    }
-  }
-
-  while path.pop() is some(last) { items.push(Item { kind: :closing(last), path }) }
-
-  // An option has to have a bracket before anything can name it.
-  for pick in Pick.all {
-    if pick.answer == "no" or items.any(item => item.kind == :opening(pick)) { continue }
-    items.push(Item { kind: :opening(pick), path: [] })
-    items.push(Item { kind: :word("w_{pick.name}"), path: [pick] })
-    items.push(Item { kind: :closing(pick), path: [] })
-  }
-
-  items
-}
-
-fn master_text(items: [Item]) -> Text {
-  lines = items.map(item => match item.kind {
-    :word(word) => if word == "D1" { "\{cite D1}" } else { word }
-    :opening(pick) => "[{pick.label()}:"
-    :closing(_) => "]"
-    :requires(pick) => "\{requires {pick.label()}}"
-    :removes(pick) => "\{removes {pick.label()}}"
-  })
-
-  (lines + documents.map(name => "\{document {name}: title}")).join("\n")
-}
-
-type Model { items: List<Item>, chosen: List<Pick> }
-
-fn Model.new(items: [Item], decisions: [Pick]) -> Model {
-  var model = Model { items, chosen: decisions }
+fn Model.new(items: [Item], decisions: [Line]) -> Model {
+  chosen = decisions.filter_map(line => if line is :pick(pick) { pick } else { none })
+  var model = Model { items, decisions, chosen }
   for _ in Pick.all {
     for item in items {
       if item.kind is :requires(pick) and model.is_kept(item) { model.chosen.push_unique(pick) }
@@ -105,8 +42,17 @@ fn Model.openings(self, picks: [Pick]) -> List<Item> {
   @items.filter(item => item.kind is :opening(pick) and picks.has(pick))
 }
 
+fn Model.answers(self, blank: Blank) -> List<Text> {
+  var answers = List<Text>()
+  for line in @decisions {
+    if line is :fill(filled, answer) and filled == blank { answers.push_unique(answer) }
+  }
+
+  answers
+}
+
 fn Model.has_conflict(self) -> Bool {
-  Pick.all.any(pick => {
+  Blank.all.any(blank => @answers(blank).size > 1) or Pick.all.any(pick => {
     own = @openings([pick])
     rivals = picks_of(pick.question)
     is_required = @items.any(item => item.kind == :requires(pick) and @is_kept(item))
@@ -117,52 +63,148 @@ fn Model.has_conflict(self) -> Bool {
   })
 }
 
-// The copy, without its white space.
-fn Model.copy_text(self) -> Text {
-  body = @items.filter(item => @survives(item)).map(item => match item.kind {
-    :word(word) => word
-    :opening(pick) if @is_open(pick) => "[{pick.label()}:"
-    :closing(pick) if @is_open(pick) => "]"
-    else => ""
-  })
+// How a gap of each width is spelled when two copies are compared.
+const plain_gaps: List<Text> = ["", " ", "\n", "\n\n"]
 
-  (body + documents.filter(name => body.has(name)).map(name => "{name}title")).join("")
+// The surviving text, with the entries of the `listed` documents. Of the gaps between two things
+// that are printed, the widest is left.
+fn Model.text(self, listed: [Text]) -> Text {
+  var text = "", width = 0
+  for at, item in @items {
+    if not @survives(item) { continue }
+    if item.kind is :gap(spacing) {
+      follows_colon = @items[at - 1].kind is :opening(_)
+      if spacing.width > 1 or not follows_colon { width = max(width, spacing.width) }
+    }
+
+    printed: Text = match item.kind {
+      :word(word) | :citation(word) => word
+      :opening(pick) if @is_open(pick) => "[{pick.label()}:"
+      :closing(pick) if @is_open(pick) => "]"
+      :blank(blank) => @answers(blank).first() else "[{blank.name}: ____]"
+      :entry(name) if listed.has(name) => "{name} not D3"
+      else => continue
+    }
+
+    if not text.is_empty() { text.add(plain_gaps[width]) }
+    text.add(printed)
+    width = if item.kind is :opening(_) { 1 } else { 0 }
+  }
+
+  text
 }
 
-// Each open question, with the words that it controls and the answers that wouldn't conflict.
-fn Model.questions(self, decisions: [Pick]) -> List<(Text, Int, List<Text>)> {
-  var names = List<Text>(), questions = List<(Text, Int, List<Text>)>()
-  for item in @items {
-    if item.kind is :opening(pick) { names.push_unique(pick.question) }
+fn Model.cited(self) -> List<Text> {
+  words = @text([]).bytes.split_where(byte => not byte.is_letter() and not byte.is_digit())
+  documents.filter(name => {
+    words.any(word => word == name.bytes)
+      or @items.any(item => item.kind == :citation(name) and @survives(item))
+  })
+}
+
+// Leaves out the indents, and the gap before a closing bracket, which layout.tests covers.
+fn plainly_spaced(text: Str) -> Text {
+  var plain = ""
+  for run in text.trim().bytes.chunks_by(byte => byte.is_space()) {
+    width = 1 + min(run.count(byte => byte == '\n'), 2)
+    plain.add(if run[0].is_space() { plain_gaps[width] } else { run.utf8_lossy() })
   }
 
-  for name in names {
-    left = picks_of(name).filter(pick => @is_open(pick))
-    if not @openings(left).any(item => @survives(item)) { continue }
-    possible = left.filter(pick => not Model(@items, decisions + [pick]).has_conflict())
-    futures = possible.map(pick => Model(@items, decisions + [pick]))
-    settled = Pick.all.filter(pick => {
-      left.has(pick) or (@is_open(pick) and futures.any(future => not future.is_open(pick)))
-    })
+  plain.replace("\n\n]", "]").replace("\n]", "]").replace(" ]", "]")
+}
 
-    words = @items.count(
-      item => item.kind is :word(_) and @survives(item) and item.path.any(pick => settled.has(pick))
-    )
-    questions.push((name, words, possible.map(pick => Text(pick.answer)).sorted()))
+fn word_count(item: Item) -> Int {
+  match item.kind {
+    :word(word) => if word == "-" { 0 } else { 1 }
+    :citation(name) => name.words().count()
+    :blank(_) => 1
+    else => 0
+  }
+}
+
+type Question { name: Text, first_item: Size, words: Int, answers: List<Text> }
+
+// Returns the words that a choice controls and the answers that are left, if it's still open.
+fn Model.open_choice(self, name: Str) -> (Int, List<Text>)? {
+  var left = picks_of(name).filter(pick => @is_open(pick))
+  if not @openings(left).any(item => @survives(item)) { return none }
+  if picks_of(name)[0].answer != "yes" {
+    left.sort_by(pick => @items.find_where(item => item.kind == :opening(pick)) else 0)
   }
 
-  questions.sorted_by(((_, words, _)) => -words)
+  var settled = copy left, answers = List<Text>()
+  for pick in left {
+    future = Model(@items, @decisions + [Line.pick(pick)])
+    if future.has_conflict() {
+      answers.push("{pick.answer}  (would conflict")
+    } else {
+      answers.push(
+        if left.size == 1 { "{pick.answer}  (the only option left)" } else { pick.answer }
+      )
+      settled.extend(Pick.all.filter(other => @is_open(other) and not future.is_open(other)))
+    }
+  }
+
+  controlled = @items.filter(item => item.path.any(pick => settled.has(pick)) and @survives(item))
+  (controlled.sum(word_count), answers)
+}
+
+fn Model.open_blank(self, blank: Blank) -> (Int, List<Text>)? {
+  count = @items.count(item => item.kind == :blank(blank) and @survives(item))
+  if count == 0 or not @answers(blank).is_empty() { return none }
+  (count, ["____"])
+}
+
+fn Model.questions(self) -> List<Question> {
+  var names = Set<Text>(), questions = List<Question>()
+  for first_item, item in @items {
+    name: Text = match item.kind {
+      :opening(pick) => pick.question
+      :blank(blank) => blank.name
+      else => continue
+    }
+
+    if names.has(name) { continue }
+    names.add(name)
+    open = if item.kind is :blank(blank) { @open_blank(blank) } else { @open_choice(name) }
+    if open is some((words, answers)) {
+      questions.push(Question { name, first_item, words, answers })
+    }
+  }
+
+  questions.sorted_by(question => -question.words)
+}
+
+// The lines of the list of questions after its heading, without what an answer would conflict with.
+fn Model.question_lines(self) -> List<Text> {
+  var lines = List<Text>()
+  for index, question in @questions() {
+    line = 1 + master_text(@items[..question.first_item]).count("\n")
+    amount = question.words.with_noun("word", "words")
+    lines.push("")
+    lines.push("{index + 1}. {question.name} (line {line}) controls {amount}")
+    for item in @items {
+      if item.kind is :note(name, text) and name == question.name and @survives(item) {
+        lines.push("   Note: {text}")
+      }
+    }
+
+    for answer in question.answers { lines.push("   {question.name} = {answer}") }
+  }
+
+  lines
 }
 
 // The decisions and marks that a report shows have to conflict with all the others taken away.
-fn check_report(items: [Item], decisions: [Pick], report: Conflicts) {
+fn check_report(master: Master, model: Model, report: Conflicts) {
   expect not report.conflicts.is_empty()
   for conflict in report.conflicts {
-    shown = decisions_in(conflict.steps).map(decision => decisions[decision.line - 1])
-    var remaining = List<Item>()
-    for at, item in items {
-      is_shown = conflict.steps.any(step => step is :mark(mark) and mark.line == at + 1)
-      if is_shown or item.kind is not (:requires(_) | :removes(_)) { remaining.push(item) }
+    shown = decisions_in(conflict.steps).map(decision => model.decisions[decision.line - 1])
+    var remaining = List<Item>(), mark_count = 0
+    for item in model.items {
+      is_mark = item.kind is :requires(_) | :removes(_)
+      if not is_mark or conflict.steps.has(:mark(master.marks[mark_count])) { remaining.push(item) }
+      if is_mark { mark_count += 1 }
     }
 
     expect Model(remaining, shown).has_conflict()
@@ -173,24 +215,20 @@ fn check_report(items: [Item], decisions: [Pick], report: Conflicts) {
 fn check_against_model(seed: u64) -> Bool {
   var rng = random.new(seed)
   items = draw_master(edit rng)
-  decisions = List.filled_by(rng.below(5), _ => Pick.all[rng.below(Pick.all.size)])
-  decisions_text = decisions.map(pick => "{pick.question} = {pick.answer}").join(";")
-  model = Model(items, decisions)
-  (master, outcome) = resolved(master_text(items), decisions_text) catch Conflicts(report) {
+  model = Model(items, draw_decisions(edit rng))
+  master = read_master(master_text(items))
+  decisions = read_decisions(master, decisions_text(model.decisions))
+  outcome = resolve(master, decisions) catch Conflicts(report) {
     expect model.has_conflict()
-    check_report(items, decisions, report)
+    check_report(master, model, report)
     return true
   }
 
   expect not model.has_conflict()
-  expect project_copy(master, outcome).words().list().join("") == model.copy_text()
-  questions = open_questions(master, outcome).map(open => {
-    possible = open.offers.filter(offer => offer.prospect is :possible)
-    answers = possible.map(offer => master.options[offer.option].name)
-    (master.questions[open.id].name, open.words, answers.sorted())
-  })
-
-  expect questions == model.questions(decisions)
+  expect plainly_spaced(project_copy(master, outcome)) == plainly_spaced(model.text(model.cited()))
+  report = describe_questions(master, outcome)
+  lines = report.lines().map(line => Text(line.cut_text(" with ").0))
+  expect lines[1..] == model.question_lines()
   false
 }
 

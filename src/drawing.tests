@@ -1,0 +1,163 @@
+// Draws small masters and decisions at random, for model.tests.
+import random
+
+pub table Pick | question: Str | answer: Str {
+  a_yes        | "a"           | "yes"
+  a_no         | "a"           | "no"
+  b_yes        | "b"           | "yes"
+  b_no         | "b"           | "no"
+  c_yes        | "c"           | "yes"
+  c_no         | "c"           | "no"
+  d_x          | "d"           | "x"
+  d_y          | "d"           | "y"
+  e_x          | "e"           | "x"
+  e_y          | "e"           | "y"
+  e_z          | "e"           | "z"
+}
+
+pub fn Pick.label(self) -> Text {
+  if @answer == "yes" { @question } else { "{@question}={@answer}" }
+}
+
+pub type Blank = color | rule
+
+// `width` is 1 for a space, 2 for a line break and 3 for the end of a paragraph.
+pub table Spacing | written: Str | width: Int {
+  space           | " "          | 1
+  spaces          | "  "         | 1
+  line            | "\n"         | 2
+  indented_line   | " \r\n\t"    | 2
+  paragraph       | "\n \n"      | 3
+}
+
+pub type Kind =
+  | word(Text)  // As it's printed, without escapes.
+  | gap(Spacing)
+  | opening(Pick)
+  | closing(Pick)
+  | requires(Pick)
+  | removes(Pick)
+  | blank(Blank)
+  | note(question: Text, text: Text)
+  | citation(Text)
+  | entry(Text)
+
+// `path` has the options of all the brackets around it.
+pub data Item { kind: Kind, path: List<Pick> }
+
+// A line in the file of decisions.
+pub type Line = pick(Pick) | fill(Blank, Text)
+
+pub const documents: List<Text> = ["D1", "D2", "D3"]
+
+const odd_words: List<Text> = ["[a:b]", `{cite}`, `C:\dir\`, "20°C", "-", "x____"]
+const answers: List<Text> = ["sky blue", "[a: D1]", `{requires b} \`, "#2 = 60"]
+
+fn one_of<T: Copy>(edit rng: random.Rng, choices: [T]) -> T { choices[rng.below(choices.size)] }
+
+fn draw_prose(edit rng: random.Rng, at: Int) -> Kind {
+  match rng.below(10) {
+    0 => :blank(one_of(edit rng, Blank.all))
+    1 => :note(one_of(edit rng, ["", "a", "d", "rule"]), "n{at} [b: D2] \{requires c}")
+    2 => :word(one_of(edit rng, odd_words))
+    3 => :citation(one_of(edit rng, documents))
+    4 => :word(one_of(edit rng, documents))
+    else => :word("w{at}")
+  }
+}
+
+pub fn draw_master(edit rng: random.Rng) -> List<Item> {
+  var items = List<Item>(), path = List<Pick>()
+  for at in 0..rng.below(50) {
+    pick = one_of(edit rng, Pick.all)
+    roll = rng.below(20)
+    if roll < 6 {
+      items.push(Item { kind: :opening(pick), path })
+      path.push(pick)
+    } else if roll < 12 and path.pop() is some(last) {
+      items.push(Item { kind: :closing(last), path })
+    } else if roll < 17 and not path.is_empty() {
+      items.push(Item { kind: if roll < 15 { :requires(pick) } else { :removes(pick) }, path })
+    } else {
+      for more in 0..=rng.below(3) {
+        items.push(Item { kind: draw_prose(edit rng, 3 * at + more), path })
+      }
+    }
+  }
+
+  while path.pop() is some(last) { items.push(Item { kind: :closing(last), path }) }
+
+  // An option has to have a bracket before anything can name it, and a blank has to appear.
+  for pick in Pick.all {
+    if pick.answer == "no" or items.any(item => item.kind == :opening(pick)) { continue }
+    items.push(Item { kind: :opening(pick), path: [] })
+    items.push(Item { kind: :word("w_{pick.name}"), path: [pick] })
+    items.push(Item { kind: :closing(pick), path: [] })
+  }
+
+  for blank in Blank.all {
+    if not items.any(item => item.kind == :blank(blank)) {
+      items.push(Item { kind: :blank(blank), path: [] })
+    }
+  }
+
+  for name in documents { items.push(Item { kind: :entry(name), path: [] }) }
+  with_gaps(edit rng, items)
+}
+
+// Two words always get a gap between them, so that each stays a word of its own.
+fn with_gaps(edit rng: random.Rng, items: [Item]) -> List<Item> {
+  var spaced = List<Item>()
+  for at, item in items {
+    spaced.push(item)
+    is_needed = item.kind is :word(_) and items.get(at + 1)?.kind is some(:word(_))
+    if is_needed or rng.below(3) > 0 {
+      path = if item.kind is :opening(pick) { item.path + [pick] } else { item.path }
+      spaced.push(Item { kind: :gap(one_of(edit rng, Spacing.all)), path })
+    }
+  }
+
+  spaced
+}
+
+pub fn draw_decisions(edit rng: random.Rng) -> List<Line> {
+  var lines = List.filled_by(rng.below(5), _ => Line.pick(one_of(edit rng, Pick.all)))
+  for _ in 0..rng.below(3) {
+    lines.push(:fill(one_of(edit rng, Blank.all), one_of(edit rng, answers + documents)))
+  }
+
+  rng.shuffle(edit lines)
+  lines
+}
+
+fn escaped(word: Str) -> Text {
+  var text: Text = word
+  for character in [`\`, "[", "]", "\{", "}"] { text = text.replace(character, `\` + character) }
+  text
+}
+
+pub fn master_text(items: [Item]) -> Text {
+  parts = items.map(item => match item.kind {
+    :word(word) => escaped(word)
+    :gap(spacing) => Text(spacing.written)
+    :opening(pick) => "[{pick.label()}:"
+    :closing(_) => "]"
+    :requires(pick) => "\{requires {pick.label()}}"
+    :removes(pick) => "\{removes {pick.label()}}"
+    :blank(blank) => "[{blank.name}: ____]"
+    :note(question, text) => "\{note {question}: {text}}"
+    :citation(name) => "\{cite {name}}"
+    :entry(name) => "\{document {name}: not D3}"
+  })
+
+  parts.join("")
+}
+
+pub fn decisions_text(lines: [Line]) -> Text {
+  parts = lines.map(line => match line {
+    :pick(pick) => "{pick.question} = {pick.answer}"
+    :fill(blank, answer) => "{blank.name} = {answer}"
+  })
+
+  parts.join("\n")
+}
