@@ -35,7 +35,9 @@
 - An answer that would conflict adds nothing to the text that its question controls. A blank counts
   as one word, and questions that tie stay in the master's order.
 - Undecided text cites its documents. Notes, the labels of brackets and the titles of entries don't.
-- A bare name has to match an entry's designation as whole words, in the same case, and the longest
-  match wins. A document with no entry can't be listed, and only `{cite}` reports that.
+- A bare name has to match an entry's designation as whole words, in the same case and within one
+  paragraph. Of two that overlap, the one that starts first wins, and then the longer. An undecided
+  bracket breaks a name, so `SP [grade=a: 6][grade=b: 10]` cites neither until it's decided.
+- A document with no entry can't be listed, and only `{cite}` reports that.
 - Underscores outside a blank's brackets are plain text, as for a signature.
 - Only the first mistake in the input is reported.

@@ -48,27 +48,43 @@ pub data Item { kind: Kind, path: List<Pick> }
 // A line in the file of decisions.
 pub type Line = pick(Pick) | fill(Blank, Text)
 
-pub const documents: List<Text> = ["D1", "D2", "D3"]
+// Some of these begin, end or overlap others.
+pub const documents: List<Text> = ["N1", "SP 1", "SP 10", "SP 10/NACE 2", "NACE 2", "2 CFR 9"]
+
+// What the text says when it names a document, or nearly does. A | is a place inside a word where a
+// bracket or a mark may stand.
+const mentions = """
+  N1; N|1; (N1),; n1; XN1; SP; 1; SP 1; SP 1|0; SP 1|.5; SP 1-20; SP 11; “SP 10”
+  SP 10|/NACE 2; SP 10/NACE 20; NACE\u{a0}2; NACE 2 CFR 9; 2 CFR 9
+  """
 
 const odd_words: List<Text> = ["[a:b]", `{cite}`, `C:\dir\`, "20°C", "-", "x____"]
-const answers: List<Text> = ["sky blue", "[a: D1]", `{requires b} \`, "#2 = 60"]
+const answers: List<Text> = ["[a: N1]", `{requires b} \`, "#2 = 60", "SP  10", "SP", "1"]
 
 fn one_of<T: Copy>(edit rng: random.Rng, choices: [T]) -> T { choices[rng.below(choices.size)] }
 
-fn draw_prose(edit rng: random.Rng, at: Int) -> Kind {
+// A mention is written a part at a time, so that any other item can come between its parts.
+// `unwritten` has the parts that are still to come, with a space before each one that starts a
+// word.
+fn draw_prose(edit rng: random.Rng, edit unwritten: List<Text>, number: Int) -> Kind {
+  if unwritten.is_empty() and rng.below(4) == 0 {
+    mention = one_of(edit rng, mentions.replace("\n", ";").split(';').list()).trim()
+    unwritten = mention.replace(" ", "| ").split('|').map(part => Text(part))
+  }
+
+  if not unwritten.is_empty() and rng.below(5) > 0 { return :word(unwritten.remove(0)) }
   match rng.below(10) {
-    0 => :blank(one_of(edit rng, Blank.all))
-    1 => :note(one_of(edit rng, ["", "a", "d", "rule"]), "n{at} [b: D2] \{requires c}")
-    2 => :word(one_of(edit rng, odd_words))
-    3 => :citation(one_of(edit rng, documents))
-    4 => :word(one_of(edit rng, documents))
-    else => :word("w{at}")
+    0 | 1 => :blank(one_of(edit rng, Blank.all))
+    2 | 3 => :note(one_of(edit rng, ["", "a", "d", "rule"]), "n{number} [b: SP 1] \{requires c}")
+    4 => :word(one_of(edit rng, odd_words))
+    5 => :citation(one_of(edit rng, documents))
+    else => :word("w{number}")
   }
 }
 
 pub fn draw_master(edit rng: random.Rng) -> List<Item> {
-  var items = List<Item>(), path = List<Pick>()
-  for at in 0..rng.below(50) {
+  var items = List<Item>(), path = List<Pick>(), unwritten = List<Text>()
+  for _ in 0..rng.below(50) {
     pick = one_of(edit rng, Pick.all)
     roll = rng.below(20)
     if roll < 6 {
@@ -79,8 +95,8 @@ pub fn draw_master(edit rng: random.Rng) -> List<Item> {
     } else if roll < 17 and not path.is_empty() {
       items.push(Item { kind: if roll < 15 { :requires(pick) } else { :removes(pick) }, path })
     } else {
-      for more in 0..=rng.below(3) {
-        items.push(Item { kind: draw_prose(edit rng, 3 * at + more), path })
+      for _ in 0..=rng.below(3) {
+        items.push(Item { kind: draw_prose(edit rng, edit unwritten, items.size), path })
       }
     }
   }
@@ -101,7 +117,15 @@ pub fn draw_master(edit rng: random.Rng) -> List<Item> {
     }
   }
 
-  for name in documents { items.push(Item { kind: :entry(name), path: [] }) }
+  for name in documents {
+    var places: List<Int> = [items.size]
+    for at, item in items {
+      if item.path.is_empty() and item.kind is not :closing(_) { places.push(at) }
+    }
+
+    items.insert(one_of(edit rng, places), Item { kind: :entry(name), path: [] })
+  }
+
   with_gaps(edit rng, items)
 }
 
@@ -109,12 +133,16 @@ pub fn draw_master(edit rng: random.Rng) -> List<Item> {
 fn with_gaps(edit rng: random.Rng, items: [Item]) -> List<Item> {
   var spaced = List<Item>()
   for at, item in items {
-    spaced.push(item)
-    is_needed = item.kind is :word(_) and items.get(at + 1)?.kind is some(:word(_))
-    if is_needed or rng.below(3) > 0 {
-      path = if item.kind is :opening(pick) { item.path + [pick] } else { item.path }
+    starts_word = item.kind is :word(word) and word.starts_with(" ")
+    joins_words = item.kind is :word(_) and items.get(at - 1)?.kind is some(:word(_))
+    if at > 0 and (starts_word or joins_words or rng.below(2) == 0) {
+      path = if item.kind is :closing(pick) { item.path + [pick] } else { item.path }
       spaced.push(Item { kind: :gap(one_of(edit rng, Spacing.all)), path })
     }
+
+    spaced.push(
+      if item.kind is :word(word) { Item { ..item, kind: :word(word.trim()) } } else { item }
+    )
   }
 
   spaced
@@ -147,7 +175,7 @@ pub fn master_text(items: [Item]) -> Text {
     :blank(blank) => "[{blank.name}: ____]"
     :note(question, text) => "\{note {question}: {text}}"
     :citation(name) => "\{cite {name}}"
-    :entry(name) => "\{document {name}: not D3}"
+    :entry(name) => "\{document {name}: not N1}"
   })
 
   parts.join("")

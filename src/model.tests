@@ -82,7 +82,7 @@ fn Model.text(self, listed: [Text]) -> Text {
       :opening(pick) if @is_open(pick) => "[{pick.label()}:"
       :closing(pick) if @is_open(pick) => "]"
       :blank(blank) => @answers(blank).first() else "[{blank.name}: ____]"
-      :entry(name) if listed.has(name) => "{name} not D3"
+      :entry(name) if listed.has(name) => "{name} not N1"
       else => continue
     }
 
@@ -95,11 +95,35 @@ fn Model.text(self, listed: [Text]) -> Text {
 }
 
 fn Model.cited(self) -> List<Text> {
-  words = @text([]).bytes.split_where(byte => not byte.is_letter() and not byte.is_digit())
+  named = plainly_spaced(@text([])).split_text("\n\n").flat_map(names_in)
   documents.filter(name => {
-    words.any(word => word == name.bytes)
-      or @items.any(item => item.kind == :citation(name) and @survives(item))
+    named.has(name) or @items.any(item => item.kind == :citation(name) and @survives(item))
   })
+}
+
+// Lists every place where a name stands as whole words, and then drops those that overlap an
+// earlier or a longer one.
+fn names_in(paragraph: Str) -> List<Text> {
+  text = " {paragraph}  ".replace("\n", " ").replace("\u{a0}", " ").bytes.list()
+  var places = List<(Int, Text)>()
+  for name in documents {
+    for start in 1..text.size {
+      if not text[start..].starts_with(name) { continue }
+      end = start + name.size
+      is_in_number = text[end] == '.' and text[end + 1].is_digit()
+      is_in_word = [text[start - 1], text[end]].any(byte => byte.is_letter() or byte.is_digit())
+      if not is_in_number and not is_in_word { places.push((start, name)) }
+    }
+  }
+
+  var names = List<Text>(), read_to = 0
+  for (start, name) in places.sorted_by(((start, name)) => (start, -name.size)) {
+    if start < read_to { continue }
+    names.push(name)
+    read_to = start + name.size
+  }
+
+  names
 }
 
 // Leaves out the indents, and the gap before a closing bracket, which layout.tests covers.

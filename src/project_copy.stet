@@ -13,8 +13,9 @@ pub fn project_copy(master: Master, outcome: Outcome) -> Text {
 }
 
 // The surviving text without the list of references or the labels of brackets, which cite nothing.
+// An entry leaves a cut, as it does in the copy, so that a paragraph's end beside it isn't lost.
 fn wording(master: Master, outcome: Outcome, surviving: [Content]) -> Text {
-  prose = surviving.filter(content => content is not :entry(_))
+  prose = surviving.map(content => if content is :entry(_) { Content.unprinted } else { content })
   tokens = prose.flat_map(content => tokens_for(master, outcome, content))
   lay_out(tokens.map(token => if token is :opening(_) { Token.opening("") } else { token }))
 }

@@ -79,3 +79,7 @@ test "a document is cited by its bare name too, however that got into the text" 
 }
 
 expect with_references(`{note: See N1 and {cite SP 6}.} [N1: Rinse.]`) == "[N1: Rinse.]"
+
+test "a name doesn't run on from one paragraph to the next, even past an entry" {
+  expect copy_of("See SP\n\n\{document SP 1: Solvent}\n1 General") == "See SP\n\n1 General"
+}
