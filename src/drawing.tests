@@ -55,7 +55,7 @@ pub const documents: List<Text> = ["N1", "SP 1", "SP 10", "SP 10/NACE 2", "NACE 
 // bracket or a mark may stand.
 const mentions = """
   N1; N|1; (N1),; n1; XN1; SP; 1; SP 1; SP 1|0; SP 1|.5; SP 1-20; SP 11; “SP 10”
-  SP 10|/NACE 2; SP 10/NACE 20; NACE\u{a0}2; NACE 2 CFR 9; 2 CFR 9
+  SP 10|/NACE 2; SP 10/NACE 20; NACE\u{a0}2; NACE 2 CFR 9; 2 CFR 9; Ö|N1; N1|Ö
   """
 
 const odd_words: List<Text> = ["[a:b]", `{cite}`, `C:\dir\`, "20°C", "-", "x____"]

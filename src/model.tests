@@ -104,7 +104,7 @@ fn Model.cited(self) -> List<Text> {
 // Lists every place where a name stands as whole words, and then drops those that overlap an
 // earlier or a longer one.
 fn names_in(paragraph: Str) -> List<Text> {
-  text = " {paragraph}  ".replace("\n", " ").replace("\u{a0}", " ").bytes.list()
+  text = " {paragraph}  ".replace("\n", " ").replace("\u{a0}", " ").replace("Ö", "O").bytes.list()
   var places = List<(Int, Text)>()
   for name in documents {
     for start in 1..text.size {

@@ -14,3 +14,8 @@ test "part of a longer name isn't a citation" {
 }
 
 expect named_in("as in SP\n\n1 General") == ""
+
+test "an accented letter continues a word, but a script without spaces doesn't hide a name" {
+  expect named_in("ÖSP 1, SP 10é, ḂACI 301") == ""
+  expect named_in("é—SP 1—é 按照ACI 301执行") == "SP 1; ACI 301"
+}
