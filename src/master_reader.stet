@@ -8,6 +8,7 @@ import ./master {
   Piece, Question, QuestionId,
 }
 import ./references { single_spaced }
+import ./well_formed { is_well_formed }
 
 const name_characters = ascii_set_where(c => c.is_letter() or c.is_digit() or c is '_' | '-' | '.')
 const spaces = ascii_set(" \t")
@@ -24,8 +25,12 @@ type Reader {
   notes: List<UnlinkedNote> = [],
   citations: List<UnlinkedCitation> = [],
 }
+  claim is_well_formed(@master)
+  claim if @inside is some(id) { Int(id) < @master.brackets.size }
 
 pub fn read_master(text: Str) -> Master {
+  claim if succeeds { is_well_formed(result) }
+
   var reader = Reader { input: scan.new(text), lines: scan.LineIndex.new(text) }
   while reader.input.peek_byte() is some(next) {
     line = reader.lines.line_at(reader.input.offset())
@@ -161,6 +166,15 @@ fn Reader.find_or_add_question(edit self, name: Str, is_blank: Bool, line: Int) 
 }
 
 fn find_or_add_option(edit master: Master, question: QuestionId, name: Str) -> OptionId {
+  proved require is_well_formed(master)
+  claim is_well_formed(master)
+  claim Int(result) < master.options.size
+  claim master.options[result].question == question and master.options[result].name == name
+  claim (old master.options).is_prefix_of(master.options)
+  claim every id: OptionId, _ in master.options {
+    Int(id) < old master.options.size or id == result
+  }
+
   if master.find_option(question, name) is some(id) { return id }
   master.options.push(Option { question, name })
   id = OptionId.at(master.options, master.options.size - 1)
@@ -170,6 +184,9 @@ fn find_or_add_option(edit master: Master, question: QuestionId, name: Str) -> O
 
 // Gives optional text both its yes and its no, and refuses what's likely to be a misspelled name.
 fn complete_questions(edit master: Master) {
+  proved require is_well_formed(master)
+  claim is_well_formed(master)
+
   for name, id in copy master.question_ids {
     question = master.questions[id]
     Question { line, options, .. } = question

@@ -9,6 +9,7 @@ import ./meaning {
   rules_out_as_told,
 }
 import ./rules { Cause, Fact, rules_of }
+import ./well_formed { is_well_formed }
 
 pub type Outcome {
   pub readonly rulebook: Rulebook<Fact, Cause>,
@@ -20,16 +21,28 @@ pub type Outcome {
 
 // Fails if the decisions conflict.
 pub fn resolve(master: Master, decisions: [Decision]) -> Outcome {
+  proved require is_well_formed(master)
   claim if succeeds { chooses_as_told(master, decisions, result.facts) }
   claim if succeeds { rules_out_as_told(master, result.facts) }
   claim if succeeds {
     keeps_as_told(master, result.facts) and removes_as_told(master, result.facts)
   }
 
-  // No outcome both chooses an option and rules it out, so no question gets two answers.
+  // No outcome both chooses an option and rules it out.
   claim if succeeds {
     every id: OptionId, _ in master.options {
       not (result.is_chosen(id) and result.is_ruled_out(id))
+    }
+  }
+
+  // Once an option is chosen, every other option of its question is ruled out.
+  claim if succeeds {
+    every id: OptionId, option in master.options {
+      every other_id: OptionId, other in master.options {
+        if result.is_chosen(id) and other.question == option.question and other_id != id {
+          result.is_ruled_out(other_id)
+        }
+      }
     }
   }
 
