@@ -98,7 +98,7 @@ fn Reader.read_document(edit self, line: Int) {
   }
 
   @master.documents[designation] = Document { title, line }
-  @add(:entry(designation))
+  @master.pieces.push(Piece { content: :entry(designation), inside: none })
 }
 
 fn check_citation(master: Master, citation: UnlinkedCitation) {

@@ -8,7 +8,7 @@ import ./master {
   Piece, Question, QuestionId,
 }
 import ./references { single_spaced }
-import ./well_formed { is_well_formed }
+import ./well_formed { is_consistent, is_well_formed, open_at }
 
 const name_characters = ascii_set_where(c => c.is_letter() or c.is_digit() or c is '_' | '-' | '.')
 const spaces = ascii_set(" \t")
@@ -25,8 +25,14 @@ type Reader {
   notes: List<UnlinkedNote> = [],
   citations: List<UnlinkedCitation> = [],
 }
-  claim is_well_formed(@master)
+  claim is_consistent(@master)
+  claim @inside == open_at(@master.pieces, @master.pieces.size)
   claim if @inside is some(id) { Int(id) < @master.brackets.size }
+  claim every piece in @master.pieces {
+    if piece.content is :citation(cited) {
+      any citation in @citations { citation.designation == cited }
+    }
+  }
 
 pub fn read_master(text: Str) -> Master {
   claim if succeeds { is_well_formed(result) }
@@ -53,11 +59,25 @@ pub fn read_master(text: Str) -> Master {
   complete_questions(edit master)
   master.marks = reader.marks.map(mark => link_mark(master, mark))
   master.notes = reader.notes.map(note => link_note(master, note))
-  for citation in reader.citations { check_citation(master, citation) }
+  citations = take reader.citations
+  for at, citation in citations {
+    invariant every checked in citations[..at] { master.documents.has(checked.designation) }
+
+    check_citation(master, citation)
+  }
+
   master
 }
 
+// Adds a piece that needs no other change to the master.
 fn Reader.add(edit self, take content: Content) {
+  proved require match content {
+    :words(_) | :gap(_) | :unprinted => true
+    :blank(id) => Int(id) < @master.questions.size and @master.questions[id].is_blank()
+    :citation(cited) => any citation in @citations { citation.designation == cited }
+    :opening(_) | :closing(_) | :entry(_) => false
+  }
+
   @master.pieces.push(Piece { content, inside: @inside })
 }
 
@@ -128,7 +148,7 @@ fn Reader.read_opening(edit self, line: Int) {
   @master.brackets.push(Bracket { option, parent: @inside, line })
   bracket = BracketId.at(@master.brackets, @master.brackets.size - 1)
   @master.options[option].brackets.push(bracket)
-  @add(:opening(bracket))
+  @master.pieces.push(Piece { content: :opening(bracket), inside: @inside })
   @inside = bracket
 }
 
@@ -148,7 +168,7 @@ fn Reader.read_closing(edit self, line: Int) {
   bracket = @inside else fail Mistake { line, message: "this ] closes no bracket" }
   _ = @input.eat("]")
   @inside = @master.brackets[bracket].parent
-  @add(:closing(bracket))
+  @master.pieces.push(Piece { content: :closing(bracket), inside: @inside })
 }
 
 fn Reader.find_or_add_question(edit self, name: Str, is_blank: Bool, line: Int) -> QuestionId {
@@ -166,8 +186,9 @@ fn Reader.find_or_add_question(edit self, name: Str, is_blank: Bool, line: Int) 
 }
 
 fn find_or_add_option(edit master: Master, question: QuestionId, name: Str) -> OptionId {
-  proved require is_well_formed(master)
-  claim is_well_formed(master)
+  proved require is_consistent(master)
+  proved require every piece in master.pieces { piece.content != :blank(question) }
+  claim is_consistent(master)
   claim Int(result) < master.options.size
   claim master.options[result].question == question and master.options[result].name == name
   claim (old master.options).is_prefix_of(master.options)
@@ -184,8 +205,8 @@ fn find_or_add_option(edit master: Master, question: QuestionId, name: Str) -> O
 
 // Gives optional text both its yes and its no, and refuses what's likely to be a misspelled name.
 fn complete_questions(edit master: Master) {
-  proved require is_well_formed(master)
-  claim is_well_formed(master)
+  proved require is_consistent(master)
+  claim is_consistent(master)
 
   for name, id in copy master.question_ids {
     question = master.questions[id]

@@ -1,12 +1,24 @@
-// What's true of every master that has been read: its lists agree with each other. Only claims use
-// these.
-import ./master { BracketId, Master, OptionId, QuestionId }
+// What's true of every master that has been read: its lists agree with each other and with its
+// text. Only claims use these.
+import ./master { BracketId, Master, OptionId, Piece, QuestionId }
 
 pub spec fn is_well_formed(master: Master) -> Bool {
+  is_consistent(master)
+    and open_at(master.pieces, master.pieces.size) is none
+    and every piece in master.pieces {
+      if piece.content is :citation(designation) { master.documents.has(designation) }
+    }
+}
+
+// The part that also holds while the master is being read.
+pub spec fn is_consistent(master: Master) -> Bool {
   options_agree(master)
     and names_agree(master)
     and option_names_differ(master)
     and brackets_agree(master)
+    and pieces_nest(master.pieces)
+    and (every piece in master.pieces { fits(master, piece) })
+    and everything_has_a_place(master)
 }
 
 // A question lists exactly the options that belong to it.
@@ -51,5 +63,42 @@ spec fn brackets_agree(master: Master) -> Bool {
       every bracket in option.brackets {
         Int(bracket) < master.brackets.size and master.brackets[bracket].option == id
       }
+    }
+}
+
+// The innermost bracket that's open once `count` pieces have been read.
+pub spec fn open_at(pieces: [Piece], count: Int) -> BracketId? {
+  last = pieces.get(count - 1) else return none
+  if last.content is :opening(id) { id } else { last.inside }
+}
+
+// A piece is inside the bracket that's open where it stands, and only that bracket can close there.
+spec fn pieces_nest(pieces: [Piece]) -> Bool {
+  every at, piece in pieces {
+    if piece.content is :closing(id) {
+      open_at(pieces, at) == id
+    } else {
+      open_at(pieces, at) == piece.inside
+    }
+  }
+}
+
+spec fn fits(master: Master, piece: Piece) -> Bool {
+  match piece.content {
+    :opening(id) | :closing(id) =>
+      Int(id) < master.brackets.size and master.brackets[id].parent == piece.inside
+    :blank(id) => Int(id) < master.questions.size and master.questions[id].options.is_empty()
+    :entry(designation) => piece.inside is none and master.documents.has(designation)
+    :words(_) | :gap(_) | :citation(_) | :unprinted => true
+  }
+}
+
+// Each bracket opens somewhere in the text, and each document has an entry there.
+spec fn everything_has_a_place(master: Master) -> Bool {
+  (every id: BracketId, _ in master.brackets {
+    any piece in master.pieces { piece.content == :opening(id) }
+  })
+    and every designation, _ in master.documents {
+      any piece in master.pieces { piece.content == :entry(designation) }
     }
 }
