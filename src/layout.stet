@@ -11,6 +11,22 @@ pub type Token =
   | opening(Text)  // The start of an undecided option, with its label.
   | closing
 
+// A text without its white space.
+pub spec fn ink(text: [u8]) -> [u8] { text.filter(byte => not byte.is_space()) }
+
+pub spec fn is_white(text: [u8]) -> Bool {
+  every byte in text { byte.is_space() }
+}
+
+pub spec fn ink_of(token: Token) -> [u8] {
+  match token {
+    :words(words) => ink(words)
+    :opening(label) => ['['] + ink(label) + [':']
+    :closing => [']']
+    :gap(_) | :cut => []
+  }
+}
+
 const closing_punctuation = ascii_set(".,;:!?)")
 
 // The gap that's left when the text between two gaps is cut.
@@ -29,8 +45,11 @@ fn starts_with_punctuation(words: Str) -> Bool {
 
 // A gap is held back until something visible follows it, since a cut may still change it.
 type Page { text: Text = "", pending: Gap = Gap { line_breaks: 1 }, is_at_cut: Bool = false }
+  claim is_white(@pending.spaces)
 
 fn Page.add_gap(edit self, gap: Gap) {
+  proved require is_white(gap.spaces)
+
   if not @is_at_cut {
     @pending = gap
   } else if gap.line_breaks > 0 or not @text.ends_with("(") {
@@ -41,6 +60,8 @@ fn Page.add_gap(edit self, gap: Gap) {
 }
 
 fn Page.write(edit self, visible: Str, is_punctuation: Bool = false) {
+  claim ink(@text) == ink(old @text) + ink(visible)
+
   joins_last_word = is_punctuation and @is_at_cut and @pending.line_breaks < 2
   if not joins_last_word {
     if not @text.is_empty() { @text.add("\n".repeat(@pending.line_breaks)) }
@@ -53,8 +74,16 @@ fn Page.write(edit self, visible: Str, is_punctuation: Bool = false) {
 }
 
 pub fn lay_out(tokens: [Token]) -> Text {
+  proved require every token in tokens {
+    if token is :gap(gap) { is_white(gap.spaces) }
+  }
+
+  claim ink(result) == tokens.flat_map(token => ink_of(token))
+
   var page = Page {}
-  for token in tokens {
+  for at, token in tokens {
+    invariant ink(page.text) == tokens[..at].flat_map(done => ink_of(done))
+
     match token {
       :words(words) => page.write(words, starts_with_punctuation(words))
       :gap(gap) => page.add_gap(gap)

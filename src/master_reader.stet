@@ -2,7 +2,7 @@
 part mark_reader
 
 import scan
-import ./layout { Gap }
+import ./layout { Gap, is_white }
 import ./master {
   Bracket, BracketId, Content, Document, Effect, Mark, Master, Mistake, Note, Option, OptionId,
   Piece, Question, QuestionId,
@@ -72,7 +72,8 @@ pub fn read_master(text: Str) -> Master {
 // Adds a piece that needs no other change to the master.
 fn Reader.add(edit self, take content: Content) {
   proved require match content {
-    :words(_) | :gap(_) | :unprinted => true
+    :words(_) | :unprinted => true
+    :gap(gap) => is_white(gap.spaces)
     :blank(id) => Int(id) < @master.questions.size and @master.questions[id].is_blank()
     :citation(cited) => any citation in @citations { citation.designation == cited }
     :opening(_) | :closing(_) | :entry(_) => false

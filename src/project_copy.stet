@@ -1,22 +1,77 @@
 // Writes the project copy.
-import ./layout { Token, lay_out }
+import ./copy_meaning { is_cited, is_removed, shown, spelling, whole_copy }
+import ./layout { Token, ink, ink_of, is_white, lay_out }
 import ./master { Content, Master }
 import ./outcome { Outcome }
 import ./references { designations_in }
+import ./well_formed { is_well_formed }
 
 pub fn project_copy(master: Master, outcome: Outcome) -> Text {
-  surviving =
-    master.pieces.filter(piece => outcome.survives(piece.inside)).map(piece => piece.content)
-  named = designations_in(wording(master, outcome, surviving), Set.of(master.documents.keys()))
+  proved require is_well_formed(master)
+
+  // Apart from white space, the copy is all that survives of the master, in order, and no more.
+  claim if named_documents(master, outcome) returns named {
+    ink(result) == whole_copy(master, outcome, named)
+  }
+
+  named = named_documents(master, outcome)
+  surviving = surviving_content(master, outcome)
   printed = without_uncited_entries(surviving, named)
-  lay_out(printed.flat_map(content => tokens_for(master, outcome, content)))
+  prove printed.flat_map(content => spelling(master, outcome, content))
+      == whole_copy(master, outcome, named) by {
+    spec pieces = master.pieces.filter(piece => not is_removed(outcome, piece))
+    prove identical(surviving, pieces.map(piece => piece.content))
+    prove every designation: Text {
+      is_cited(master, outcome, named, designation)
+        == (named.has(designation) or surviving.has(:citation(designation)))
+    }
+
+    filter_flat_map(
+      master.pieces,
+      piece => not is_removed(outcome, piece),
+      piece => shown(master, outcome, named, piece),
+    )
+    flat_map_same(
+      printed,
+      content => spelling(master, outcome, content),
+      pieces,
+      piece => shown(master, outcome, named, piece),
+    )
+  }
+
+  lay_out(tokens_of(master, outcome, printed))
+}
+
+fn surviving_content(master: Master, outcome: Outcome) -> List<Content> {
+  master.pieces.filter(piece => outcome.survives(piece.inside)).map(piece => piece.content)
+}
+
+fn named_documents(master: Master, outcome: Outcome) -> Set<Text> {
+  proved require is_well_formed(master)
+
+  text = wording(master, outcome, surviving_content(master, outcome))
+  designations_in(text, Set.of(master.documents.keys()))
+}
+
+fn tokens_of(master: Master, outcome: Outcome, contents: [Content]) -> List<Token> {
+  claim result.flat_map(token => ink_of(token))
+    == contents.flat_map(content => spelling(master, outcome, content))
+  claim every token in result {
+    if token is :gap(gap) { contents.has(:gap(gap)) }
+  }
+
+  contents.flat_map(content => tokens_for(master, outcome, content))
 }
 
 // The surviving text without the list of references or the labels of brackets, which cite nothing.
 // An entry leaves a cut, as it does in the copy, so that a paragraph's end beside it isn't lost.
 fn wording(master: Master, outcome: Outcome, surviving: [Content]) -> Text {
+  proved require every content in surviving {
+    if content is :gap(gap) { is_white(gap.spaces) }
+  }
+
   prose = surviving.map(content => if content is :entry(_) { Content.unprinted } else { content })
-  tokens = prose.flat_map(content => tokens_for(master, outcome, content))
+  tokens = tokens_of(master, outcome, prose)
   lay_out(tokens.map(token => if token is :opening(_) { Token.opening("") } else { token }))
 }
 
@@ -25,8 +80,8 @@ fn without_uncited_entries(surviving: [Content], named: Set<Text>) -> List<Conte
   claim result.size == surviving.size
   claim every at, content in surviving {
     if content is :entry(designation) {
-      is_cited = named.has(designation) or surviving.has(:citation(designation))
-      result[at] == if is_cited { content } else { Content.unprinted }
+      is_wanted = named.has(designation) or surviving.has(:citation(designation))
+      result[at] == if is_wanted { content } else { Content.unprinted }
     } else {
       result[at] == content
     }
@@ -52,6 +107,11 @@ fn without_uncited_entries(surviving: [Content], named: Set<Text>) -> List<Conte
 }
 
 fn tokens_for(master: Master, outcome: Outcome, content: Content) -> List<Token> {
+  claim result.flat_map(token => ink_of(token)) == spelling(master, outcome, content)
+  claim every token in result {
+    if token is :gap(gap) { content == :gap(gap) }
+  }
+
   // An undecided option and an empty blank stay visible.
   claim if content is :opening(id) and master.brackets.get(Int(id)) is some(bracket) {
     is_settled = outcome.facts.has(:removed(id)) or outcome.facts.has(:chosen(bracket.option))

@@ -1,5 +1,6 @@
 // What's true of every master that has been read: its lists agree with each other and with its
 // text. Only claims use these.
+import ./layout { is_white }
 import ./master { BracketId, Master, OptionId, Piece, QuestionId }
 
 pub spec fn is_well_formed(master: Master) -> Bool {
@@ -89,7 +90,8 @@ spec fn fits(master: Master, piece: Piece) -> Bool {
       Int(id) < master.brackets.size and master.brackets[id].parent == piece.inside
     :blank(id) => Int(id) < master.questions.size and master.questions[id].options.is_empty()
     :entry(designation) => piece.inside is none and master.documents.has(designation)
-    :words(_) | :gap(_) | :citation(_) | :unprinted => true
+    :gap(gap) => is_white(gap.spaces)
+    :words(_) | :citation(_) | :unprinted => true
   }
 }
 
