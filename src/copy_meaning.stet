@@ -2,6 +2,7 @@
 import ./layout { ink }
 import ./master { BracketId, Content, Master, OptionId, Piece }
 import ./outcome { Outcome }
+import ./well_formed { is_well_formed, open_at }
 
 // `named` has the documents that the text cites by their bare names.
 pub spec fn whole_copy(master: Master, outcome: Outcome, named: Set<Text>) -> [u8] {
@@ -61,4 +62,45 @@ spec fn label(master: Master, id: OptionId) -> [u8] {
   } else {
     ink(question.name) + ['='] + ink(option.name)
   }
+}
+
+// The brackets in the copy pair up: none closes before it has opened, and none is left open.
+pub proof fn brackets_pair_up(master: Master, outcome: Outcome, count: Int) {
+  require is_well_formed(master), 0 <= count <= master.pieces.size
+  claim left_open(master, outcome, count) >= 0
+  claim if count == master.pieces.size { left_open(master, outcome, count) == 0 }
+
+  left_open_is_depth(master, outcome, count)
+}
+
+// How many more brackets the first `count` pieces open in the copy than they close.
+pub spec fn left_open(master: Master, outcome: Outcome, count: Int) -> Int {
+  master.pieces.first_items(count).sum(piece => {
+    if is_removed(outcome, piece) { return 0 }
+    match piece.content {
+      :opening(_) if spelling(master, outcome, piece.content).size > 0 => 1
+      :closing(_) if spelling(master, outcome, piece.content).size > 0 => -1
+      else => 0
+    }
+  })
+}
+
+proof fn left_open_is_depth(master: Master, outcome: Outcome, count: Int) {
+  require is_well_formed(master), 0 <= count <= master.pieces.size
+  claim left_open(master, outcome, count) == depth(master, outcome, open_at(master.pieces, count))
+
+  if count > 0 { left_open_is_depth(master, outcome, count - 1) }
+}
+
+// How many of the brackets around some text are printed.
+spec fn depth(master: Master, outcome: Outcome, inside: BracketId?) -> Int {
+  decreases if inside is some(id) { Int(id) + 1 } else { 0 }
+  claim result >= 0
+
+  id = inside else return 0
+  bracket = master.brackets.get(Int(id)) else return 0
+  if bracket.parent is some(parent) and parent >= id { return 0 }
+  is_in_removed_text = bracket.parent is some(parent) and outcome.facts.has(:removed(parent))
+  own = if is_undecided(master, outcome, id) and not is_in_removed_text { 1 } else { 0 }
+  own + depth(master, outcome, bracket.parent)
 }
