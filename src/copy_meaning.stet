@@ -1,6 +1,6 @@
 // What the project copy should show, apart from its white space. Only claims use these.
 import ./layout { ink }
-import ./master { BracketId, Content, Master, OptionId, Piece }
+import ./master { BracketId, Content, Master, OptionId, Piece, QuestionId }
 import ./outcome { Outcome }
 import ./well_formed { is_well_formed, open_at }
 
@@ -30,6 +30,17 @@ pub spec fn spelling(master: Master, outcome: Outcome, content: Content) -> [u8]
     :entry(designation) if master.documents.get(designation) is some(document) =>
       ink(designation) + ink(document.title)
     else => []
+  }
+}
+
+// Whether a piece is printed as an undecided option or an empty blank of this question.
+pub spec fn asks(master: Master, outcome: Outcome, piece: Piece, question: QuestionId) -> Bool {
+  if is_removed(outcome, piece) { return false }
+  match piece.content {
+    :opening(id) => is_undecided(master, outcome, id)
+      and master.options.get(Int(master.brackets[id].option))?.question == question
+    :blank(id) => id == question and outcome.fillings.get(id)?.answer is not some(:text(_))
+    else => false
   }
 }
 

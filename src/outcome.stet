@@ -18,6 +18,7 @@ pub type Outcome {
   pub readonly choices: Map<OptionId, Decision>,
   pub readonly fillings: Map<QuestionId, Decision>,
 }
+  claim every _, filling in @fillings { filling.answer is :text(_) }
 
 // Fails if the decisions conflict.
 pub fn resolve(master: Master, decisions: [Decision]) -> Outcome {

@@ -1,9 +1,12 @@
 // Lists the questions that are still open.
+import ./copy_meaning { asks }
 import ./decisions { Decision }
 import ./explanation { decisions_in, steps_of }
 import ./extent { Extents }
 import ./master { Master, OptionId, QuestionId }
+import ./meaning { removes_as_told }
 import ./outcome { Outcome }
+import ./well_formed { is_well_formed }
 
 // `words` is how much text the question controls. A blank has no offers.
 pub data OpenQuestion { id: QuestionId, words: Int, offers: List<Offer> }
@@ -12,17 +15,47 @@ pub data OpenQuestion { id: QuestionId, words: Int, offers: List<Offer> }
 pub data Offer { option: OptionId, prospect: Prospect }
 pub type Prospect = possible | conflicts(with_decisions: List<Decision>)
 
-// Questions that control as much as each other stay in the master's order.
 pub fn open_questions(master: Master, outcome: Outcome) -> List<OpenQuestion> {
+  proved require is_well_formed(master) and removes_as_told(master, outcome.facts)
+
+  // A question is listed exactly when the copy has a bracket or a blank of it.
+  claim every id: QuestionId, _ in master.questions {
+    (any listed in result { listed.id == id })
+      == any piece in master.pieces { asks(master, outcome, piece, id) }
+  }
+
+  // It offers all of its options that haven't been ruled out, and no others.
+  claim every listed in result { offers_what_is_left(master, outcome, listed) }
+
   claim every at in 1..result.size { result[at - 1].words >= result[at].words }
+
+  // Each is listed once, and those that control as much as each other stay in the master's order.
+  claim every later, second in result {
+    every first in result[..later] {
+      first.id != second.id and if first.words == second.words { first.id < second.id }
+    }
+  }
 
   extents = Extents.new(master, outcome)
   blank_counts = count_empty_blanks(master, outcome)
   var open = List<OpenQuestion>()
-  for id: QuestionId, question in master.questions {
+  for id: QuestionId, _ in master.questions {
+    invariant every done: QuestionId, _ in master.questions {
+      (any listed in open { listed.id == done })
+        == (Int(done) < id and any piece in master.pieces { asks(master, outcome, piece, done) })
+    }
+
+    invariant every listed in open {
+      Int(listed.id) < id and offers_what_is_left(master, outcome, listed)
+    }
+
+    invariant every later, second in open {
+      every first in open[..later] { first.id < second.id }
+    }
+
     if blank_counts.get(id) is some(words) {
       open.push(OpenQuestion { id, words, offers: [] })
-    } else if question.options.any(option => is_undecided(master, outcome, option)) {
+    } else if is_undecided(master, outcome, id) {
       open.push(try_each_option(master, outcome, extents, id))
     }
   }
@@ -30,9 +63,27 @@ pub fn open_questions(master: Master, outcome: Outcome) -> List<OpenQuestion> {
   open.sorted_by(question => -question.words)
 }
 
+spec fn offers_what_is_left(master: Master, outcome: Outcome, listed: OpenQuestion) -> Bool {
+  master.questions.get(Int(listed.id)) is some(question)
+    and listed.offers.map(offer => offer.option)
+      == question.options.filter(option => not outcome.facts.has(:ruled_out(option)))
+}
+
 fn count_empty_blanks(master: Master, outcome: Outcome) -> Map<QuestionId, Int> {
+  claim every id: QuestionId {
+    result.has(id) == any piece in master.pieces {
+      piece.content is :blank(_) and asks(master, outcome, piece, id)
+    }
+  }
+
   var counts = Map<QuestionId, Int>()
-  for piece in master.pieces {
+  for at, piece in master.pieces {
+    invariant every id: QuestionId {
+      counts.has(id) == any done in master.pieces[..at] {
+        done.content is :blank(_) and asks(master, outcome, done, id)
+      }
+    }
+
     if piece.content is :blank(id)
         and outcome.survives(piece.inside)
         and not outcome.fillings.has(id) {
@@ -43,8 +94,22 @@ fn count_empty_blanks(master: Master, outcome: Outcome) -> Map<QuestionId, Int> 
   counts
 }
 
-fn is_undecided(master: Master, outcome: Outcome, option: OptionId) -> Bool {
-  master.options[option].brackets.any(bracket => outcome.is_bracketed(master, bracket))
+fn is_undecided(master: Master, outcome: Outcome, id: QuestionId) -> Bool {
+  proved require is_well_formed(master) and removes_as_told(master, outcome.facts)
+  claim result == any piece in master.pieces {
+    piece.content is :opening(_) and asks(master, outcome, piece, id)
+  }
+
+  prove every piece in master.pieces {
+    if piece.content is :opening(bracket) and asks(master, outcome, piece, id) {
+      option = master.brackets[bracket].option
+      master.questions[id].options.has(option) and master.options[option].brackets.has(bracket)
+    }
+  }
+
+  master.questions[id].options.any(option => {
+    master.options[option].brackets.any(bracket => outcome.is_bracketed(master, bracket))
+  })
 }
 
 // A question controls the text of its own options, and of all that some answer to it would settle.
@@ -54,9 +119,13 @@ fn try_each_option(
   extents: Extents,
   id: QuestionId,
 ) -> OpenQuestion {
+  claim result.id == id and offers_what_is_left(master, outcome, result)
+
   options = master.questions[id].options.filter(option => not outcome.is_ruled_out(option))
   var settled = Set.of(options), offers = List<Offer>()
-  for option in options {
+  for at, option in options {
+    invariant offers.map(offer => offer.option) == options[..at]
+
     found = outcome.rulebook.follow(outcome.facts, [:chosen(option)])
     facts = found.keys()
     if facts.first_where(fact => fact is :problem(_)) is some(problem) {
@@ -86,6 +155,8 @@ fn try_each_option(
 
 // Each answer is written as it would be in the file of decisions.
 pub fn describe_questions(master: Master, outcome: Outcome) -> Text {
+  proved require is_well_formed(master) and removes_as_told(master, outcome.facts)
+
   open = open_questions(master, outcome)
   if open.is_empty() { return "No questions are open." }
 
