@@ -1,4 +1,5 @@
 // Finds and reports the decisions that can't all stand.
+import ./conflict_meaning { fills_a_blank_twice }
 import ./decisions { Decision }
 import ./explanation { FileNames, Step, decisions_in, steps_of }
 import ./inference { Reason, Rulebook }
@@ -15,7 +16,7 @@ pub fn find_conflicts(
   choices: Map<OptionId, Decision>,
 ) -> List<Conflict> {
   claim if result.is_empty() {
-    every fact, _ in facts { fact is not :problem(_) }
+    not fills_a_blank_twice(decisions) and every fact, _ in facts { fact is not :problem(_) }
   }
 
   claim if decisions.is_empty() and facts.is_empty() { result.is_empty() }
@@ -31,8 +32,21 @@ pub fn find_conflicts(
 }
 
 fn blanks_filled_twice(decisions: [Decision]) -> List<Conflict> {
+  claim result.is_empty() == not fills_a_blank_twice(decisions)
+
   var first_decisions = Map<QuestionId, Decision>(), conflicts = List<Conflict>()
-  for decision in decisions {
+  for at, decision in decisions {
+    invariant every id, first in first_decisions {
+      first.question == id and first.answer is :text(_) and decisions.has(first)
+    }
+
+    invariant conflicts.is_empty() or fills_a_blank_twice(decisions)
+    invariant if conflicts.is_empty() {
+      every done in decisions[..at] {
+        if done.answer is :text(_) { first_decisions.get(done.question)?.answer == done.answer }
+      }
+    }
+
     if decision.answer is not :text(_) { continue }
     first = first_decisions.get_or_insert(decision.question, decision)
     if first.answer != decision.answer {

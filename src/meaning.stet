@@ -46,7 +46,12 @@ pub spec fn is_decided(decisions: [Decision], id: OptionId) -> Bool {
   any decision in decisions { decision.answer == :option(id) }
 }
 
-spec fn is_marked(master: Master, facts: Map<Fact, Reason>, effect: Effect, id: OptionId) -> Bool {
+pub spec fn is_marked(
+  master: Master,
+  facts: Map<Fact, Reason>,
+  effect: Effect,
+  id: OptionId,
+) -> Bool {
   any mark in master.marks {
     mark.effect == effect and mark.target == id and facts.has(:kept(mark.inside))
   }

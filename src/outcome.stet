@@ -1,4 +1,5 @@
 // What follows from a master and its decisions.
+import ./conflict_meaning { fills_a_blank_twice, has_problem }
 import ./conflicts { Conflicts, find_conflicts }
 import ./decisions { Decision }
 import ./explanation { FileNames, steps_of }
@@ -8,7 +9,7 @@ import ./meaning {
   chooses_as_told, closure_has_its_meaning, is_decided, keeps_as_told, removes_as_told,
   rules_out_as_told,
 }
-import ./rules { Cause, Fact, rules_of }
+import ./rules { Cause, Fact, Problem, no_problem_is_missed, rules_of }
 import ./well_formed { is_well_formed }
 
 pub type Outcome {
@@ -27,6 +28,25 @@ pub fn resolve(master: Master, decisions: [Decision]) -> Outcome {
   claim if succeeds { rules_out_as_told(master, result.facts) }
   claim if succeeds {
     keeps_as_told(master, result.facts) and removes_as_told(master, result.facts)
+  }
+
+  // No kind of conflict gets through.
+  claim if succeeds {
+    not fills_a_blank_twice(decisions)
+      and every problem: Problem { not has_problem(master, result.facts, problem) }
+  }
+
+  // A blank is filled with the answer that each of its decisions gives, and with nothing else.
+  claim if succeeds {
+    every decision in decisions {
+      if decision.answer is :text(_) {
+        result.fillings.get(decision.question)?.answer == decision.answer
+      }
+    }
+  }
+
+  claim if succeeds {
+    every id, filling in result.fillings { filling.question == id and decisions.has(filling) }
   }
 
   // No outcome both chooses an option and rules it out.
@@ -53,6 +73,13 @@ pub fn resolve(master: Master, decisions: [Decision]) -> Outcome {
   var choices = Map<OptionId, Decision>(), fillings = Map<QuestionId, Decision>()
   for at, decision in decisions {
     invariant every id: OptionId { choices.has(id) == is_decided(decisions[..at], id) }
+    invariant every id, filling in fillings {
+      filling.question == id and filling.answer is :text(_) and decisions.has(filling)
+    }
+
+    invariant every done in decisions[..at] {
+      if done.answer is :text(_) { fillings.has(done.question) }
+    }
 
     match decision.answer {
       :option(id) => _ = choices.get_or_insert(id, decision)
@@ -64,6 +91,12 @@ pub fn resolve(master: Master, decisions: [Decision]) -> Outcome {
   assumed = choices.keys().map(id => Fact.chosen(id))
   facts = rulebook.follow(Map(), assumed)
   proof closure_has_its_meaning(master, decisions, rulebook.rules, assumed, facts)
+  prove every problem: Problem {
+    if has_problem(master, facts, problem) { facts.has(:problem(problem)) }
+  } by {
+    no_problem_is_missed(master, rulebook.rules, facts, problem)
+  }
+
   conflicts = find_conflicts(decisions, rulebook, facts, choices)
   if not conflicts.is_empty() { fail Conflicts { conflicts } }
   Outcome { rulebook, facts, choices, fillings }

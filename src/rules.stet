@@ -2,9 +2,11 @@
 // from what has been chosen, so no rule chooses an option because the others are gone.
 part proofs/rules
 
-import ./inference
+import ./conflict_meaning { has_problem, has_text, is_cut_off, is_exhausted }
+import ./inference { Reason }
 import ./master { Bracket, BracketId, Mark, Master, OptionId, Question, QuestionId }
-import ./meaning { are_rivals }
+import ./meaning { are_rivals, is_closed }
+import ./well_formed { is_well_formed }
 
 // An option that's neither chosen nor ruled out is undecided. A bracket that's neither kept nor
 // removed waits on its own option, or on one around it.
@@ -39,15 +41,22 @@ pub fn rules_of(master: Master) -> List<Rule> {
   claim every id: OptionId, _ in master.options { covers_option(master, result, id) }
   claim every id: BracketId, bracket in master.brackets { covers_bracket(result, id, bracket) }
   claim every mark in master.marks { covers_mark(result, mark) }
+  claim watch_everything(master, result)
 
   var rules = List<Rule>()
   for id: QuestionId, question in master.questions {
+    invariant every done: QuestionId, _ in master.questions {
+      if Int(done) < id { watch_question(master, rules, done) }
+    }
+
     if not question.is_blank() { rules.append(question_rules(master, id, question)) }
   }
 
   for id: OptionId, _ in master.options {
     invariant every done: OptionId, _ in master.options {
-      if Int(done) < id { covers_option(master, rules, done) }
+      if Int(done) < id {
+        covers_option(master, rules, done) and watch_option(master, rules, done)
+      }
     }
 
     rules.append(option_rules(master, id))
@@ -55,12 +64,15 @@ pub fn rules_of(master: Master) -> List<Rule> {
 
   for id: BracketId, _ in master.brackets {
     invariant are_faithful(master, rules)
+    invariant every done in master.brackets[..id] { watch_bracket(master, rules, done) }
 
     rules.append(bracket_rules(master, id))
   }
 
   for at, mark in master.marks {
-    invariant every done in master.marks[..at] { covers_mark(rules, done) }
+    invariant every done in master.marks[..at] {
+      covers_mark(rules, done) and watch_mark(rules, done)
+    }
 
     rules.append(mark_rules(mark))
   }
@@ -69,7 +81,8 @@ pub fn rules_of(master: Master) -> List<Rule> {
 }
 
 fn question_rules(master: Master, id: QuestionId, question: Question) -> List<Rule> {
-  claim are_faithful(master, result)
+  proved require master.questions.get(Int(id)) == question
+  claim are_faithful(master, result) and watch_question(master, result, id)
 
   with_text = question.options.filter(option => not master.options[option].brackets.is_empty())
   var rules: List<Rule> = [
@@ -88,6 +101,7 @@ fn question_rules(master: Master, id: QuestionId, question: Question) -> List<Ru
 
 fn option_rules(master: Master, id: OptionId) -> List<Rule> {
   claim are_faithful(master, result) and covers_option(master, result, id)
+  claim watch_option(master, result, id)
 
   option = master.options[id]
   rivals = master.questions[option.question].options.filter(other => other != id)
@@ -108,6 +122,7 @@ fn option_rules(master: Master, id: OptionId) -> List<Rule> {
 // needs an answer.
 fn bracket_rules(master: Master, id: BracketId) -> List<Rule> {
   claim are_faithful(master, result) and covers_bracket(result, id, master.brackets[id])
+  claim watch_bracket(master, result, master.brackets[id])
 
   option = master.brackets[id].option
   question = master.options[option].question
@@ -130,7 +145,7 @@ fn bracket_rules(master: Master, id: BracketId) -> List<Rule> {
 }
 
 fn mark_rules(mark: Mark) -> List<Rule> {
-  claim covers_mark(result, mark)
+  claim covers_mark(result, mark) and watch_mark(result, mark)
 
   Mark { effect, target, inside, .. } = mark
   match effect {

@@ -62,3 +62,65 @@ pub spec fn covers_mark(rules: [Rule], mark: Mark) -> Bool {
 
   has_rule(rules, :kept(mark.inside), :kept(mark.inside), effect)
 }
+
+// Each of these says that following the rules notices one part of a conflict.
+pub spec fn watch_question(master: Master, rules: [Rule], id: QuestionId) -> Bool {
+  every facts: Map<Fact, Reason> {
+    if is_closed(rules, facts)
+        and master.questions.get(Int(id)) is some(question)
+        and not question.options.is_empty() {
+      (if is_exhausted(master, facts, id) { facts.has(:exhausted(id)) })
+        and if every option in question.options {
+          not has_text(master, option) or facts.has(:cut_off(option))
+        } {
+          every option in question.options {
+            if has_text(master, option) and facts.has(:chosen(option)) {
+              facts.has(:problem(:chosen_but_cut_off(option)))
+            }
+          }
+        }
+    }
+  }
+}
+
+pub spec fn watch_option(master: Master, rules: [Rule], id: OptionId) -> Bool {
+  every facts: Map<Fact, Reason> {
+    if is_closed(rules, facts) and is_cut_off(master, facts, id) { facts.has(:cut_off(id)) }
+  }
+}
+
+pub spec fn watch_bracket(master: Master, rules: [Rule], bracket: Bracket) -> Bool {
+  option = master.options.get(Int(bracket.option)) else return false
+  exhausted = Fact.exhausted(option.question)
+  first: Fact = if bracket.parent is some(parent) { :kept(parent) } else { exhausted }
+  has_rule(rules, first, exhausted, :problem(:no_option_left(option.question)))
+}
+
+pub spec fn watch_mark(rules: [Rule], mark: Mark) -> Bool {
+  mark.effect == :removes
+    or has_rule(
+      rules,
+      :kept(mark.inside),
+      :cut_off(mark.target),
+      :problem(:chosen_but_cut_off(mark.target)),
+    )
+}
+
+pub spec fn watch_everything(master: Master, rules: [Rule]) -> Bool {
+  (every id: QuestionId, _ in master.questions { watch_question(master, rules, id) })
+    and (every id: OptionId, _ in master.options { watch_option(master, rules, id) })
+    and (every bracket in master.brackets { watch_bracket(master, rules, bracket) })
+    and every mark in master.marks { watch_mark(rules, mark) }
+}
+
+pub proof fn no_problem_is_missed(
+  master: Master,
+  rules: [Rule],
+  facts: Map<Fact, Reason>,
+  problem: Problem,
+) {
+  require is_well_formed(master), watch_everything(master, rules), is_closed(rules, facts)
+  require every id: OptionId, _ in master.options { covers_option(master, rules, id) }
+  require has_problem(master, facts, problem)
+  claim facts.has(:problem(problem))
+}

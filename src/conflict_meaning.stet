@@ -1,0 +1,68 @@
+// What it means for decisions to conflict, in terms that owe nothing to how conflicts are found.
+// Only claims use these.
+import ./decisions { Decision }
+import ./inference { Reason }
+import ./master { Master, OptionId, QuestionId }
+import ./meaning { is_marked }
+import ./rules { Fact, Problem }
+
+// Whether two decisions give one blank different answers.
+pub spec fn disagree(first: Decision, second: Decision) -> Bool {
+  first.question == second.question
+    and first.answer is :text(one)
+    and second.answer is :text(other)
+    and one != other
+}
+
+pub spec fn fills_a_blank_twice(decisions: [Decision]) -> Bool {
+  any first in decisions {
+    any second in decisions { disagree(first, second) }
+  }
+}
+
+// This reads only what `facts` says is chosen, ruled out, kept and removed.
+pub spec fn has_problem(master: Master, facts: Map<Fact, Reason>, problem: Problem) -> Bool {
+  match problem {
+    :filled_twice(_) => false
+    :chosen_but_ruled_out(id) =>
+      Int(id) < master.options.size and facts.has(:chosen(id)) and facts.has(:ruled_out(id))
+    :chosen_but_cut_off(id) => facts.has(:chosen(id))
+      and is_cut_off(master, facts, id)
+      and (is_moot(master, facts, master.options[id].question)
+        or is_marked(master, facts, :requires, id))
+    :no_option_left(id) => is_exhausted(master, facts, id) and is_needed(master, facts, id)
+  }
+}
+
+pub spec fn has_text(master: Master, id: OptionId) -> Bool {
+  master.options.get(Int(id)) is some(option) and not option.brackets.is_empty()
+}
+
+// Whether an option has text, and all of it stands inside removed text.
+pub spec fn is_cut_off(master: Master, facts: Map<Fact, Reason>, id: OptionId) -> Bool {
+  master.options.get(Int(id)) is some(option)
+    and not option.brackets.is_empty()
+    and every bracket in option.brackets {
+      master.brackets.get(Int(bracket))?.parent is some(parent) and facts.has(:removed(parent))
+    }
+}
+
+// Whether that's so of all the text of a question.
+pub spec fn is_moot(master: Master, facts: Map<Fact, Reason>, id: QuestionId) -> Bool {
+  master.questions.get(Int(id)) is some(question) and every option in question.options {
+    is_cut_off(master, facts, option) or not has_text(master, option)
+  }
+}
+
+pub spec fn is_exhausted(master: Master, facts: Map<Fact, Reason>, id: QuestionId) -> Bool {
+  master.questions.get(Int(id)) is some(question)
+    and every option in question.options { facts.has(:ruled_out(option)) }
+}
+
+// Whether a question has a bracket in kept text.
+spec fn is_needed(master: Master, facts: Map<Fact, Reason>, id: QuestionId) -> Bool {
+  any bracket in master.brackets {
+    master.options.get(Int(bracket.option))?.question == id
+      and if bracket.parent is some(parent) { facts.has(:kept(parent)) } else { true }
+  }
+}
