@@ -47,6 +47,9 @@ pub fn Rulebook.follow(self, known: Map<F, Reason>, assumed: [F]) -> Map<F, Reas
   // None is made up.
   claim is_supported(@rules, known, assumed, result)
 
+  // Each has its true reason, and comes after the facts that it rests on.
+  claim reasons_fit(@rules, assumed, result) and is_in_order(@rules, known, result)
+
   // A circle of rules doesn't hold itself up: whatever obeys the rules has all of these facts.
   claim every world: Set<F> {
     if obeys(world, @rules, known, assumed) {
@@ -58,6 +61,7 @@ pub fn Rulebook.follow(self, known: Map<F, Reason>, assumed: [F]) -> Map<F, Reas
   for done, fact in assumed {
     invariant every earlier in assumed[..done] { holds(known, found, earlier) }
     invariant every earlier, _ in found { assumed.has(earlier) }
+    invariant every _, reason in found { reason is :assumed }
 
     if not known.has(fact) { found[fact] = :assumed }
   }
@@ -66,6 +70,7 @@ pub fn Rulebook.follow(self, known: Map<F, Reason>, assumed: [F]) -> Map<F, Reas
   var met_counts = Map<Size, Size>(), next = 0
   while next < found.size {
     // The facts before `next` have been followed, and the rest are waiting their turn.
+    invariant reasons_fit(@rules, assumed, found) and is_in_order(@rules, known, found)
     invariant every rule in @rules { is_settled(rule, known, found, next) }
 
     fact = copy found.key_at(next)
@@ -74,6 +79,7 @@ pub fn Rulebook.follow(self, known: Map<F, Reason>, assumed: [F]) -> Map<F, Reas
         invariant next < found.size and found.key_at(next) == fact
         invariant every start in assumed { holds(known, found, start) }
         invariant is_supported(@rules, known, assumed, found)
+        invariant reasons_fit(@rules, assumed, found) and is_in_order(@rules, known, found)
         invariant every world: Set<F> {
           if obeys(world, @rules, known, assumed) {
             every other, _ in found { world.has(other) }
@@ -146,6 +152,33 @@ pub spec fn is_supported<F: Key + Copy, C: Copy>(
   }
 }
 
+pub spec fn reasons_fit<F: Key + Copy, C: Copy>(
+  rules: [Rule<F, C>],
+  assumed: [F],
+  found: Map<F, Reason>,
+) -> Bool {
+  every fact, reason in found {
+    match reason {
+      :assumed => assumed.has(fact)
+      :rule(at) => at < rules.size and rules[at].conclusion == fact
+    }
+  }
+}
+
+pub spec fn is_in_order<F: Key + Copy, C: Copy>(
+  rules: [Rule<F, C>],
+  known: Map<F, Reason>,
+  found: Map<F, Reason>,
+) -> Bool {
+  every place in 0..found.size {
+    if found.value_at(place) is :rule(at) {
+      at < rules.size and every condition in rules[at].conditions {
+        known.has(condition) or is_followed(found, place, condition)
+      }
+    }
+  }
+}
+
 pub spec fn obeys<F: Key + Copy, C: Copy>(
   world: Set<F>,
   rules: [Rule<F, C>],
@@ -196,8 +229,15 @@ pub fn Rulebook.derivation(
   found: Map<F, Reason>,
   goal: F,
 ) -> Map<F, Reason> {
+  claim result.has(goal) and is_in_order(@rules, Map(), result)
+  claim every fact, reason in result { reason == (found.get(fact) else known.get(fact)) }
+
   var steps = Map<F, Reason>(), waiting: List<F> = [goal]
   while waiting.last() is some(fact) {
+    invariant steps.has(goal) or waiting.first() == goal
+    invariant is_in_order(@rules, Map(), steps)
+    invariant every done, reason in steps { reason == (found.get(done) else known.get(done)) }
+
     reason = found.get(fact) else known[fact]
     if reason is :rule(at) and @rules[at].conditions.any(condition => not steps.has(condition)) {
       waiting.extend(@rules[at].conditions.filter(condition => not steps.has(condition)).reversed())
