@@ -4,7 +4,7 @@ part proofs/meaning
 
 import ./decisions { Decision }
 import ./inference { Reason, applies, is_supported }
-import ./master { BracketId, Effect, Master, OptionId }
+import ./master { BracketId, Effect, Mark, Master, OptionId }
 import ./rules { Fact, Rule, are_faithful, covers_bracket, covers_mark, covers_option }
 
 // An option is chosen exactly when a decision or a mark in kept text says so.
@@ -39,6 +39,41 @@ pub spec fn removes_as_told(master: Master, facts: Map<Fact, Reason>) -> Bool {
   every id: BracketId, bracket in master.brackets {
     is_in_removed_text = bracket.parent is some(parent) and facts.has(:removed(parent))
     facts.has(:removed(id)) == (facts.has(:ruled_out(bracket.option)) or is_in_removed_text)
+  }
+}
+
+// A world is any way of saying what's chosen, ruled out, kept and removed. This is whether it has
+// all that the decisions lead to, though it may have more.
+pub spec fn obeys_all(master: Master, decisions: [Decision], world: Map<Fact, Reason>) -> Bool {
+  obeys_brackets(master, world)
+    and (every decision in decisions { obeys_decision(world, decision) })
+    and every mark in master.marks { obeys_mark(world, mark) }
+}
+
+pub spec fn obeys_decision(world: Map<Fact, Reason>, decision: Decision) -> Bool {
+  if decision.answer is :option(id) { world.has(:chosen(id)) } else { true }
+}
+
+pub spec fn obeys_mark(world: Map<Fact, Reason>, mark: Mark) -> Bool {
+  effect: Fact = match mark.effect {
+    :requires => :chosen(mark.target)
+    :removes => :ruled_out(mark.target)
+  }
+
+  world.has(effect) or not world.has(:kept(mark.inside))
+}
+
+// Whether a world rules out the rivals of what it chooses, and keeps and removes brackets to match.
+pub spec fn obeys_brackets(master: Master, world: Map<Fact, Reason>) -> Bool {
+  keeps_as_told(master, world) and removes_as_told(master, world) and every id: OptionId {
+    if has_chosen_rival(master, world, id) { world.has(:ruled_out(id)) }
+  }
+}
+
+// Whether `world` has everything that `facts` chooses, rules out, keeps and removes.
+pub spec fn settles_no_more(facts: Map<Fact, Reason>, world: Map<Fact, Reason>) -> Bool {
+  every fact, _ in facts {
+    if fact is :chosen(_) | :ruled_out(_) | :kept(_) | :removed(_) { world.has(fact) }
   }
 }
 

@@ -7,9 +7,9 @@ import ./inference { Reason, Rulebook, index_rules }
 import ./master { BracketId, Master, OptionId, QuestionId }
 import ./meaning {
   chooses_as_told, closure_has_its_meaning, is_decided, keeps_as_told, removes_as_told,
-  rules_out_as_told,
+  rules_out_as_told, obeys_all, settles_no_more,
 }
-import ./rules { Cause, Fact, Problem, no_problem_is_missed, rules_of }
+import ./rules { Cause, Fact, Problem, all_are_true, no_problem_is_missed, rules_of }
 import ./well_formed { is_well_formed }
 
 pub type Outcome {
@@ -28,6 +28,15 @@ pub fn resolve(master: Master, decisions: [Decision]) -> Outcome {
   claim if succeeds { rules_out_as_told(master, result.facts) }
   claim if succeeds {
     keeps_as_told(master, result.facts) and removes_as_told(master, result.facts)
+  }
+
+  // The outcome has all that the decisions lead to, and only what every such world has. So a circle
+  // of marks can't set itself off.
+  claim if succeeds { obeys_all(master, decisions, result.facts) }
+  claim if succeeds {
+    every world: Map<Fact, Reason> {
+      if obeys_all(master, decisions, world) { settles_no_more(result.facts, world) }
+    }
   }
 
   // No kind of conflict gets through.
@@ -95,6 +104,12 @@ pub fn resolve(master: Master, decisions: [Decision]) -> Outcome {
     if has_problem(master, facts, problem) { facts.has(:problem(problem)) }
   } by {
     no_problem_is_missed(master, rulebook.rules, facts, problem)
+  }
+
+  prove every world: Map<Fact, Reason> {
+    if obeys_all(master, decisions, world) { settles_no_more(facts, world) }
+  } by {
+    all_are_true(master, rulebook.rules, facts, world)
   }
 
   conflicts = find_conflicts(decisions, rulebook, facts, choices)

@@ -1,11 +1,11 @@
 // Turns a master into the rules that carry a decision to its consequences. They all run forward,
 // from what has been chosen, so no rule chooses an option because the others are gone.
-part proofs/rules
+part proofs/rules, proofs/soundness
 
-import ./conflict_meaning { has_problem, has_text, is_cut_off, is_exhausted }
-import ./inference { Reason }
+import ./conflict_meaning { has_problem, has_text, is_cut_off, is_exhausted, is_moot }
+import ./inference { Reason, is_in_order }
 import ./master { Bracket, BracketId, Mark, Master, OptionId, Question, QuestionId }
-import ./meaning { are_rivals, is_closed }
+import ./meaning { are_rivals, is_closed, obeys_brackets, obeys_mark }
 import ./well_formed { is_well_formed }
 
 // An option that's neither chosen nor ruled out is undecided. A bracket that's neither kept nor
@@ -37,7 +37,9 @@ fn rule(take conditions: List<Fact>, conclusion: Fact, take cause: Cause = :obvi
 }
 
 pub fn rules_of(master: Master) -> List<Rule> {
+  proved require is_well_formed(master)
   claim are_faithful(master, result)
+  claim are_sound(master, result)
   claim every id: OptionId, _ in master.options { covers_option(master, result, id) }
   claim every id: BracketId, bracket in master.brackets { covers_bracket(result, id, bracket) }
   claim every mark in master.marks { covers_mark(result, mark) }
@@ -81,7 +83,8 @@ pub fn rules_of(master: Master) -> List<Rule> {
 }
 
 fn question_rules(master: Master, id: QuestionId, question: Question) -> List<Rule> {
-  proved require master.questions.get(Int(id)) == question
+  proved require is_well_formed(master) and master.questions.get(Int(id)) == question
+  claim are_sound(master, result)
   claim are_faithful(master, result) and watch_question(master, result, id)
 
   with_text = question.options.filter(option => not master.options[option].brackets.is_empty())
@@ -101,7 +104,7 @@ fn question_rules(master: Master, id: QuestionId, question: Question) -> List<Ru
 
 fn option_rules(master: Master, id: OptionId) -> List<Rule> {
   claim are_faithful(master, result) and covers_option(master, result, id)
-  claim watch_option(master, result, id)
+  claim are_sound(master, result) and watch_option(master, result, id)
 
   option = master.options[id]
   rivals = master.questions[option.question].options.filter(other => other != id)
@@ -122,7 +125,7 @@ fn option_rules(master: Master, id: OptionId) -> List<Rule> {
 // needs an answer.
 fn bracket_rules(master: Master, id: BracketId) -> List<Rule> {
   claim are_faithful(master, result) and covers_bracket(result, id, master.brackets[id])
-  claim watch_bracket(master, result, master.brackets[id])
+  claim are_sound(master, result) and watch_bracket(master, result, master.brackets[id])
 
   option = master.brackets[id].option
   question = master.options[option].question
