@@ -1,10 +1,47 @@
 // What it means for decisions to conflict, in terms that owe nothing to how conflicts are found.
 // Only claims use these.
+import ./conflicts { Conflict }
 import ./decisions { Decision }
+import ./explanation { Step }
 import ./inference { Reason }
 import ./master { Master, OptionId, QuestionId }
-import ./meaning { is_marked }
+import ./meaning { is_marked, obeys_brackets, obeys_decision, obeys_mark }
 import ./rules { Fact, Problem }
+
+// Whether a conflict shows real decisions and marks, and those alone are enough to cause it.
+pub spec fn is_explained(master: Master, decisions: [Decision], conflict: Conflict) -> Bool {
+  if conflict.problem is :filled_twice(_) { return shows_two_answers(decisions, conflict) }
+  (every step in conflict.steps { is_given(master, decisions, step) })
+    and every world: Map<Fact, Reason> {
+      if obeys_steps(master, conflict.steps, world) { has_problem(master, world, conflict.problem) }
+    }
+}
+
+pub spec fn shows_two_answers(decisions: [Decision], conflict: Conflict) -> Bool {
+  conflict.steps is [:decision(first), :decision(second)]
+    and decisions.has(first)
+    and decisions.has(second)
+    and disagree(first, second)
+    and conflict.problem == :filled_twice(first.question)
+}
+
+spec fn is_given(master: Master, decisions: [Decision], step: Step) -> Bool {
+  match step {
+    :decision(decision) => decisions.has(decision)
+    :mark(mark) => master.marks.has(mark)
+    :nesting(_) => true
+  }
+}
+
+pub spec fn obeys_steps(master: Master, steps: [Step], world: Map<Fact, Reason>) -> Bool {
+  obeys_brackets(master, world) and every step in steps {
+    match step {
+      :decision(decision) => obeys_decision(world, decision)
+      :mark(mark) => obeys_mark(world, mark)
+      :nesting(_) => true
+    }
+  }
+}
 
 // Whether two decisions give one blank different answers.
 pub spec fn disagree(first: Decision, second: Decision) -> Bool {

@@ -1,10 +1,12 @@
 // Finds and reports the decisions that can't all stand.
-import ./conflict_meaning { fills_a_blank_twice }
+import ./conflict_meaning {
+  fills_a_blank_twice, has_problem, is_explained, obeys_steps, shows_two_answers,
+}
 import ./decisions { Decision }
 import ./explanation { FileNames, Step, decisions_in, steps_of }
 import ./inference { Reason, Rulebook }
 import ./master { Master, OptionId, QuestionId }
-import ./rules { Cause, Fact, Problem }
+import ./rules { Cause, Fact, Problem, all_are_true, are_sound }
 
 pub data Conflict { problem: Problem, steps: List<Step> }
 pub data Conflicts { conflicts: List<Conflict> }
@@ -15,6 +17,13 @@ pub fn find_conflicts(
   facts: Map<Fact, Reason>,
   choices: Map<OptionId, Decision>,
 ) -> List<Conflict> {
+  proved require are_traceable(decisions, rulebook, facts, choices)
+  claim every master: Master {
+    if are_sound(master, rulebook.rules) {
+      every conflict in result { is_explained(master, decisions, conflict) }
+    }
+  }
+
   claim if result.is_empty() {
     not fills_a_blank_twice(decisions) and every fact, _ in facts { fact is not :problem(_) }
   }
@@ -23,16 +32,68 @@ pub fn find_conflicts(
 
   var conflicts = blanks_filled_twice(decisions)
   for fact, _ in facts {
-    :problem(problem) = fact else continue
-    steps = steps_of(rulebook.derivation(facts, Map(), fact), rulebook, choices)
-    conflicts.push(Conflict { problem, steps })
+    invariant every master: Master {
+      if are_sound(master, rulebook.rules) {
+        every conflict in conflicts { is_explained(master, decisions, conflict) }
+      }
+    }
+
+    if fact is :problem(problem) {
+      conflicts.push(trace_back(decisions, rulebook, facts, choices, problem))
+    }
   }
 
   without_echoes(conflicts)
 }
 
+// Whether each fact's reason is a rule that concludes it, or one of the decisions.
+spec fn are_traceable(
+  decisions: [Decision],
+  rulebook: Rulebook<Fact, Cause>,
+  facts: Map<Fact, Reason>,
+  choices: Map<OptionId, Decision>,
+) -> Bool {
+  (every id, decision in choices { decision.answer == :option(id) and decisions.has(decision) })
+    and every fact, reason in facts {
+      match reason {
+        :assumed => fact is :chosen(id) and choices.has(id)
+        :rule(at) => rulebook.rules.get(at)?.conclusion == fact
+      }
+    }
+}
+
+// Only the claims read `_decisions`.
+fn trace_back(
+  _decisions: [Decision],
+  rulebook: Rulebook<Fact, Cause>,
+  facts: Map<Fact, Reason>,
+  choices: Map<OptionId, Decision>,
+  problem: Problem,
+) -> Conflict {
+  proved require are_traceable(_decisions, rulebook, facts, choices)
+    and facts.has(:problem(problem))
+  claim every master: Master {
+    if are_sound(master, rulebook.rules) { is_explained(master, _decisions, result) }
+  }
+
+  derivation = rulebook.derivation(facts, Map(), :problem(problem))
+  steps = steps_of(derivation, rulebook, choices)
+  prove every master: Master {
+    every world: Map<Fact, Reason> {
+      if are_sound(master, rulebook.rules) and obeys_steps(master, steps, world) {
+        has_problem(master, world, problem)
+      }
+    }
+  } by {
+    all_are_true(master, rulebook.rules, derivation, world)
+  }
+
+  Conflict { problem, steps }
+}
+
 fn blanks_filled_twice(decisions: [Decision]) -> List<Conflict> {
   claim result.is_empty() == not fills_a_blank_twice(decisions)
+  claim every conflict in result { shows_two_answers(decisions, conflict) }
 
   var first_decisions = Map<QuestionId, Decision>(), conflicts = List<Conflict>()
   for at, decision in decisions {
@@ -40,7 +101,7 @@ fn blanks_filled_twice(decisions: [Decision]) -> List<Conflict> {
       first.question == id and first.answer is :text(_) and decisions.has(first)
     }
 
-    invariant conflicts.is_empty() or fills_a_blank_twice(decisions)
+    invariant every conflict in conflicts { shows_two_answers(decisions, conflict) }
     invariant if conflicts.is_empty() {
       every done in decisions[..at] {
         if done.answer is :text(_) { first_decisions.get(done.question)?.answer == done.answer }
@@ -66,6 +127,7 @@ fn Conflict.decision_lines(self) -> List<Int> {
 // of another, and the rest are put in the order of the file of decisions.
 fn without_echoes(conflicts: [Conflict]) -> List<Conflict> {
   claim result.is_empty() == conflicts.is_empty()
+  claim every conflict in result { conflicts.has(conflict) }
 
   var reported = List<(List<Int>, Conflict)>()
   with_lines = conflicts.map(conflict => (conflict.decision_lines(), conflict))

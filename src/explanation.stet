@@ -15,21 +15,56 @@ pub fn steps_of(
   rulebook: Rulebook<Fact, Cause>,
   choices: Map<OptionId, Decision>,
 ) -> List<Step> {
+  claim every fact, reason in derivation {
+    if step_for(fact, reason, rulebook, choices) is some(step) { result.has(step) }
+  }
+
+  claim every step in result {
+    step is :nesting(_)
+      or any fact, reason in derivation { step_for(fact, reason, rulebook, choices) == step }
+  }
+
   var steps = Set<Step>()
   for fact, reason in derivation {
+    invariant every done, why in derivation {
+      if not _rest.has(done) and step_for(done, why, rulebook, choices) is some(step) {
+        steps.has(step)
+      }
+    }
+
+    invariant every step in steps {
+      step is :nesting(_)
+        or any done, why in derivation { step_for(done, why, rulebook, choices) == step }
+    }
+
     match reason {
       :assumed => if fact is :chosen(option) and choices.get(option) is some(decision) {
         steps.add(:decision(decision))
       }
       :rule(at) => match rulebook.rules[at].cause {
         :obvious => {}
-        :nesting(brackets) => for bracket in brackets { steps.add(:nesting(bracket)) }
+        :nesting(brackets) => steps.extend(brackets.map(bracket => Step.nesting(bracket)))
         :mark(mark) => steps.add(:mark(mark))
       }
     }
   }
 
   steps.keys()
+}
+
+// The decision or the mark that's the reason for a fact, if one is.
+pub spec fn step_for(
+  fact: Fact,
+  reason: Reason,
+  rulebook: Rulebook<Fact, Cause>,
+  choices: Map<OptionId, Decision>,
+) -> Step? {
+  match reason {
+    :assumed if fact is :chosen(option) and choices.get(option) is some(decision) =>
+      Step.decision(decision)
+    :rule(at) if rulebook.rules.get(at)?.cause is some(:mark(mark)) => Step.mark(mark)
+    else => none
+  }
 }
 
 pub fn decisions_in(steps: [Step]) -> List<Decision> {

@@ -1,5 +1,5 @@
 // What follows from a master and its decisions.
-import ./conflict_meaning { fills_a_blank_twice, has_problem }
+import ./conflict_meaning { fills_a_blank_twice, has_problem, is_explained }
 import ./conflicts { Conflicts, find_conflicts }
 import ./decisions { Decision }
 import ./explanation { FileNames, steps_of }
@@ -45,6 +45,12 @@ pub fn resolve(master: Master, decisions: [Decision]) -> Outcome {
       and every problem: Problem { not has_problem(master, result.facts, problem) }
   }
 
+  // A refusal shows at least one conflict, and the decisions and marks that lead to each.
+  claim if fails Conflicts(report) {
+    not report.conflicts.is_empty()
+      and every conflict in report.conflicts { is_explained(master, decisions, conflict) }
+  }
+
   // A blank is filled with the answer that each of its decisions gives, and with nothing else.
   claim if succeeds {
     every decision in decisions {
@@ -82,6 +88,7 @@ pub fn resolve(master: Master, decisions: [Decision]) -> Outcome {
   var choices = Map<OptionId, Decision>(), fillings = Map<QuestionId, Decision>()
   for at, decision in decisions {
     invariant every id: OptionId { choices.has(id) == is_decided(decisions[..at], id) }
+    invariant every id, choice in choices { choice.answer == :option(id) and decisions.has(choice) }
     invariant every id, filling in fillings {
       filling.question == id and filling.answer is :text(_) and decisions.has(filling)
     }
