@@ -45,6 +45,15 @@ pub fn resolve(master: Master, decisions: [Decision]) -> Outcome {
       and every problem: Problem { not has_problem(master, result.facts, problem) }
   }
 
+  // Decisions are only refused if there's no way to obey them all without a conflict.
+  claim if fails and not fills_a_blank_twice(decisions) {
+    every world: Map<Fact, Reason> {
+      if obeys_all(master, decisions, world) {
+        any problem: Problem { has_problem(master, world, problem) }
+      }
+    }
+  }
+
   // A refusal shows at least one conflict, and the decisions and marks that lead to each.
   claim if fails Conflicts(report) {
     not report.conflicts.is_empty()
@@ -122,6 +131,31 @@ pub fn resolve(master: Master, decisions: [Decision]) -> Outcome {
   conflicts = find_conflicts(decisions, rulebook, facts, choices)
   if not conflicts.is_empty() { fail Conflicts { conflicts } }
   Outcome { rulebook, facts, choices, fillings }
+}
+
+// Neither the order of the decisions nor a repeated one changes what's refused or settled.
+pub proof fn order_is_ignored(master: Master, decisions: [Decision], others: [Decision]) {
+  require is_well_formed(master), says_no_more(decisions, others), says_no_more(others, decisions)
+  claim if resolve(master, decisions) returns outcome and resolve(master, others) returns other {
+    settles_no_more(outcome.facts, other.facts) and settles_no_more(other.facts, outcome.facts)
+  }
+
+  claim not (resolve(master, decisions) returns _ and resolve(master, others) fails Conflicts(_))
+
+  prove every world: Map<Fact, Reason> {
+    obeys_all(master, decisions, world) == obeys_all(master, others, world)
+  }
+
+  prove fills_a_blank_twice(decisions) == fills_a_blank_twice(others)
+}
+
+// Whether `others` has each of the decisions, on whatever line.
+pub spec fn says_no_more(decisions: [Decision], others: [Decision]) -> Bool {
+  every decision in decisions {
+    any other in others {
+      other.question == decision.question and other.answer == decision.answer
+    }
+  }
 }
 
 pub fn Outcome.is_chosen(self, option: OptionId) -> Bool { @facts.has(:chosen(option)) }
