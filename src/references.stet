@@ -30,27 +30,70 @@ pub fn single_spaced(text: Str) -> Text {
 
 // Where one designation is part of another, the longer one is the one that's named.
 pub fn designations_in(wording: Str, designations: Set<Text>) -> Set<Text> {
-  sizes = Set.of(designations.map(designation => designation.size)).keys().sorted().reversed()
+  claim every name: Text {
+    result.has(name) == any paragraph in wording.split_text("\n\n") {
+      is_named_from(single_spaced(paragraph), 0, designations, name)
+    }
+  }
+
+  sizes = sizes_of(designations)
+  paragraphs = wording.split_text("\n\n")
   var named = Set<Text>()
-  for paragraph in wording.split_text("\n\n") {
-    text = single_spaced(paragraph)
-    var at = 0
-    while at < text.size {
-      if designation_at(text, at, designations, sizes) is some(designation) {
-        named.add(designation)
-        at += designation.size
-      } else {
-        at += 1
+  for at, paragraph in paragraphs {
+    invariant every name: Text {
+      named.has(name) == any done in paragraphs[..at] {
+        is_named_from(single_spaced(done), 0, designations, name)
       }
     }
+
+    add_designations(edit named, single_spaced(paragraph), designations, sizes)
   }
 
   named
 }
 
+fn sizes_of(designations: Set<Text>) -> List<Int> {
+  claim are_sizes_of(designations, result)
+
+  Set.of(designations.keys().map(designation => Int(designation.size))).keys().sorted().reversed()
+}
+
+fn add_designations(edit named: Set<Text>, text: Str, designations: Set<Text>, sizes: [Int]) {
+  proved require are_sizes_of(designations, sizes)
+  claim every name: Text {
+    named.has(name) == ((old named).has(name) or is_named_from(text, 0, designations, name))
+  }
+
+  var at = 0
+  while at < text.size {
+    invariant at >= 0 and every name: Text {
+      (named.has(name) or is_named_from(text, at, designations, name))
+        == ((old named).has(name) or is_named_from(text, 0, designations, name))
+    }
+
+    if designation_at(text, at, designations, sizes) is some(designation) {
+      named.add(designation)
+      at += designation.size
+    } else {
+      at += 1
+    }
+  }
+}
+
 fn designation_at(text: Str, at: Int, designations: Set<Text>, sizes: [Int]) -> Text? {
+  proved require are_sizes_of(designations, sizes) and 0 <= at < text.size
+  claim if result is some(name) {
+    designations.has(name) and is_longest_at(text, at, designations, name)
+  } else {
+    every name in designations { not stands_at(text, at, name) }
+  }
+
   if is_in_word(text, at - 1) { return none }
-  for size in sizes {
+  for tried, size in sizes {
+    invariant every name in designations {
+      not (sizes[..tried].has(name.size) and stands_at(text, at, name))
+    }
+
     if can_end_at(text, at + size)
         and text.slice(at, at + size) is some(part)
         and designations.has(part) {
@@ -59,4 +102,35 @@ fn designation_at(text: Str, at: Int, designations: Set<Text>, sizes: [Int]) -> 
   }
 
   none
+}
+
+// Whether a paragraph names a document, if it's read from `at` on, and the longest designation is
+// taken wherever one stands.
+spec fn is_named_from(text: Str, at: Int, designations: Set<Text>, name: Text) -> Bool {
+  decreases text.size - at
+
+  if not 0 <= at < text.size { return false }
+  found = designations.keys().first_where(each => is_longest_at(text, at, designations, each))
+    else return is_named_from(text, at + 1, designations, name)
+  found == name or (found.size > 0 and is_named_from(text, at + found.size, designations, name))
+}
+
+spec fn is_longest_at(text: Str, at: Int, designations: Set<Text>, name: Text) -> Bool {
+  stands_at(text, at, name)
+    and every other in designations { other.size <= name.size or not stands_at(text, at, other) }
+}
+
+// Whether a name stands at `at` as whole words.
+spec fn stands_at(text: Str, at: Int, name: Text) -> Bool {
+  0 <= at <= text.size - name.size
+    and text.slice(at, at + name.size) == name
+    and not is_in_word(text, at - 1)
+    and can_end_at(text, at + name.size)
+}
+
+// Whether the list has the size of each designation, longest first.
+spec fn are_sizes_of(designations: Set<Text>, sizes: [Int]) -> Bool {
+  (every name in designations { sizes.has(name.size) }) and every later, size in sizes {
+    every earlier in sizes[..later] { earlier >= size }
+  }
 }
