@@ -1,5 +1,6 @@
 // Reads a file of decisions, which has a line such as "coating = epoxy" for each.
 import ./master { Master, Mistake, OptionId, QuestionId }
+import ./well_formed { is_well_formed }
 
 pub type Answer = option(OptionId) | text(Text)
 pub data Decision { line: Int, question: QuestionId, answer: Answer }
@@ -7,12 +8,26 @@ pub data Decision { line: Int, question: QuestionId, answer: Answer }
 const placeholder = ascii_set("_ \t")
 
 pub fn read_decisions(master: Master, text: Str) -> List<Decision> {
+  proved require is_well_formed(master)
+  claim if succeeds {
+    every decision in result { answers_its_question(master, decision) }
+  }
+
   var decisions = List<Decision>()
   for index, line in text.lines() {
     if read_line(master, line.trim(), index + 1) is some(decision) { decisions.push(decision) }
   }
 
   decisions
+}
+
+// An option has to be one of the question's own, and only a blank takes text.
+spec fn answers_its_question(master: Master, decision: Decision) -> Bool {
+  match decision.answer {
+    :option(id) => master.options.get(Int(id))?.question == decision.question
+    :text(_) =>
+      master.questions.get(Int(decision.question)) is some(blank) and blank.options.is_empty()
+  }
 }
 
 // Returns none if the line decides nothing. Only a whole line can be a comment, because the text

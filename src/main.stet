@@ -40,6 +40,16 @@ fn print(text: Str) {
 }
 
 fn run(options: Options) {
+  // Nothing goes to standard output unless the decisions were accepted.
+  claim never uses Stdout except [print]
+  claim before print(_) { resolve returned _ }
+
+  // Without options, the output is exactly the copy, and the open questions are shown beside it.
+  claim if succeeds and not options.questions and not options.consequences {
+    (any project_copy(_, _) returned text { io.printed() == text })
+      and any describe_questions(_, _) returned report { io.print_error(report) called }
+  }
+
   names = FileNames {
     master: "{options.master.path()}",
     decisions: if options.decisions is some(file) { "{file.path()}" } else { "" },
