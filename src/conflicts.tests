@@ -87,3 +87,38 @@ test "one decision can conflict with itself" {
       m:2: b removes a
     """
 }
+
+test "a conflict is only left out if it involves all the decisions of another" {
+  master = [`[a: {requires b} {requires c}] [b: B] [c: C]`]
+  expect report(master, "a = yes; b = no; c = no") == """
+    Conflict: b is both chosen and ruled out.
+      d:1: a = yes
+      m:1: a requires b
+      d:2: b = no
+
+    Conflict: c is both chosen and ruled out.
+      d:1: a = yes
+      m:1: a requires c
+      d:3: c = no
+    """
+}
+
+test "the conflict with fewer decisions is shown, even if it's found later" {
+  master = [`[a: {requires b} {requires c}]`, `[b: B] [c: {requires d}]`, `[d: {removes a}]`]
+  expect report(master, "b = no; a = yes") == """
+    Conflict: a is both chosen and ruled out.
+      d:2: a = yes
+      m:1: a requires c
+      m:2: c requires d
+      m:3: d removes a
+    """
+}
+
+test "a report gives a repeated decision's first line, and an inner bracket's own line" {
+  expect report(["[top:", "[logo: L]]"], "logo = yes; logo = yes; top = no") == """
+    Conflict: logo is chosen, but the text around it is removed.
+      d:1: logo = yes
+      d:3: top = no
+      m:2: logo stands inside top
+    """
+}

@@ -30,6 +30,7 @@ test "text with no cuts keeps its spacing" {
 
 test "a cut leaves one space" {
   expect lay_out_sketch("a | | b") == "a b\n"
+  expect lay_out_sketch("a |   b") == "a b\n"
   expect lay_out_sketch("a| b") == "a b\n"
   expect lay_out_sketch("coat|s|") == "coats\n"
   expect lay_out_sketch("| a") == "a\n"

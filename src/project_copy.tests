@@ -83,3 +83,12 @@ expect with_references(`{note: See N1 and {cite SP 6}.} [N1: Rinse.]`) == "[N1: 
 test "a name doesn't run on from one paragraph to the next, even past an entry" {
   expect copy_of("See SP\n\n\{document SP 1: Solvent}\n1 General") == "See SP\n\n1 General"
 }
+
+test "a carriage return ends a line, and a form feed is kept" {
+  expect copy_of("One.\r\r[a: Two.]\rThree.\r\u{c}\rFour.", "a = no")
+    == "One.\n\nThree.\n\u{c}\nFour."
+}
+
+test "a title can have escapes" {
+  expect copy_of(`{document A: \{B\} \\ C:\d} A`) == `A  {B} \ C:\d A`
+}

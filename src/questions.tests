@@ -55,3 +55,10 @@ test "each question is shown with its notes and the answers that are left" {
        odd = no
     """
 }
+
+test "an answer that would conflict names each decision involved, in the order of their lines" {
+  master_text = `[a: [b: [c: {requires d}]]] [d: D]`
+  (master, outcome) = resolved(master_text, "d = no; b = yes; a = yes")
+  expect describe_questions(master, outcome)
+    .contains("\n   c = yes  (would conflict with d = no and b = yes and a = yes)\n")
+}
