@@ -32,12 +32,6 @@ pub fn find_conflicts(
 
   var conflicts = blanks_filled_twice(decisions)
   for fact, _ in facts {
-    invariant every master: Master {
-      if are_sound(master, rulebook.rules) {
-        every conflict in conflicts { is_explained(master, decisions, conflict) }
-      }
-    }
-
     if fact is :problem(problem) {
       conflicts.push(trace_back(decisions, rulebook, facts, choices, problem))
     }
@@ -101,7 +95,6 @@ fn blanks_filled_twice(decisions: [Decision]) -> List<Conflict> {
       first.question == id and first.answer is :text(_) and decisions.has(first)
     }
 
-    invariant every conflict in conflicts { shows_two_answers(decisions, conflict) }
     invariant if conflicts.is_empty() {
       every done in decisions[..at] {
         if done.answer is :text(_) { first_decisions.get(done.question)?.answer == done.answer }

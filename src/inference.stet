@@ -61,7 +61,6 @@ pub fn Rulebook.follow(self, known: Map<F, Reason>, assumed: [F]) -> Map<F, Reas
   for done, fact in assumed {
     invariant every earlier in assumed[..done] { holds(known, found, earlier) }
     invariant every earlier, _ in found { assumed.has(earlier) }
-    invariant every _, reason in found { reason is :assumed }
 
     if not known.has(fact) { found[fact] = :assumed }
   }
@@ -77,15 +76,8 @@ pub fn Rulebook.follow(self, known: Map<F, Reason>, assumed: [F]) -> Map<F, Reas
     if @watchers.get(fact) is some(watching) {
       for done, at in watching {
         invariant next < found.size and found.key_at(next) == fact
-        invariant every start in assumed { holds(known, found, start) }
         invariant is_supported(@rules, known, assumed, found)
         invariant reasons_fit(@rules, assumed, found) and is_in_order(@rules, known, found)
-        invariant every world: Set<F> {
-          if obeys(world, @rules, known, assumed) {
-            every other, _ in found { world.has(other) }
-          }
-        }
-
         invariant are_met(@rules, met_counts, known, found)
         invariant every rule in @rules { is_settled(rule, known, found, next) }
         invariant every i in 0..done {

@@ -97,7 +97,6 @@ pub fn resolve(master: Master, decisions: [Decision]) -> Outcome {
   var choices = Map<OptionId, Decision>(), fillings = Map<QuestionId, Decision>()
   for at, decision in decisions {
     invariant every id: OptionId { choices.has(id) == is_decided(decisions[..at], id) }
-    invariant every id, choice in choices { choice.answer == :option(id) and decisions.has(choice) }
     invariant every id, filling in fillings {
       filling.question == id and filling.answer is :text(_) and decisions.has(filling)
     }
@@ -140,13 +139,7 @@ pub proof fn order_is_ignored(master: Master, decisions: [Decision], others: [De
     settles_no_more(outcome.facts, other.facts) and settles_no_more(other.facts, outcome.facts)
   }
 
-  claim not (resolve(master, decisions) returns _ and resolve(master, others) fails Conflicts(_))
-
-  prove every world: Map<Fact, Reason> {
-    obeys_all(master, decisions, world) == obeys_all(master, others, world)
-  }
-
-  prove fills_a_blank_twice(decisions) == fills_a_blank_twice(others)
+  claim if resolve(master, others) fails Conflicts(_) { not (resolve(master, decisions) returns _) }
 }
 
 // Whether `others` has each of the decisions, on whatever line.

@@ -77,13 +77,7 @@ fn count_empty_blanks(master: Master, outcome: Outcome) -> Map<QuestionId, Int> 
   }
 
   var counts = Map<QuestionId, Int>()
-  for at, piece in master.pieces {
-    invariant every id: QuestionId {
-      counts.has(id) == any done in master.pieces[..at] {
-        done.content is :blank(_) and asks(master, outcome, done, id)
-      }
-    }
-
+  for piece in master.pieces {
     if piece.content is :blank(id)
         and outcome.survives(piece.inside)
         and not outcome.fillings.has(id) {

@@ -39,13 +39,7 @@ pub fn designations_in(wording: Str, designations: Set<Text>) -> Set<Text> {
   sizes = sizes_of(designations)
   paragraphs = wording.split_text("\n\n")
   var named = Set<Text>()
-  for at, paragraph in paragraphs {
-    invariant every name: Text {
-      named.has(name) == any done in paragraphs[..at] {
-        is_named_from(single_spaced(done), 0, designations, name)
-      }
-    }
-
+  for paragraph in paragraphs {
     add_designations(edit named, single_spaced(paragraph), designations, sizes)
   }
 
@@ -89,11 +83,7 @@ fn designation_at(text: Str, at: Int, designations: Set<Text>, sizes: [Int]) -> 
   }
 
   if is_in_word(text, at - 1) { return none }
-  for tried, size in sizes {
-    invariant every name in designations {
-      not (sizes[..tried].has(name.size) and stands_at(text, at, name))
-    }
-
+  for size in sizes {
     if can_end_at(text, at + size)
         and text.slice(at, at + size) is some(part)
         and designations.has(part) {

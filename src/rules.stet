@@ -45,6 +45,7 @@ pub fn rules_of(master: Master) -> List<Rule> {
   claim every mark in master.marks { covers_mark(result, mark) }
   claim watch_everything(master, result)
 
+  // Each loop restates what those before it have watched, which keeps the proof quick.
   var rules = List<Rule>()
   for id: QuestionId, question in master.questions {
     invariant every done: QuestionId, _ in master.questions {
@@ -55,6 +56,7 @@ pub fn rules_of(master: Master) -> List<Rule> {
   }
 
   for id: OptionId, _ in master.options {
+    invariant every done: QuestionId, _ in master.questions { watch_question(master, rules, done) }
     invariant every done: OptionId, _ in master.options {
       if Int(done) < id {
         covers_option(master, rules, done) and watch_option(master, rules, done)
@@ -66,12 +68,17 @@ pub fn rules_of(master: Master) -> List<Rule> {
 
   for id: BracketId, _ in master.brackets {
     invariant are_faithful(master, rules)
+    invariant every done: QuestionId, _ in master.questions { watch_question(master, rules, done) }
+    invariant every done: OptionId, _ in master.options { watch_option(master, rules, done) }
     invariant every done in master.brackets[..id] { watch_bracket(master, rules, done) }
 
     rules.append(bracket_rules(master, id))
   }
 
   for at, mark in master.marks {
+    invariant every done: QuestionId, _ in master.questions { watch_question(master, rules, done) }
+    invariant every done: OptionId, _ in master.options { watch_option(master, rules, done) }
+    invariant every bracket in master.brackets { watch_bracket(master, rules, bracket) }
     invariant every done in master.marks[..at] {
       covers_mark(rules, done) and watch_mark(rules, done)
     }
