@@ -43,6 +43,7 @@ fn run(options: Options) {
   // Nothing goes to standard output unless the decisions were accepted.
   claim never uses Stdout except [print]
   claim before print(_) { resolve returned _ }
+  claim before resolve(_, given) { read_decisions returned given }
 
   // Without options, the output is exactly the copy, and the open questions are shown beside it.
   claim if succeeds and not options.questions and not options.consequences {
