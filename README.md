@@ -54,20 +54,54 @@ A question *controls* the surviving words in its own brackets, and in every brac
 answers would settle through marks. Each word counts once. An answer that would conflict is flagged.
 
 ## What's proved, and what's tested
-Proved, from the master and the decisions as they've been read:
-- An option is chosen exactly when a decision or a mark in kept text chooses it. It's ruled out
-  exactly when a rival is chosen or such a mark removes it. With no decisions, nothing is settled.
-- A bracket is removed exactly when its option is ruled out or the bracket around it is removed.
-- The search for consequences misses none, and a circle of marks can't set itself off.
-- Decisions that both choose an option and rule it out are refused.
-- Given the surviving text, each undecided option and empty blank in it gets its opening bracket,
-  and an entry stays in the references exactly when its document has a `{cite}` there or was found
-  by name. Picking out that text, and finding the names, are only tested.
-- The questions are in order of their counts of words. Counting them is only tested.
+The proofs start from the master and the decisions as they've been read, and cover the runs that
+finish. They don't rule out a crash, and no rule rests on a check at run time.
 
-The rest is only tested: reading the files, the layout, the other kinds of conflict, that sound
-decisions aren't refused, what a conflict's report shows, and which questions are listed. Thousands
-of random masters are compared with a plain model (src/model.tests).
+**The master.** Its questions, options and brackets are proved to agree with each other, its text to
+nest properly, and each `{cite}` to have an entry that no decision can remove. Each decision is
+proved to answer its own question. That the files' markup is read as above is only tested.
+
+**Consequences.** Proved:
+- An option is chosen exactly when a decision or a mark in kept text chooses it. It's ruled out
+  exactly when another option of its question is chosen, or such a mark removes it.
+- A bracket is removed exactly when its option is ruled out or the bracket around it is removed.
+- No consequence is missed, and a circle of marks can't set itself off. With no decisions, nothing
+  is settled. Their order doesn't change what's chosen, removed or refused.
+
+What `--consequences` prints is only tested.
+
+**Conflicts.** Proved:
+- Decisions are refused exactly when they conflict in one of the four ways above, and then no copy
+  is printed. NOTES.md says just when the removal of chosen text counts.
+- A refusal has at least one conflict. Each holds decisions and marks that were really given, and
+  those alone are enough to cause it.
+
+Only tested: a report's wording and order, its "stands inside" lines, that it leaves out marks that
+have no part in the conflict, and which of several conflicts are shown.
+
+**The copy.** Proved:
+- Apart from white space, the copy is all the surviving text, in order, and nothing else. An
+  undecided option has its label and both of its brackets, and those brackets pair up. A blank has
+  its answer, or else stays bracketed.
+- Without `--questions` or `--consequences`, a run that succeeds prints exactly that copy.
+
+Where white space goes is only tested, and so is that two words don't run together.
+
+**The references.** An entry is proved to be printed exactly when its document has a `{cite}` in the
+surviving text, or was found by name. The search for names is proved to read each paragraph from the
+left, and to take the longest designation wherever one stands. That it's given the right wording and
+designations, and where a word or a paragraph begins and ends, are only tested.
+
+**The questions.** Proved:
+- A question is listed exactly when the copy has a bracket or a blank of it, and is listed once.
+- It offers exactly the options that haven't been ruled out.
+- The list is in order of the counts of words, and ties stay in the master's order.
+
+Only tested: counting the words, flagging an answer that would conflict, and printing the list.
+
+Besides the examples in the tests, thousands of random masters are compared with a plain model
+(src/model.tests), on the copy, the list of questions and the conflicts. They have blanks, notes,
+escapes, mixed spacing, and documents whose names overlap or are broken by lines and brackets.
 
 A 10 MB master with 60,000 questions takes about a second. Every open answer is tried out, so the
 time grows with the square of a chain of open marks: a chain of 3,000 takes about 5 seconds.
