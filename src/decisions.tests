@@ -21,3 +21,8 @@ test "a line that the master has no place for is refused" {
   expect read_back("coat = Zinc") == `1: coat has no option "Zinc" (it has epoxy, zinc)`
   expect read_back("logo = maybe") == `1: logo has no option "maybe" (it has yes, no)`
 }
+
+test "a carriage return ends a line, as it does in a master" {
+  expect read_back("# The tower\rcoat = zinc\r") == "2: coat = zinc"
+  expect read_back("color = red\rlogo = no") == "1: color = red; 2: logo = no"
+}

@@ -94,3 +94,7 @@ test "every citation has one entry, which no decision can remove" {
   expect mistake_in(each(`{document A}`, `{document : One}`, `{document A: }`))
     == `1: a document is listed as {document DESIGNATION: Title}`
 }
+
+test "a line is counted however it ends" {
+  expect mistake_in("a\rb\r\nc\n]") == "4: this ] closes no bracket"
+}
