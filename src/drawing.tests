@@ -189,3 +189,9 @@ pub fn decisions_text(lines: [Line]) -> Text {
 
   parts.join("\n")
 }
+
+// A file as it was written, or as an editor might save it, with one kind of line end throughout.
+pub fn draw_line_ends(edit rng: random.Rng, text: Str) -> Text {
+  if rng.below(2) == 0 { return text }
+  text.lines().join(one_of(edit rng, ["\n", "\r\n", "\r"]))
+}

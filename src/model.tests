@@ -4,7 +4,8 @@ import random
 import ./conflicts { Conflicts }
 import ./decisions { read_decisions }
 import ./drawing {
-  Blank, Item, Line, Pick, decisions_text, documents, draw_decisions, draw_master, master_text,
+  Blank, Item, Line, Pick, decisions_text, documents, draw_decisions, draw_line_ends, draw_master,
+  master_text,
 }
 import ./explanation { decisions_in }
 import ./master { Master }
@@ -240,8 +241,8 @@ fn check_against_model(seed: u64) -> Bool {
   var rng = random.new(seed)
   items = draw_master(edit rng)
   model = Model(items, draw_decisions(edit rng))
-  master = read_master(master_text(items))
-  decisions = read_decisions(master, decisions_text(model.decisions))
+  master = read_master(draw_line_ends(edit rng, master_text(items)))
+  decisions = read_decisions(master, draw_line_ends(edit rng, decisions_text(model.decisions)))
   outcome = resolve(master, decisions) catch Conflicts(report) {
     expect model.has_conflict()
     check_report(master, model, report)
