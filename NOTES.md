@@ -42,4 +42,5 @@
   stop before a digit, after a name. Chinese characters don't, since they're written without spaces.
 - A document with no entry can't be listed, and only `{cite}` reports that.
 - Underscores outside a blank's brackets are plain text, as for a signature.
+- In either file, a line can end with LF, CR LF or CR.
 - Only the first mistake in the input is reported.

@@ -1,4 +1,5 @@
 // Reads a file of decisions, which has a line such as "coating = epoxy" for each.
+import ./characters { with_line_feeds }
 import ./master { Master, Mistake, OptionId, QuestionId }
 import ./well_formed { is_well_formed }
 
@@ -14,7 +15,7 @@ pub fn read_decisions(master: Master, text: Str) -> List<Decision> {
   }
 
   var decisions = List<Decision>()
-  for index, line in text.lines() {
+  for index, line in with_line_feeds(text).lines() {
     if read_line(master, line.trim(), index + 1) is some(decision) { decisions.push(decision) }
   }
 

@@ -2,6 +2,7 @@
 part mark_reader
 
 import scan
+import ./characters { with_line_feeds }
 import ./layout { Gap, is_white }
 import ./master {
   Bracket, BracketId, Content, Document, Effect, Mark, Master, Mistake, Note, Option, OptionId,
@@ -12,9 +13,9 @@ import ./well_formed { is_consistent, is_well_formed, open_at }
 
 const name_characters = ascii_set_where(c => c.is_letter() or c.is_digit() or c is '_' | '-' | '.')
 const spaces = ascii_set(" \t")
-const white_space = ascii_set(" \t\r\n")
+const white_space = ascii_set(" \t\n")
 const markup = ascii_set(`[]{}\`)
-const markup_or_line_end = ascii_set("[]\{}\\\r\n")
+const markup_or_line_end = ascii_set("[]\{}\\\n")
 
 type Reader {
   input: scan.Scanner,
@@ -34,9 +35,10 @@ type Reader {
     }
   }
 
-pub fn read_master(text: Str) -> Master {
+pub fn read_master(source: Str) -> Master {
   claim if succeeds { is_well_formed(result) }
 
+  text = with_line_feeds(source)
   var reader = Reader { input: scan.new(text), lines: scan.LineIndex.new(text) }
   while reader.input.peek_byte() is some(next) {
     line = reader.lines.line_at(reader.input.offset())
@@ -45,7 +47,7 @@ pub fn read_master(text: Str) -> Master {
       ']' => reader.read_closing(line)
       '{' => reader.read_braces(line)
       '}' => fail Mistake { line, message: "this } closes no mark or note" }
-      ' ' | '\t' | '\r' | '\n' => reader.read_gap()
+      ' ' | '\t' | '\n' => reader.read_gap()
       else => reader.read_words()
     }
   }
@@ -83,7 +85,7 @@ fn Reader.add(edit self, take content: Content) {
 }
 
 fn Reader.read_gap(edit self) {
-  run = @input.eat_while(white_space).replace("\r\n", "\n").replace("\r", "\n")
+  run = @input.eat_while(white_space)
   (before, after) = run.cut_last('\n')
   @add(:gap(Gap { line_breaks: run.count("\n"), spaces: after else before }))
 }
@@ -110,7 +112,7 @@ fn Reader.read_words(edit self) {
 
   words = run.trim_end_chars(spaces)
   @add(:words(words))
-  if @input.peek_byte() is not some('\r' | '\n') and words.size < run.size {
+  if @input.peek_byte() != '\n' and words.size < run.size {
     @add(:gap(Gap { spaces: run[words.size..] }))
   }
 }
