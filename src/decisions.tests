@@ -26,3 +26,7 @@ test "a carriage return ends a line, as it does in a master" {
   expect read_back("# The tower\rcoat = zinc\r") == "2: coat = zinc"
   expect read_back("color = red\rlogo = no") == "1: color = red; 2: logo = no"
 }
+
+test "a no-break space isn't an answer" {
+  expect read_back("color =\u{a0}\ncolor =\u{a0}____") == ""
+}

@@ -98,3 +98,7 @@ test "every citation has one entry, which no decision can remove" {
 test "a line is counted however it ends" {
   expect mistake_in("a\rb\r\nc\n]") == "4: this ] closes no bracket"
 }
+
+test "a no-break space doesn't turn a blank into optional text" {
+  expect outline("[color:\u{a0}____]") == "color"
+}
