@@ -1,3 +1,4 @@
+import ./helpers { spaces_within_a_line }
 import ./master_reader { read_master }
 
 fn read_back(text: Str) -> Text {
@@ -29,4 +30,9 @@ test "a carriage return ends a line, as it does in a master" {
 
 test "a no-break space isn't an answer" {
   expect read_back("color =\u{a0}\ncolor =\u{a0}____") == ""
+}
+
+test "a line means the same with any kind of space" {
+  line = each(" ", " # a", " coat = zinc ", " logo = ", " color = red ", " color = __ __ ")
+  expect read_back(line.replace(" ", "{each(spaces_within_a_line)}")) == read_back(line)
 }

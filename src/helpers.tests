@@ -9,3 +9,9 @@ pub fn resolved(master_text: Str, decisions: Str) -> (Master, Outcome) {
   outcome = resolve(master, read_decisions(master, decisions.replace(";", "\n")))
   (master, outcome)
 }
+
+// All the white space in Unicode that doesn't end a line.
+pub const spaces_within_a_line: List<Char> = List
+  .filled_by(0x3001, code => Char.of(u32(code)))
+  .filter_map(character => character)
+  .filter(character => character.is_space() and character is not '\n' | '\r')

@@ -1,3 +1,5 @@
+import ./helpers { spaces_within_a_line }
+
 // Lists each question with its options, and how many brackets each of those has.
 fn outline(text: Str) -> Text {
   master = read_master(text)
@@ -101,4 +103,10 @@ test "a line is counted however it ends" {
 
 test "a no-break space doesn't turn a blank into optional text" {
   expect outline("[color:\u{a0}____]") == "color"
+}
+
+test "a bracket asks the same question with any kind of space in its text" {
+  space = each(spaces_within_a_line)
+  expect outline("[a:{space}____{space}] [b: {space}\n__] [c:{space}x]") == "a, b, c yes*1 no*0"
+  expect mistake_in("[a:{space}____{space}mils]") == mistake_in("[a: ____ mils]")
 }
