@@ -41,6 +41,8 @@
 - Digits and letters that have a case continue a word, so `ÖNORM 1` doesn't cite `NORM 1`. So does a
   stop before a digit, after a name. Chinese characters don't, since they're written without spaces.
 - A document with no entry can't be listed, and only `{cite}` reports that.
-- Underscores outside a blank's brackets are plain text, as for a signature.
+- A blank is two or more underscores, with any kind of white space around them. Underscores outside
+  a blank's brackets are plain text, as for a signature.
+- An answer that's only underscores and white space, of any kind, leaves its question open.
 - In either file, a line can end with LF, CR LF or CR.
 - Only the first mistake in the input is reported.

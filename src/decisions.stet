@@ -1,12 +1,11 @@
 // Reads a file of decisions, which has a line such as "coating = epoxy" for each.
+import unicode
 import ./characters { with_line_feeds }
 import ./master { Master, Mistake, OptionId, QuestionId }
 import ./well_formed { is_well_formed }
 
 pub type Answer = option(OptionId) | text(Text)
 pub data Decision { line: Int, question: QuestionId, answer: Answer }
-
-const placeholder = ascii_set("_ \t")
 
 pub fn read_decisions(master: Master, text: Str) -> List<Decision> {
   proved require is_well_formed(master)
@@ -16,7 +15,9 @@ pub fn read_decisions(master: Master, text: Str) -> List<Decision> {
 
   var decisions = List<Decision>()
   for index, line in with_line_feeds(text).lines() {
-    if read_line(master, line.trim(), index + 1) is some(decision) { decisions.push(decision) }
+    if read_line(master, unicode.trim(line), index + 1) is some(decision) {
+      decisions.push(decision)
+    }
   }
 
   decisions
@@ -36,9 +37,9 @@ spec fn answers_its_question(master: Master, decision: Decision) -> Bool {
 fn read_line(master: Master, text: Str, line: Int) -> Decision? {
   if text.is_empty() or text.starts_with("#") { return none }
   (left, some(right)) = text.cut('=') else fail Mistake { line, message: "expected NAME = ANSWER" }
-  question = master.question_named(left.trim(), line)
-  value = right.trim()
-  if value.trim_chars(placeholder).is_empty() { return none }
+  question = master.question_named(unicode.trim(left), line)
+  value = unicode.trim(right)
+  if value.chars.all(character => character == '_' or character.is_space()) { return none }
   if master.questions[question].is_blank() {
     return Decision { line, question, answer: :text(value) }
   }

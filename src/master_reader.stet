@@ -2,6 +2,7 @@
 part mark_reader
 
 import scan
+import unicode
 import ./characters { with_line_feeds }
 import ./layout { Gap, is_white }
 import ./master {
@@ -158,9 +159,12 @@ fn Reader.read_opening(edit self, line: Int) {
 // Consumes the underscores and the closing bracket of a blank, if they come next. "[mils: ____
 // mils]" is refused, since as optional text it would leave a blank that nobody was asked to fill.
 fn Reader.eat_blank(edit self, line: Int) -> Bool {
-  if not @input.rest.trim_start().starts_with("__") { return false }
-  _ = @input.eat_word("_")
-  if not @input.eat_token("]") {
+  (space, rest) = unicode.split_prefix_where(@input.rest, character => character.is_space())
+  if not rest.starts_with("__") { return false }
+  _ = @input.eat(space)
+  @input.skip_while("_")
+  _ = @input.eat_chars_while(character => character.is_space())
+  if not @input.eat("]") {
     fail Mistake { line, message: "a blank holds only underscores, as in [name: ____]" }
   }
 
