@@ -110,3 +110,9 @@ test "a bracket asks the same question with any kind of space in its text" {
   expect outline("[a:{space}____{space}] [b: {space}\n__] [c:{space}x]") == "a, b, c yes*1 no*0"
   expect mistake_in("[a:{space}____{space}mils]") == mistake_in("[a: ____ mils]")
 }
+
+test "an option can't have a name that a decision would take for no answer" {
+  expect mistake_in("[a={"_".repeat(each(1..6))}: x][a=y: y]")
+    == "1: an option's name can't be just underscores"
+  expect outline("[a=_x: x][a=y_: y][a=-: z]") == "a _x*1 y_*1 -*1"
+}
