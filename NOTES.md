@@ -43,6 +43,7 @@
 - A document with no entry can't be listed, and only `{cite}` reports that.
 - A blank is two or more underscores, with any kind of white space around them. Underscores outside
   a blank's brackets are plain text, as for a signature.
-- An answer that's only underscores and white space, of any kind, leaves its question open.
+- An answer that's only underscores and white space, of any kind, leaves its question open. So an
+  option's name can't be just underscores.
 - In either file, a line can end with LF, CR LF or CR.
 - Only the first mistake in the input is reported.

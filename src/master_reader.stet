@@ -136,6 +136,11 @@ fn Reader.read_opening(edit self, line: Int) {
     fail Mistake { line, message }
   }
 
+  // No decision could choose it, since underscores leave a question open.
+  if option_name is some(option) and option.trim_chars("_").is_empty() {
+    fail Mistake { line, message: "an option's name can't be just underscores" }
+  }
+
   @input.skip_while(spaces)
   is_blank = @eat_blank(line)
   if is_blank and option_name is some(option) {
