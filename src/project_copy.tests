@@ -92,3 +92,11 @@ test "a carriage return ends a line, and a form feed is kept" {
 test "a title can have escapes" {
   expect copy_of(`{document A: \{B\} \\ C:\d} A`) == `A  {B} \ C:\d A`
 }
+
+test "a decimal point isn't joined to the word before, even if markup comes before its digits" {
+  master = "at least [inch: .[thou: ____] inch]"
+  expect copy_of(master, "inch = yes; thou = 125") == "at least .125 inch"
+  expect copy_of(master, "inch = yes") == "at least .[thou: ____] inch"
+}
+
+expect copy_of("(a [x: b]).\tNext", "x = no") == "(a).\tNext"
