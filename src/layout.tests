@@ -7,7 +7,7 @@ fn lay_out_sketch(sketch: Str) -> Text {
       '|' => :cut
       '<' => :opening("x")
       '>' => :closing
-      ' ' | '\n' => {
+      ' ' | '\t' | '\n' => {
         (before, after) = text.cut_last('\n')
         :gap(Gap { line_breaks: text.count("\n"), spaces: after else before })
       }
@@ -73,4 +73,13 @@ test "nothing but white space is changed, and words that were apart stay apart" 
   text = lay_out_sketch(sketch)
   expect text.words().list().join("") == uncut.words().list().join("")
   expect text.count("aa") == uncut.count("aa")
+}
+
+test "a word after a cut closes up just if it's punctuation, however it's split or followed" {
+  parts: List<Text> = [each(".", ",", ")", "a"), each("", ".", "5", "é"), each("", ")", "”", "a")]
+  gap = each(" ", "\n")
+  rest = each("", " b", "\tb", "\nb")
+  is_word = parts.any(part => part is "a" | "5" | "é")
+  expect lay_out_sketch("x{gap}|{parts.join(each("", "|"))}{rest}")
+    == "x{if is_word { gap } else { "" }}{parts.join("")}{rest}\n"
 }
