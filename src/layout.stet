@@ -1,5 +1,7 @@
 // Joins the surviving parts of a master into text, and closes up the holes that removals leave.
 // It only ever changes white space.
+import unicode
+import ./characters { has_letter_or_number }
 
 // A run of white space. If it breaks the line, `spaces` is the indent of the line that follows.
 pub data Gap { line_breaks: Size = 0, spaces: Text = "" }
@@ -39,8 +41,19 @@ fn merge(earlier: Gap, later: Gap) -> Gap {
 }
 
 // The punctuation has to be a word by itself, so that ".5 mils" isn't joined to the word before.
-fn starts_with_punctuation(words: Str) -> Bool {
-  words.cut(' ').0.trim_chars(closing_punctuation).is_empty()
+// Markup may have split that word into several tokens, or left a blank in it.
+fn starts_with_punctuation(tokens: [Token]) -> Bool {
+  [:words(first), ..] = tokens else return false
+  if first.skip(0, closing_punctuation) == 0 { return false }
+  for token in tokens {
+    if token is :gap(_) { break }
+    :words(words) = token else continue
+    (part, rest) = unicode.split_prefix_where(words, character => not character.is_space())
+    if has_letter_or_number(part) or part.has('_') { return false }
+    if not rest.is_empty() { break }
+  }
+
+  true
 }
 
 // A gap is held back until something visible follows it, since a cut may still change it.
@@ -85,7 +98,7 @@ pub fn lay_out(tokens: [Token]) -> Text {
     invariant ink(page.text) == tokens[..at].flat_map(done => ink_of(done))
 
     match token {
-      :words(words) => page.write(words, starts_with_punctuation(words))
+      :words(words) => page.write(words, starts_with_punctuation(tokens[at..]))
       :gap(gap) => page.add_gap(gap)
       :cut => page.is_at_cut = true
       :opening(label) => {
