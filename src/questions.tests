@@ -62,3 +62,7 @@ test "an answer that would conflict names each decision involved, in the order o
   expect describe_questions(master, outcome)
     .contains("\n   c = yes  (would conflict with d = no and b = yes and a = yes)\n")
 }
+
+test "a dash or a bullet isn't a word, and a no-break space parts two words" {
+  expect ranking("[a: • one — two] [b: one\u{a0}two\u{a0}three]") == "b 3, a 2"
+}
