@@ -58,7 +58,20 @@ const mentions = """
   SP 10|/NACE 2; SP 10/NACE 20; NACE\u{a0}2; NACE 2 CFR 9; 2 CFR 9; Ö|N1; N1|Ö
   """
 
-const odd_words: List<Text> = ["[a:b]", `{cite}`, `C:\dir\`, "20°C", "-", "x____"]
+const odd_words: List<Text> = [
+  "[a:b]",
+  `{cite}`,
+  `C:\dir\`,
+  "20°C",
+  "½",
+  "钢",
+  "5\u{2009}mm",
+  "x____",
+]
+
+// These aren't words. The last is the bullet that a word processor leaves.
+pub const signs: List<Text> = ["-", "—", "•", "§", "“…”", "\u{f0b7}"]
+
 const answers: List<Text> = ["[a: N1]", `{requires b} \`, "#2 = 60", "SP  10", "SP", "1"]
 
 fn one_of<T: Copy>(edit rng: random.Rng, choices: [T]) -> T { choices[rng.below(choices.size)] }
@@ -76,7 +89,7 @@ fn draw_prose(edit rng: random.Rng, edit unwritten: List<Text>, number: Int) -> 
   match rng.below(10) {
     0 | 1 => :blank(one_of(edit rng, Blank.all))
     2 | 3 => :note(one_of(edit rng, ["", "a", "d", "rule"]), "n{number} [b: SP 1] \{requires c}")
-    4 => :word(one_of(edit rng, odd_words))
+    4 => :word(one_of(edit rng, odd_words + signs))
     5 => :citation(one_of(edit rng, documents))
     else => :word("w{number}")
   }

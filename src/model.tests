@@ -5,7 +5,7 @@ import ./conflicts { Conflicts }
 import ./decisions { read_decisions }
 import ./drawing {
   Blank, Item, Line, Pick, decisions_text, documents, draw_decisions, draw_line_ends, draw_master,
-  master_text,
+  master_text, signs,
 }
 import ./explanation { decisions_in }
 import ./master { Master }
@@ -140,7 +140,8 @@ fn plainly_spaced(text: Str) -> Text {
 
 fn word_count(item: Item) -> Int {
   match item.kind {
-    :word(word) => if word == "-" { 0 } else { 1 }
+    :word(word) if signs.has(word) => 0
+    :word(word) => 1 + word.count("\u{a0}") + word.count("\u{2009}")
     :citation(name) => name.words().count()
     :blank(_) => 1
     else => 0
