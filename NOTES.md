@@ -30,6 +30,7 @@
   removed text. A `requires` mark conflicts once every bracket of its own option does.
 - Filling a blank in removed text is allowed, and so is choosing an option that has no text.
 - The same decision can be given twice. An answer for a blank is printed as written, with no markup.
+- A word is counted from one space or piece of markup to the next, if it has a letter or a number.
 - A conflict is shown by one of its chains of marks, and is left out if it involves all the
   decisions of another. So mending one may uncover another.
 - An answer that would conflict adds nothing to the text that its question controls. A blank counts

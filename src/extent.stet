@@ -1,4 +1,6 @@
 // Measures how much of the surviving text lies within a set of brackets.
+import unicode
+import ./characters { has_letter_or_number }
 import ./master { BracketId, Content, Master }
 import ./outcome { Outcome }
 
@@ -10,9 +12,7 @@ pub type Extents { spans: SideTable<BracketId, Span> }
 // Punctuation on its own isn't a word, and a blank is one word, whatever it's filled with.
 fn word_count(content: Content) -> Int {
   match content {
-    :words(text) | :citation(text) => text.words()
-      .list()
-      .count(word => word.bytes.any(b => b.is_letter() or b.is_digit() or b >= 128))
+    :words(text) | :citation(text) => unicode.words(text).count(has_letter_or_number)
     :blank(_) => 1
     :gap(_) | :opening(_) | :closing(_) | :entry(_) | :unprinted => 0
   }
