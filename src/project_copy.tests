@@ -100,3 +100,13 @@ test "a decimal point isn't joined to the word before, even if markup comes befo
 }
 
 expect copy_of("(a [x: b]).\tNext", "x = no") == "(a).\tNext"
+
+test "a name that a word processor has set is still cited" {
+  text = each("SSPC\u{2011}SP 10", "SSPC-SP\u{202f}10", "SSPC-\nSP 10")
+  expect copy_of("\{document SSPC-SP 10: White}\n{text}") == "SSPC-SP 10  White\n{text}"
+}
+
+test "what can't be seen doesn't make a citation" {
+  text = each("O\u{308}NORM 1", "NORM\n\u{a0}\n1 General")
+  expect copy_of("\{document NORM 1: Steel}\n{text}") == text
+}
