@@ -1,3 +1,5 @@
+import ./helpers { spaces_within_a_line }
+
 fn named_in(text: Str) -> Text {
   designations: List<Text> = ["SP 1", "SP 10", "SP 10/NACE 2", "NACE 2", "ACI 301"]
   designations_in(text, Set.of(designations)).keys().join("; ")
@@ -18,4 +20,41 @@ expect named_in("as in SP\n\n1 General") == ""
 test "an accented letter continues a word, but a script without spaces doesn't hide a name" {
   expect named_in("ÖSP 1, SP 10é, ḂACI 301") == ""
   expect named_in("é—SP 1—é 按照ACI 301执行") == "SP 1; ACI 301"
+}
+
+// Pairs of a plain spelling, and another that a reader would take for the same.
+fn lookalikes() -> List<(Text, Text)> {
+  var pairs: List<(Text, Text)> = [("Ö", "O\u{308}"), ("é", "e\u{301}")]
+  for space in spaces_within_a_line { pairs.push((" ", "{space}")) }
+  for hyphen in "-\u{2010}\u{2011}\u{2012}\u{2013}\u{2212}".chars {
+    for line_end in ["", "\n", "\n  "] { pairs.push(("-", "{hyphen}{line_end}")) }
+  }
+
+  for unseen in "\u{ad}\u{200b}\u{200e}\u{2060}\u{feff}".chars {
+    for seen in "-N1 ".chars { pairs.push(("{seen}", "{unseen}{seen}{unseen}")) }
+  }
+
+  pairs
+}
+
+test "a text cites what it appears to, however it or the entries are spelled" {
+  (text, cited) = each(
+    ("to SSPC-SP 10, and", "SSPC-SP 10"),
+    ("ISO 8501-1", "ISO 8501-1"),
+    ("ISO 8501-2", "ISO 8501"),
+    ("ISO 8501 - 1 coat", "ISO 8501"),
+    ("pre-NORM 1", "NORM 1"),
+    ("ÖNORM 2", "ÖNORM 2"),
+    ("ÖNORM 1, éNORM 1, XNORM 1, NORM 12", ""),
+    ("NORM\n \n1 General", ""),
+    ("SSPC-\n\nSP 10", ""),
+  )
+  (plain, other) = each(lookalikes())
+  in_text = each(plain, other)
+  in_entries = each(plain, other)
+  entries = ["SSPC-SP 10", "ISO 8501", "ISO 8501-1", "NORM 1", "ÖNORM 2"].map(
+    entry => entry.replace(plain, in_entries)
+  )
+  expect designations_in(text.replace(plain, in_text), Set.of(entries)).keys().join("; ")
+    == cited.replace(plain, in_entries)
 }
