@@ -39,8 +39,11 @@
 - A bare name has to match an entry's designation as whole words, in the same case and within one
   paragraph. Of two that overlap, the one that starts first wins, and then the longer. An undecided
   bracket breaks a name, so `SP [grade=a: 6][grade=b: 10]` cites neither until it's decided.
-- Digits and letters that have a case continue a word, so `ÖNORM 1` doesn't cite `NORM 1`. So does a
-  stop before a digit, after a name. Chinese characters don't, since they're written without spaces.
+- A bare name is matched as it looks. Any space or hyphen will do, even an en dash, a line can end
+  at either, and invisible characters don't count. A paragraph ends at a line that looks empty.
+- The digits 0 to 9 and letters that have a case continue a word, so `ÖNORM 1` doesn't cite
+  `NORM 1`. So does a stop before a digit, after a name. Chinese characters don't, since they're
+  written without spaces.
 - A document with no entry can't be listed, and only `{cite}` reports that.
 - A blank is two or more underscores, with any kind of white space around them. Underscores outside
   a blank's brackets are plain text, as for a signature.

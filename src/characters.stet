@@ -11,3 +11,18 @@ pub fn has_letter_or_number(text: Str) -> Bool {
       or unicode.category(character) is :decimal_number | :letter_number | :other_number
   })
 }
+
+// Gives one spelling to lines that look alike. It has single plain spaces and plain hyphens, each
+// accent is joined to its letter, and what can't be seen is left out.
+pub fn plainly_spelled(line: Str) -> Text {
+  var plain = ""
+  for character in line.chars {
+    if character is '\u{2010}'..='\u{2013}' | '\u{2212}' {
+      plain.push('-')
+    } else if not unicode.is_default_ignorable(character) {
+      plain.push_char(character)
+    }
+  }
+
+  unicode.words(unicode.nfc(plain)).join(" ")
+}

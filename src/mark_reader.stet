@@ -49,6 +49,8 @@ fn Reader.read_body(edit self, line: Int, is_note: Bool = false) -> Text {
   }
 }
 
+fn single_spaced(text: Str) -> Text { text.replace("\u{a0}", " ").words().list().join(" ") }
+
 fn Reader.read_note(edit self, line: Int) {
   question = @read_name()
   if not @input.eat(":") {

@@ -9,7 +9,6 @@ import ./master {
   Bracket, BracketId, Content, Document, Effect, Mark, Master, Mistake, Note, Option, OptionId,
   Piece, Question, QuestionId,
 }
-import ./references { single_spaced }
 import ./well_formed { is_consistent, is_well_formed, open_at }
 
 const name_characters = ascii_set_where(c => c.is_letter() or c.is_digit() or c is '_' | '-' | '.')

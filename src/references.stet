@@ -1,8 +1,7 @@
 // Finds the documents that a text names. It reads the finished wording, so it also sees a
 // designation that was typed into a blank, or that a choice completed.
 import unicode
-
-const no_break_space = "\u{a0}"
+import ./characters { plainly_spelled }
 
 // Whether the byte at `at` is part of a digit or a letter. Only letters with a case count, because
 // scripts such as Chinese put no space between a name and the words around it.
@@ -23,26 +22,43 @@ fn can_end_at(text: Str, at: Int) -> Bool {
   not is_in_word(text, at) and not continues_number
 }
 
-// Spells a designation or a paragraph with one space between its words.
-pub fn single_spaced(text: Str) -> Text {
-  text.replace(no_break_space, " ").words().list().join(" ")
+// How names and paragraphs are spelled for the search. A line may have ended at any hyphen.
+fn search_key(plain: Str) -> Text { plain.replace("- ", "-") }
+
+fn key_of(designation: Str) -> Text { search_key(plainly_spelled(designation)) }
+
+// A designation that can't be seen can't be named.
+fn keys_of(designations: Set<Text>) -> Set<Text> {
+  Set.of(designations.keys().map(name => key_of(name)).filter(key => not key.is_empty()))
+}
+
+// A paragraph ends at a line that looks empty.
+fn paragraphs_of(wording: Str) -> List<Text> {
+  lines = wording.lines().map(plainly_spelled)
+  lines.split_where(line => line.is_empty()).map(paragraph => search_key(paragraph.join(" ")))
 }
 
 // Where one designation is part of another, the longer one is the one that's named.
 pub fn designations_in(wording: Str, designations: Set<Text>) -> Set<Text> {
   claim every name: Text {
-    result.has(name) == any paragraph in wording.split_text("\n\n") {
-      is_named_from(single_spaced(paragraph), 0, designations, name)
-    }
+    result.has(name)
+      == (designations.has(name) and any paragraph in paragraphs_of(wording) {
+        is_named_from(paragraph, 0, keys_of(designations), key_of(name))
+      })
   }
 
-  sizes = sizes_of(designations)
-  paragraphs = wording.split_text("\n\n")
+  named = keys_in(paragraphs_of(wording), keys_of(designations))
+  Set.of(designations.keys().filter(name => named.has(key_of(name))))
+}
+
+fn keys_in(paragraphs: [Text], keys: Set<Text>) -> Set<Text> {
+  claim every key: Text {
+    result.has(key) == any paragraph in paragraphs { is_named_from(paragraph, 0, keys, key) }
+  }
+
+  sizes = sizes_of(keys)
   var named = Set<Text>()
-  for paragraph in paragraphs {
-    add_designations(edit named, single_spaced(paragraph), designations, sizes)
-  }
-
+  for paragraph in paragraphs { add_designations(edit named, paragraph, keys, sizes) }
   named
 }
 

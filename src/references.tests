@@ -6,7 +6,7 @@ fn named_in(text: Str) -> Text {
 }
 
 test "a designation is found however it's spaced or punctuated" {
-  expect named_in("SP 1, then (ACI\n  301-20) and NACE\u{a0}2.") == "SP 1; ACI 301; NACE 2"
+  expect named_in("SP 1, then (ACI\n  301-20) and NACE\u{a0}2.") == "SP 1; NACE 2; ACI 301"
   expect named_in("“SP 10” at 20 °C") == "SP 10"
 }
 
@@ -57,4 +57,9 @@ test "a text cites what it appears to, however it or the entries are spelled" {
   )
   expect designations_in(text.replace(plain, in_text), Set.of(entries)).keys().join("; ")
     == cited.replace(plain, in_entries)
+}
+
+test "entries that look alike are both cited, and one that can't be seen never is" {
+  entries: List<Text> = ["A-1", "A\u{2011}1", "\u{200b}"]
+  expect designations_in("(A-1), \u{200b}.", Set.of(entries)).keys() == entries[..2]
 }
