@@ -24,10 +24,12 @@ echo 'Use zinc.' > expected
 expect_exit 0 "$PROGRAM" master decisions
 diff expected out
 
-# A copy that couldn't be written mustn't look like a success.
+# Output that couldn't be written mustn't look like a success.
 if [ -w /dev/full ]; then
   expect_exit 3 sh -c '"$PROGRAM" master decisions > /dev/full'
   expect_text err 'the output is incomplete'
+  expect_exit 3 sh -c '"$PROGRAM" --questions master > /dev/full'
+  expect_exit 3 sh -c '"$PROGRAM" master 2> /dev/full'
 fi
 
 expect_exit 2 "$PROGRAM" missing
