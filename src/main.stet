@@ -1,6 +1,7 @@
 // specedit [--questions | --consequences] MASTER [DECISIONS]
 import cli
 import io
+import printf
 import system
 import ./decisions { read_decisions }
 import ./explanation { FileNames }
@@ -39,6 +40,21 @@ fn print(text: Str) {
   }
 }
 
+fn without_controls(text: Str) -> Text {
+  text.lines().map(line => "{printf.replace_control_chars(line)}\n").join("")
+}
+
+// Prints on standard error. Unlike io.print_error, it fails if the text is lost.
+fn print_aside(text: Str) {
+  claim if succeeds {
+    any Stderr.write(written) returned :done { written == without_controls(text) }
+  }
+
+  if Stderr.write(without_controls(text)) is not :done {
+    fail Failure.write_failed("the output is incomplete: standard error couldn't be written")
+  }
+}
+
 fn run(options: Options) {
   // Nothing goes to standard output unless the decisions were accepted.
   claim never uses Stdout except [print]
@@ -48,7 +64,7 @@ fn run(options: Options) {
   // Without options, the output is exactly the copy, and the open questions are shown beside it.
   claim if succeeds and not options.questions and not options.consequences {
     (any project_copy(_, _) returned text { io.printed() == text })
-      and any describe_questions(_, _) returned report { io.print_error(report) called }
+      and any describe_questions(_, _) returned report { print_aside(report) returned _ }
   }
 
   names = FileNames {
@@ -65,7 +81,7 @@ fn run(options: Options) {
   if options.questions { return print("{describe_questions(master, outcome)}\n") }
   if options.consequences { return print(outcome.describe_consequences(master, names)) }
   print(project_copy(master, outcome))
-  io.print_error(describe_questions(master, outcome))
+  print_aside(describe_questions(master, outcome))
 }
 
 // Prints the message on standard error, with any control characters escaped, and returns the code.

@@ -36,6 +36,12 @@ test "open questions are listed beside the copy, or in its place" with scenarios
   })
 }
 
+test "a note beside the copy can't control the terminal" with scenarios {
+  with_files("\{note a: Ask\u{1b}c.} [a: ____]", "", () => {
+    expect run_command("master").stderr.ends_with("\n   Note: Ask\u{fffd}c.\n   a = ____\n")
+  })
+}
+
 test "the consequences are listed in the order that they were followed" with scenarios {
   master = "[blast: \{removes rinse}]\n[zinc: \{requires blast}]\n[rinse: \{requires zinc}]"
   with_files(master, "zinc = yes", () => {
