@@ -1,6 +1,19 @@
 # Notes
 
 ## Open questions about the spec
+- **Should a sentence that loses all its options be reported?** It isn't, if the question has another
+  option elsewhere. In `Provide [l=a: epoxy][l=b: zinc]. [inside: [l=c: Glass.]]`, `inside = no` and
+  `l = c` give "Provide.", with no conflict or open question. So do marks that remove a and b. To
+  report that would also refuse a paragraph that's only meant for some of the options.
+- **Should a name that isn't written out whole cite its document?** It doesn't. `SP 6 or 10` cites
+  only SP 6. Until it's decided, `SP [grade=a: 6][grade=b: 10]` cites neither, and
+  `SP 1[grade=a: 0][grade=b: 1]` cites SP 1. The alternative is to list all that they could mean.
+- **Should a space after a bracket's colon be kept?** It isn't, so that `coat[plural: s]` works. But
+  then `exterior[inside: and interior]` gives "exteriorand interior".
+- **Should an entry that isn't cited take its line with it?** It doesn't, so `1. {document A: Title}`
+  leaves its "1." behind.
+- **How much is text that has no spaces, such as Chinese?** Each run counts as one word, so those
+  questions are listed too low. Counting characters would change the order for every master.
 - **Is the last option left chosen?** No. When marks have removed all the others, it stays
   bracketed and is still asked, since choosing it would be choosing by default.
 - **Do consequences run backward?** No. If lead abatement requires containment, `containment = no`
@@ -24,11 +37,11 @@
 ## Other rules
 - The editor's notes never appear in the copy.
 - Paragraphs aren't renumbered and lines aren't refilled. The white space around a removal closes
-  up, and the spaces after a bracket's colon aren't part of its text.
+  up, even the tabs of a table.
 - Choosing or requiring an inner bracket doesn't choose the one around it. Its marks wait for that.
 - A decision only conflicts with the removal of its text if every bracket of its question stands in
   removed text. A `requires` mark conflicts once every bracket of its own option does.
-- Filling a blank in removed text is allowed, and so is choosing an option that has no text.
+- Filling a blank in removed text is allowed, and so is choosing an option that has no bracket.
 - The same decision can be given twice. An answer for a blank is printed as written, with no markup.
 - A word is counted from one space or piece of markup to the next, if it has a letter or a number.
 - A conflict is shown by one of its chains of marks, and is left out if it involves all the
@@ -37,13 +50,13 @@
   as one word, and questions that tie stay in the master's order.
 - Undecided text cites its documents. Notes, the labels of brackets and the titles of entries don't.
 - A bare name has to match an entry's designation as whole words, in the same case and within one
-  paragraph. Of two that overlap, the one that starts first wins, and then the longer. An undecided
-  bracket breaks a name, so `SP [grade=a: 6][grade=b: 10]` cites neither until it's decided.
+  paragraph. Of two that overlap, the one that starts first wins, and then the longer.
 - A bare name is matched as it looks. Any space or hyphen will do, even an en dash, a line can end
   at either, and invisible characters don't count. A paragraph ends at a line that looks empty.
 - The digits 0 to 9 and letters that have a case continue a word, so `ÖNORM 1` doesn't cite
   `NORM 1`. So does a stop before a digit, after a name. Chinese characters don't, since they're
   written without spaces.
+- An escaped bracket, or one in an answer, is printed like an undecided one, but asks nothing.
 - A document with no entry can't be listed, and only `{cite}` reports that.
 - A blank is two or more underscores, with any kind of white space around them. Underscores outside
   a blank's brackets are plain text, as for a signature.

@@ -46,9 +46,14 @@ it is chosen. It *survives* into the copy as long as none of them is ruled out.
 Each line is `NAME = ANSWER`, where the answer is an option, `yes`, `no`, or the text for a blank.
 A line that starts with `#` is a comment, and one with no answer leaves its question open.
 
-They conflict if a blank has two answers, if an option is both chosen and ruled out, if kept text is
-left with no option for a choice, or if text that was chosen or required is removed along with the
-text around it.
+They conflict in four ways:
+- A blank has two answers.
+- An option is both chosen and ruled out.
+- A question stands in kept text, and every option that it has anywhere in the master is ruled out.
+- An option's text is chosen, but all the brackets of its question stand in removed text. If a mark
+  requires it, it's enough that all of its own do.
+
+So a sentence that has only some of a question's options can lose them all, with no conflict.
 
 A question *controls* the surviving words in its own brackets, and in every bracket that one of its
 answers would settle through marks. Each word counts once. An answer that would conflict is flagged.
@@ -59,7 +64,8 @@ finish. They don't rule out a crash, and no rule rests on a check at run time.
 
 **The master.** Its questions, options and brackets are proved to agree with each other, its text to
 nest properly, and each `{cite}` to have an entry that no decision can remove. Each decision is
-proved to answer its own question. That the files' markup is read as above is only tested.
+proved to answer its own question. That the files are read as above, with no text, mark or decision
+left out, is only tested.
 
 **Consequences.** Proved:
 - An option is chosen exactly when a decision or a mark in kept text chooses it. It's ruled out
@@ -72,32 +78,35 @@ What `--consequences` prints is only tested.
 
 **Conflicts.** Proved:
 - Decisions are refused exactly when they conflict in one of the four ways above, and then no copy
-  is printed. NOTES.md says just when the removal of chosen text counts.
+  is printed.
 - A refusal has at least one conflict. Each holds decisions and marks that were really given, and
   those alone are enough to cause it.
 
-Only tested: a report's wording and order, its "stands inside" lines, that it leaves out marks that
-have no part in the conflict, and which of several conflicts are shown.
+Only tested: the exit code, printing the report, its order, its "stands inside" lines, that it
+leaves out marks that have no part in the conflict, and which of several conflicts are shown.
 
 **The copy.** Proved:
 - Apart from white space, the copy is all the surviving text, in order, and nothing else. An
   undecided option has its label and both of its brackets, and those brackets pair up. A blank has
   its answer, or else stays bracketed.
-- Without `--questions` or `--consequences`, a run that succeeds prints exactly that copy.
+- Without `--questions` or `--consequences`, a run that succeeds prints exactly that copy, and its
+  write of the list of questions has succeeded too.
 
 Where white space goes is only tested, and so is that two words don't run together.
 
 **The references.** An entry is proved to be printed exactly when its document has a `{cite}` in the
 surviving text, or was found by name. The search for names is proved to read each paragraph from the
 left, and to take the longest designation wherever one stands. That it's given the right wording and
-designations, and where a word or a paragraph begins and ends, are only tested.
+designations, which spellings count as the same, and where a word or a paragraph begins and ends,
+are only tested. A name that's shortened, as in `SP 6 or 10`, or that an undecided bracket breaks,
+isn't found.
 
 **The questions.** Proved:
 - A question is listed exactly when the copy has a bracket or a blank of it, and is listed once.
 - It offers exactly the options that haven't been ruled out.
 - The list is in order of the counts of words, and ties stay in the master's order.
 
-Only tested: counting the words, flagging an answer that would conflict, and printing the list.
+Only tested: counting the words, flagging an answer that would conflict, and wording the list.
 
 Besides the examples in the tests, thousands of random masters are compared with a plain model
 (src/model.tests), on the copy, the list of questions and the conflicts. They have blanks, notes,
