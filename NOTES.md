@@ -1,29 +1,5 @@
 # Notes
 
-## Open questions about the spec
-- **Should a sentence that loses all its options be reported?** It isn't, if the question has another
-  option elsewhere. In `Provide [l=a: epoxy][l=b: zinc]. [inside: [l=c: Glass.]]`, `inside = no` and
-  `l = c` give "Provide.", with no conflict or open question. So do marks that remove a and b. To
-  report that would also refuse a paragraph that's only meant for some of the options.
-- **Should a name that isn't written out whole cite its document?** It doesn't. `SP 6 or 10` cites
-  only SP 6. Until it's decided, `SP [grade=a: 6][grade=b: 10]` cites neither, and
-  `SP 1[grade=a: 0][grade=b: 1]` cites SP 1. The alternative is to list all that they could mean.
-- **Should a space after a bracket's colon be kept?** It isn't, so that `coat[plural: s]` works. But
-  then `exterior[inside: and interior]` gives "exteriorand interior".
-- **Should an entry that isn't cited take its line with it?** It doesn't, so `1. {document A: Title}`
-  leaves its "1." behind.
-- **How much is text that has no spaces, such as Chinese?** Each run counts as one word, so those
-  questions are listed too low. Counting characters would change the order for every master.
-- **Is the last option left chosen?** No. When marks have removed all the others, it stays
-  bracketed and is still asked, since choosing it would be choosing by default.
-- **Do consequences run backward?** No. If lead abatement requires containment, `containment = no`
-  doesn't remove the lead abatement. It stays open, and the list of questions says that yes would
-  conflict. Otherwise work could leave the contract without anybody having been asked about it.
-- **Is it a conflict to choose text that something else has removed?** Yes, so that it isn't
-  dropped unseen. The cost is that such a line has to be taken out of the decisions.
-- **What format is a master in?** SPEC.md names none, so README.md gives one in plain text. Every
-  bracket needs a name there, so a publisher's master has to be marked up first.
-
 ## Rules that must always hold
 1. Nothing is chosen for me. An option loses its brackets only if I chose it, or a mark in text
    that's kept requires it.
@@ -33,8 +9,18 @@
 5. The list of references has exactly the documents that the surviving text cites.
 6. Whatever is still bracketed in the copy is in the list of questions, and the question that
    controls the most text comes first.
+7. A letter or number never runs into another across a space that survives, even the space after an
+   option's colon.
+8. I'm warned of every emptied run, and of no other.
+9. Every name in a mark in kept text takes effect.
 
 ## Other rules
+- A master is in the format of README.md, so a publisher's master has to be marked up first.
+- The last option left isn't chosen. When marks have removed all the others, it stays bracketed and
+  is still asked.
+- Consequences don't run backward. If lead abatement requires containment, `containment = no` leaves
+  the abatement open, and the list of questions says that yes would conflict.
+- Choosing text that something else has removed is a conflict, so that it isn't dropped unseen.
 - The editor's notes never appear in the copy.
 - Paragraphs aren't renumbered and lines aren't refilled. The white space around a removal closes
   up, even the tabs of a table.
@@ -44,11 +30,16 @@
 - Filling a blank in removed text is allowed, and so is choosing an option that has no bracket.
 - The same decision can be given twice. An answer for a blank is printed as written, with no markup.
 - A word is counted from one space or piece of markup to the next, if it has a letter or a number.
+  So text without spaces, such as Chinese, is one word.
 - A conflict is shown by one of its chains of marks, and is left out if it involves all the
   decisions of another. So mending one may uncover another.
 - An answer that would conflict adds nothing to the text that its question controls. A blank counts
   as one word, and questions that tie stay in the master's order.
 - Undecided text cites its documents. Notes, the labels of brackets and the titles of entries don't.
+- A name cites its document only when it's written out whole. `SP 6 or 10` cites only SP 6. Until
+  it's decided, `SP [grade=a: 6][grade=b: 10]` cites neither, and `SP 1[grade=a:0][grade=b:1]` cites
+  SP 1.
+- An entry that isn't cited leaves the rest of its line, such as the "1." of `1. {document A: Title}`.
 - A bare name has to match an entry's designation as whole words, in the same case and within one
   paragraph. Of two that overlap, the one that starts first wins, and then the longer.
 - A bare name is matched as it looks. Any space or hyphen will do, even an en dash, a line can end
