@@ -110,3 +110,32 @@ test "what can't be seen doesn't make a citation" {
   text = each("O\u{308}NORM 1", "NORM\n\u{a0}\n1 General")
   expect copy_of("\{document NORM 1: Steel}\n{text}") == text
 }
+
+test "the space after a chosen bracket's colon parts two words, so both documents are cited" {
+  master = """
+    \{document SP 6: Commercial}
+    \{document SP 10: Near-White}
+
+    Blast to SP 6[w: or SP 10].
+    """
+  expect copy_of(master, "w = yes")
+    == "SP 6  Commercial\nSP 10  Near-White\n\nBlast to SP 6 or SP 10."
+}
+
+test "only a chosen bracket keeps that space, and only where a sentence needs it" {
+  master = """
+    Paint [e: exposed][g: galvanized] steel[e: (all of it)].
+    Apply primer,[g: a stripe coat,] and finish coat[p:s][p: , sprayed].[e: Let it cure.]
+    Allow $[u=a: 500][u=b: 900] for Type[u=a: I][u=b: II] repairs ([g: hot] work) to D[n: ____].
+    """
+  expect copy_of(master, "e = yes; g = yes; p = yes; u = b; n = 102") == """
+    Paint exposed galvanized steel (all of it).
+    Apply primer, a stripe coat, and finish coats, sprayed. Let it cure.
+    Allow $900 for Type II repairs (hot work) to D102.
+    """
+  expect copy_of(master, "e = no; p = no; u = a") == """
+    Paint [g: galvanized] steel.
+    Apply primer,[g: a stripe coat,] and finish coat.
+    Allow $500 for Type I repairs ([g: hot] work) to D[n: ____].
+    """
+}
