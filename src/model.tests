@@ -1,6 +1,7 @@
 // Compares the program with a slow, plain model, on small masters that are drawn at random. The
 // model is written from the rules in README.md and NOTES.md, and calls none of the program's code.
 import random
+import unicode
 import ./conflicts { Conflicts }
 import ./decisions { read_decisions }
 import ./drawing {
@@ -67,6 +68,11 @@ fn Model.has_conflict(self) -> Bool {
 // How a gap of each width is spelled when two copies are compared.
 const plain_gaps: List<Text> = ["", " ", "\n", "\n\n"]
 
+fn keeps_space_after_colon(text_before: Str) -> Bool {
+  last = text_before.char_list().last() else return false
+  unicode.category(last).label[0] is 'L' | 'N' or ".,;:!?)%".contains("{last}")
+}
+
 // The surviving text, with the entries of the `listed` documents. Of the gaps between two things
 // that are printed, the widest is left.
 fn Model.text(self, listed: [Text]) -> Text {
@@ -74,8 +80,8 @@ fn Model.text(self, listed: [Text]) -> Text {
   for at, item in @items {
     if not @survives(item) { continue }
     if item.kind is :gap(spacing) {
-      follows_colon = @items[at - 1].kind is :opening(_)
-      if spacing.width > 1 or not follows_colon { width = max(width, spacing.width) }
+      is_after_colon = spacing.width == 1 and @items[at - 1].kind is :opening(_)
+      if not is_after_colon or keeps_space_after_colon(text) { width = max(width, spacing.width) }
     }
 
     printed: Text = match item.kind {

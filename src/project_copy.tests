@@ -139,3 +139,54 @@ test "only a chosen bracket keeps that space, and only where a sentence needs it
     Allow $500 for Type I repairs ([g: hot] work) to D[n: ____].
     """
 }
+
+// What can stand between two printed things, if s is chosen and x is removed.
+table Filler     | written: Str    | has_surviving_space: Bool {
+  nothing        | ""              | false
+  space          | " "             | true
+  line_break     | "\n"            | true
+  note           | `{note: why}`   | false
+  removed        | "[x: gone ]"    | false
+  chosen         | "[s:]"          | false
+  spaced_chosen  | "[s: ]"         | true
+  removed_inside | "[s:[x: gone]]" | false
+}
+
+fn copy_with_fillers(text: Str) -> Text { copy_of("{text}\n\n[s:][x:]", "s = yes; x = no") }
+fn each_row_of_fillers() -> List<Filler> { [each(Filler.all), each(Filler.all), each(Filler.all)] }
+fn written(fillers: [Filler]) -> Text { fillers.map(filler => filler.written).join("") }
+
+test "two words stay apart just if a space between them survives, whatever else is there" {
+  fillers = each_row_of_fillers()
+  (left, right) = each(("a", "b"), ("6", "0"), ("é", "钢"))
+  text = copy_with_fillers("{left}{written(fillers)}{right}")
+  space = if fillers.any(filler => filler.has_surviving_space) { " " } else { "" }
+  expect text.words().list().join(" ") == "{left}{space}{right}"
+}
+
+test "spaces after a colon become one after a letter, a number or a stop, and else none" {
+  // The last four of these letters end with an accent, a vowel sign or something invisible.
+  spaced = ". , ; : ! ? ) % a 6 é Ж 钢 ½ ² Ⅱ e\u{301} की ที่ a\u{200e}".words().list()
+  joined = "$ ( - / # ° _ ' \" “ ” — $\u{200e}".words().list()
+  before = each(spaced + joined)
+  spaces = each(" ", "   ", "\t")
+  space = if spaced.has(before) { " " } else { "" }
+  expect copy_of("w{before}[s:{spaces}b]", "s = yes") == "w{before}{space}b"
+  expect copy_of("w{before}[n:{spaces}____]", "n = b") == "w{before}b"
+  expect copy_of("w{before}[s:b]", "s = yes") == "w{before}b"
+  expect copy_of("w{before}[s:{spaces}b]c", "s = no") == "w{before}c"
+  expect copy_of("w{before}[s:{spaces}b]") == "w{before}[s: b]"
+}
+
+test "the space after a colon adds nothing to other white space, or to the start of the copy" {
+  before = each("", "  ", "a  ", "a\t", "a\n", "a\n\n  ")
+  expect copy_of("{before}[s: [s: b]]", "s = yes") == "{before}b"
+  expect copy_of("{before}b[s: \n  c]", "s = yes") == "{before}b\n  c"
+}
+
+test "the space after a colon closes up wherever one at a removal does" {
+  rest = each(".", ", b", ").", ".”", ".5", ".[s:5]", ".[s: Then]", ".[s: [u: b]]", "%", "(b)")
+  expect copy_with_fillers("a[s: {rest}]") == copy_with_fillers("a [x: gone]{rest}")
+}
+
+expect copy_with_fillers("a [x: gone].[s: Then] b [x: gone].[s:5]") == "a. Then b .5"
