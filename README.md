@@ -42,6 +42,16 @@ Brackets can nest and can hold whole paragraphs, and all those with the same nam
 A name is made of ASCII letters, digits, `_`, `-` and `.`. Text is *kept* when every bracket around
 it is chosen. It *survives* into the copy as long as none of them is ruled out.
 
+### Spacing
+Spaces after the colon of a chosen bracket are kept, as one space, if the copy just before ends with
+a letter, a number or one of `. , ; : ! ? ) %`. So `SP 6[w: or SP 10]` gives "SP 6 or SP 10", and
+`$[size=a: 500]` gives "$500". That space closes up before punctuation, as one at a removal does. To
+continue a word or a number, write no space: `coat[plural:s]`, `1.[size=a:5]`. A blank's answer gets
+no space from the blank's own colon.
+
+After anything else, such as a closing quote, `°` or the `]` of an undecided bracket, the space is
+dropped even if the sentence needs it. There, put a space before the bracket: `4" [w: wide]`.
+
 ## The decisions
 Each line is `NAME = ANSWER`, where the answer is an option, `yes`, `no`, or the text for a blank.
 A line that starts with `#` is a comment, and one with no answer leaves its question open.

@@ -1,7 +1,7 @@
 // Joins the surviving parts of a master into text, and closes up the holes that removals leave.
 // It only ever changes white space.
 import unicode
-import ./characters { has_letter_or_number }
+import ./characters { has_letter_or_number, is_letter_or_number, last_seen }
 
 // A run of white space. If it breaks the line, `spaces` is the indent of the line that follows.
 pub data Gap { line_breaks: Size = 0, spaces: Text = "" }
@@ -9,8 +9,9 @@ pub data Gap { line_breaks: Size = 0, spaces: Text = "" }
 pub type Token =
   | words(Text)  // Text on one line, with no white space at either end.
   | gap(Gap)
-  | cut            // A place where something was left out.
-  | opening(Text)  // The start of an undecided option, with its label.
+  | cut                      // A place where something was left out.
+  | chosen(has_space: Bool)  // A cut where a chosen option's label stood, and any space after it.
+  | opening(Text)            // The start of an undecided option, with its label.
   | closing
 
 // A text without its white space.
@@ -25,7 +26,7 @@ pub spec fn ink_of(token: Token) -> [u8] {
     :words(words) => ink(words)
     :opening(label) => ['['] + ink(label) + [':']
     :closing => [']']
-    :gap(_) | :cut => []
+    :gap(_) | :cut | :chosen(_) => []
   }
 }
 
@@ -46,7 +47,7 @@ fn starts_with_punctuation(tokens: [Token]) -> Bool {
   [:words(first), ..] = tokens else return false
   if first.skip(0, closing_punctuation) == 0 { return false }
   for token in tokens {
-    if token is :gap(_) { break }
+    if token is :gap(_) | :chosen(true) { break }
     :words(words) = token else continue
     (part, rest) = unicode.split_prefix_where(words, character => not character.is_space())
     if has_letter_or_number(part) or part.has('_') { return false }
@@ -54,6 +55,12 @@ fn starts_with_punctuation(tokens: [Token]) -> Bool {
   }
 
   true
+}
+
+// After anything else, such as "$" or "(", the option's text belongs to the same word.
+fn keeps_space_after_colon(text_before: Str) -> Bool {
+  last = last_seen(text_before) else return false
+  is_letter_or_number(last) or last is '.' | ',' | ';' | ':' | '!' | '?' | ')' | '%'
 }
 
 // A gap is held back until something visible follows it, since a cut may still change it.
@@ -70,6 +77,14 @@ fn Page.add_gap(edit self, gap: Gap) {
   }
 
   @is_at_cut = false
+}
+
+fn Page.start_chosen(edit self, has_space: Bool) {
+  if has_space and @pending == Gap {} and keeps_space_after_colon(@text) {
+    @pending = Gap { spaces: " " }
+  }
+
+  @is_at_cut = true
 }
 
 fn Page.write(edit self, visible: Str, is_punctuation: Bool = false) {
@@ -101,6 +116,7 @@ pub fn lay_out(tokens: [Token]) -> Text {
       :words(words) => page.write(words, starts_with_punctuation(tokens[at..]))
       :gap(gap) => page.add_gap(gap)
       :cut => page.is_at_cut = true
+      :chosen(has_space) => page.start_chosen(has_space)
       :opening(label) => {
         page.write("[{label}:")
         page.pending = Gap { spaces: " " }

@@ -37,8 +37,8 @@ pub data Question { name: Text, line: Int, options: List<OptionId> = [] }
 // The "no" of optional text is an option too, which usually has no brackets.
 pub data Option { question: QuestionId, name: Text, brackets: List<BracketId> = [] }
 
-// One passage of an option's text.
-pub data Bracket { option: OptionId, parent: BracketId?, line: Int }
+// One passage of an option's text. The spaces after its colon aren't among the pieces.
+pub data Bracket { option: OptionId, parent: BracketId?, line: Int, has_space_after_colon: Bool }
 
 // A mark takes effect once the bracket that it stands in is kept.
 pub data Mark { effect: Effect, target: OptionId, inside: BracketId, line: Int }

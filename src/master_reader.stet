@@ -140,7 +140,7 @@ fn Reader.read_opening(edit self, line: Int) {
     fail Mistake { line, message: "an option's name can't be just underscores" }
   }
 
-  @input.skip_while(spaces)
+  has_space_after_colon = not @input.eat_while(spaces).is_empty()
   is_blank = @eat_blank(line)
   if is_blank and option_name is some(option) {
     fail Mistake {
@@ -153,7 +153,7 @@ fn Reader.read_opening(edit self, line: Int) {
   if is_blank { return @add(:blank(question)) }
 
   option = find_or_add_option(edit @master, question, option_name else "yes")
-  @master.brackets.push(Bracket { option, parent: @inside, line })
+  @master.brackets.push(Bracket { option, parent: @inside, line, has_space_after_colon })
   bracket = BracketId.at(@master.brackets, @master.brackets.size - 1)
   @master.options[option].brackets.push(bracket)
   @master.pieces.push(Piece { content: :opening(bracket), inside: @inside })

@@ -130,6 +130,7 @@ fn tokens_for(master: Master, outcome: Outcome, content: Content) -> List<Token>
       :opening(master.label(master.brackets[id].option)),
     ]
     :closing(id) if outcome.is_bracketed(master, id) => [:closing]
+    :opening(id) if outcome.survives(id) => [:chosen(master.brackets[id].has_space_after_colon)]
     :opening(_) | :closing(_) | :unprinted => [:cut]
     :blank(id) if outcome.fillings.get(id)?.answer is some(:text(text)) => [:words(text)]
     :blank(id) => [:opening(master.questions[id].name), :words("____"), :closing]
