@@ -190,3 +190,16 @@ test "the space after a colon closes up wherever one at a removal does" {
 }
 
 expect copy_with_fillers("a [x: gone].[s: Then] b [x: gone].[s:5]") == "a. Then b .5"
+
+test "a removal leaves no space inside quotes" {
+  master = """
+    Paint [s: "[x: DANGER] KEEP OUT [x: AT ALL TIMES]"] on the gate.
+    Paint “[x: DANGER] NO ENTRY [x: AT ALL]”.
+    Paint [x: boldly] "WATER"[x: twice] in 4 [x: 1/2]" letters.
+    """
+  expect copy_of(master, "s = yes; x = no") == """
+    Paint "KEEP OUT" on the gate.
+    Paint “NO ENTRY”.
+    Paint "WATER" in 4" letters.
+    """
+}
