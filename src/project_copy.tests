@@ -203,3 +203,56 @@ test "a removal leaves no space inside quotes" {
     Paint "WATER" in 4" letters.
     """
 }
+
+fn Filler.has_removal(self) -> Bool { self is :removed | :removed_inside }
+
+// Nothing closes up to a §, so it shows the spacing of a quote that's left alone.
+fn expect_spaced_like(other: Str, before: Str, quote: Str, after: Str) {
+  expect copy_with_fillers("{before}{quote}{after}").replace(quote, other)
+    == copy_with_fillers("{before}{other}{after}").replace(quote, other)
+}
+
+test "an opening quote closes up as a parenthesis does, just if a removed bracket follows" {
+  fillers = each_row_of_fillers()
+  other = if fillers.any(filler => filler.has_removal()) { "(" } else { "§" }
+  expect_spaced_like(other, "a ", each("“", `"`), "{written(fillers)}b")
+}
+
+test "a curly closing quote closes up as a parenthesis does, over a removal or a colon's space" {
+  fillers = each_row_of_fillers()
+  closes_up = fillers.any(filler => filler.has_removal())
+    or not fillers.any(filler => filler is :space | :line_break)
+  rest = each("", ". b", "b")
+  expect_spaced_like(if closes_up { ")" } else { "§" }, "a{written(fillers)}", "”", rest)
+}
+
+test "a straight quote closes up as a closing parenthesis does, just after a removed bracket" {
+  fillers = each_row_of_fillers()
+  last = fillers.last_where(filler => filler is not :nothing | :note)
+  other = if last?.has_removal() == true { ")" } else { "§" }
+  expect_spaced_like(other, "a{written(fillers)}", `"`, each("", ". b", "b"))
+}
+
+test "a straight quote opens just if it starts a word in the copy, and follows no removed bracket" {
+  opens = [
+    "",
+    "a ",
+    "a\t",
+    "a\u{a0}",
+    "a\n",
+    "a (",
+    "a[s: ]",
+    "a [x: b] ",
+    "a [x: b][s:]",
+    `[x:]" `,
+  ]
+  others = ["4", `"a`, `"a.`, `"(`, "a[s:]", "$[s: ]", "a [x: b]", `"[x: b]`, "a\n\n[x: b]"]
+  before = each(opens.list() + others.list())
+  space = if opens.has(before) { "" } else { " " }
+  expect copy_with_fillers("{before}\"[x: gone] c").ends_with("\"{space}c")
+}
+
+test "a quote doesn't close up to an undecided bracket" {
+  master = each("“[u: a ]”", "“a[u: ”]", `"a [u: "] b`)
+  expect copy_of(master) == master
+}
