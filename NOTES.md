@@ -24,6 +24,8 @@
 - The editor's notes never appear in the copy.
 - Paragraphs aren't renumbered and lines aren't refilled. The white space around a removal closes
   up, even the tabs of a table.
+- A straight quote is still right after a removed bracket if only notes, marks or the ends of chosen
+  brackets come between them.
 - Choosing or requiring an inner bracket doesn't choose the one around it. Its marks wait for that.
 - A decision only conflicts with the removal of its text if every bracket of its question stands in
   removed text. A `requires` mark conflicts once every bracket of its own option does.

@@ -52,6 +52,16 @@ no space from the blank's own colon.
 After anything else, such as a closing quote, `°` or the `]` of an undecided bracket, the space is
 dropped even if the sentence needs it. There, put a space before the bracket: `4" [w: wide]`.
 
+Parentheses and double quotes, curly or straight, close up around a removed bracket, so
+`"[x: DANGER] KEEP OUT [x: AT ALL TIMES]"` gives `"KEEP OUT"`. A straight quote counts as closing if
+it comes right after a removed bracket. Otherwise it counts as opening if it starts a word in the
+copy, even just inside a parenthesis.
+
+That can be wrong. An opening quote that touches a removed bracket before it, as in
+`[x: boldly]"[x: DANGER] KEEP OUT"`, is taken for a closing one, and one straight after a dash is
+left alone. Write a space before it, or use curly quotes, where “ always opens and ” always closes.
+Single quotes don't close up, and nor do quotes beside just a note or a mark.
+
 ## The decisions
 Each line is `NAME = ANSWER`, where the answer is an option, `yes`, `no`, or the text for a blank.
 A line that starts with `#` is a comment, and one with no answer leaves its question open.

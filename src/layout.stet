@@ -9,8 +9,9 @@ pub data Gap { line_breaks: Size = 0, spaces: Text = "" }
 pub type Token =
   | words(Text)  // Text on one line, with no white space at either end.
   | gap(Gap)
-  | cut                      // A place where something was left out.
-  | chosen(has_space: Bool)  // A cut where a chosen option's label stood, and any space after it.
+  | removal                  // Where a removed bracket stood.
+  | chosen(has_space: Bool)  // Where a chosen option's label stood, and any space after its colon.
+  | cut                      // Where anything else was left out.
   | opening(Text)            // The start of an undecided option, with its label.
   | closing
 
@@ -26,7 +27,7 @@ pub spec fn ink_of(token: Token) -> [u8] {
     :words(words) => ink(words)
     :opening(label) => ['['] + ink(label) + [':']
     :closing => [']']
-    :gap(_) | :cut | :chosen(_) => []
+    :gap(_) | :removal | :chosen(_) | :cut => []
   }
 }
 
@@ -41,11 +42,43 @@ fn merge(earlier: Gap, later: Gap) -> Gap {
   if earlier == Gap {} { later } else { earlier }
 }
 
-// The punctuation has to be a word by itself, so that ".5 mils" isn't joined to the word before.
-// Markup may have split that word into several tokens, or left a blank in it.
-fn starts_with_punctuation(tokens: [Token]) -> Bool {
-  [:words(first), ..] = tokens else return false
-  if first.skip(0, closing_punctuation) == 0 { return false }
+fn Token.is_visible(self) -> Bool { self is :words(_) | :opening(_) | :closing }
+
+fn is_right_after_removal(before: [Token]) -> Bool {
+  before.last_where(token => token is not :cut) is some(:removal)
+}
+
+// Whether words start with punctuation that closes up to the text before a cut. A quote only does
+// that over a removed bracket, or if it's curly, over the space after a colon.
+fn starts_with_closer(words: Str, before: [Token]) -> Bool {
+  if words.starts_with(`"`) { return is_right_after_removal(before) }
+  if words.starts_with("”") {
+    return before.last_where(token => token.is_visible() or token is :removal) is some(:removal)
+      or before.last_where(token => token.is_visible() or token is :gap(_)) is some(:words(_))
+  }
+
+  words.skip(0, closing_punctuation) > 0
+}
+
+// Whether a text, which has just had `words` added, ends with punctuation that the text after a cut
+// closes up to. For a quote, that's only over a removed bracket.
+fn ends_with_opener(text: Str, words: Str, before: [Token], after: [Token]) -> Bool {
+  if text.ends_with("(") { return true }
+  is_closing_quote = words == `"` and is_right_after_removal(before)
+  (text.ends_with("“") or (last_quote_starts_word(text) and not is_closing_quote))
+    and after.first_where(token => token.is_visible() or token is :removal) is some(:removal)
+}
+
+// Whether a text ends with a straight quote, which has at most parentheses before it in its word.
+fn last_quote_starts_word(text: Str) -> Bool {
+  unquoted = text.strip_suffix(`"`) else return false
+  previous = last_seen(unquoted.trim_end_chars("(")) else return true
+  previous.is_space()
+}
+
+// Punctuation only closes up as a word by itself, so that ".5 mils" isn't joined to the word
+// before. Markup may have split that word into several tokens, or left a blank in it.
+fn first_word_is_punctuation(tokens: [Token]) -> Bool {
   for token in tokens {
     if token is :gap(_) | :chosen(true) { break }
     :words(words) = token else continue
@@ -64,7 +97,12 @@ fn keeps_space_after_colon(text_before: Str) -> Bool {
 }
 
 // A gap is held back until something visible follows it, since a cut may still change it.
-type Page { text: Text = "", pending: Gap = Gap { line_breaks: 1 }, is_at_cut: Bool = false }
+type Page {
+  text: Text = "",
+  pending: Gap = Gap { line_breaks: 1 },
+  is_at_cut: Bool = false,
+  is_after_opener: Bool = false,
+}
   claim is_white(@pending.spaces)
 
 fn Page.add_gap(edit self, gap: Gap) {
@@ -72,7 +110,7 @@ fn Page.add_gap(edit self, gap: Gap) {
 
   if not @is_at_cut {
     @pending = gap
-  } else if gap.line_breaks > 0 or not @text.ends_with("(") {
+  } else if gap.line_breaks > 0 or not @is_after_opener {
     @pending = merge(@pending, gap)
   }
 
@@ -99,6 +137,7 @@ fn Page.write(edit self, visible: Str, is_punctuation: Bool = false) {
   @text.add(visible)
   @pending = Gap {}
   @is_at_cut = false
+  @is_after_opener = false
 }
 
 pub fn lay_out(tokens: [Token]) -> Text {
@@ -113,9 +152,14 @@ pub fn lay_out(tokens: [Token]) -> Text {
     invariant ink(page.text) == tokens[..at].flat_map(done => ink_of(done))
 
     match token {
-      :words(words) => page.write(words, starts_with_punctuation(tokens[at..]))
+      :words(words) => {
+        before = tokens[..at]
+        closes_up = starts_with_closer(words, before) and first_word_is_punctuation(tokens[at..])
+        page.write(words, is_punctuation: closes_up)
+        page.is_after_opener = ends_with_opener(page.text, words, before, tokens[at + 1..])
+      }
       :gap(gap) => page.add_gap(gap)
-      :cut => page.is_at_cut = true
+      :removal | :cut => page.is_at_cut = true
       :chosen(has_space) => page.start_chosen(has_space)
       :opening(label) => {
         page.write("[{label}:")

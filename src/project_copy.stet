@@ -130,8 +130,9 @@ fn tokens_for(master: Master, outcome: Outcome, content: Content) -> List<Token>
       :opening(master.label(master.brackets[id].option)),
     ]
     :closing(id) if outcome.is_bracketed(master, id) => [:closing]
-    :opening(id) if outcome.survives(id) => [:chosen(master.brackets[id].has_space_after_colon)]
-    :opening(_) | :closing(_) | :unprinted => [:cut]
+    :opening(id) | :closing(id) if not outcome.survives(id) => [:removal]
+    :opening(id) => [:chosen(master.brackets[id].has_space_after_colon)]
+    :closing(_) | :unprinted => [:cut]
     :blank(id) if outcome.fillings.get(id)?.answer is some(:text(text)) => [:words(text)]
     :blank(id) => [:opening(master.questions[id].name), :words("____"), :closing]
   }
