@@ -73,7 +73,15 @@ They conflict in four ways:
 - An option's text is chosen, but all the brackets of its question stand in removed text. If a mark
   requires it, it's enough that all of its own do.
 
-So a sentence that has only some of a question's options can lose them all, with no conflict.
+So a sentence that has only some of a question's options can lose them all, with no conflict. You're
+warned of that after the list of questions, with a line for each emptied run, in the master's order:
+
+    Check line 12: every option of lining there is removed.
+
+A *run* is a longest row of brackets of one question, with only white space between them, and no
+empty line. So a word, a note or a mark ends it. It's *emptied* if it has two or more different
+options, all of them are ruled out, and no bracket around it is removed. The line is the one where
+its first bracket opens.
 
 A question *controls* the surviving words in its own brackets, and in every bracket that one of its
 answers would settle through marks. Each word counts once. An answer that would conflict is flagged.

@@ -105,6 +105,12 @@ pub fn draw_master(edit rng: random.Rng) -> List<Item> {
       path.push(pick)
     } else if roll < 12 and path.pop() is some(last) {
       items.push(Item { kind: :closing(last), path })
+      if rng.below(2) == 0 {
+        // Another bracket of the same question continues the run.
+        next = one_of(edit rng, Pick.all.filter(other => other.question == last.question))
+        items.push(Item { kind: :opening(next), path })
+        path.push(next)
+      }
     } else if roll < 17 and not path.is_empty() {
       items.push(Item { kind: if roll < 15 { :requires(pick) } else { :removes(pick) }, path })
     } else {

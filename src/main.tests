@@ -36,6 +36,16 @@ test "open questions are listed beside the copy, or in its place" with scenarios
   })
 }
 
+test "an emptied run is warned of wherever the questions are, and isn't refused" with scenarios {
+  report = "No questions are open.\n\nCheck line 1: every option of l there is removed.\n"
+  master = "Provide [l=a: epoxy][l=b: zinc]. [inside: [l=c: Glass.]]\n"
+  with_files(master, "inside = no\nl = c\n", () => {
+    expect run_command("master decisions") == CommandResult { stdout: "Provide.\n", stderr: report }
+    expect run_command("--questions master decisions") == CommandResult { stdout: report }
+    expect run_command("--consequences master decisions") == CommandResult {}
+  })
+}
+
 test "a note beside the copy can't control the terminal" with scenarios {
   with_files("\{note a: Ask\u{1b}c.} [a: ____]", "", () => {
     expect run_command("master").stderr.ends_with("\n   Note: Ask\u{fffd}c.\n   a = ____\n")

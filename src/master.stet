@@ -38,7 +38,14 @@ pub data Question { name: Text, line: Int, options: List<OptionId> = [] }
 pub data Option { question: QuestionId, name: Text, brackets: List<BracketId> = [] }
 
 // One passage of an option's text. The spaces after its colon aren't among the pieces.
-pub data Bracket { option: OptionId, parent: BracketId?, line: Int, has_space_after_colon: Bool }
+pub data Bracket {
+  option: OptionId,
+  parent: BracketId?,
+  // The bracket that ends just before it, with only white space between them, and no empty line.
+  follows: BracketId?,
+  line: Int,
+  has_space_after_colon: Bool,
+}
 
 // A mark takes effect once the bracket that it stands in is kept.
 pub data Mark { effect: Effect, target: OptionId, inside: BracketId, line: Int }
@@ -53,6 +60,10 @@ pub data Document { title: Text, line: Int }
 pub data Mistake { line: Int, message: Text }
 
 pub fn Question.is_blank(self) -> Bool { @options.is_empty() }
+
+pub fn Master.question_of(self, id: BracketId) -> QuestionId {
+  @options[@brackets[id].option].question
+}
 
 // Names an option as a master does, where "logo" is short for "logo=yes".
 pub fn Master.label(self, id: OptionId) -> Text {

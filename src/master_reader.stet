@@ -153,11 +153,28 @@ fn Reader.read_opening(edit self, line: Int) {
   if is_blank { return @add(:blank(question)) }
 
   option = find_or_add_option(edit @master, question, option_name else "yes")
-  @master.brackets.push(Bracket { option, parent: @inside, line, has_space_after_colon })
+  follows = bracket_just_ended(@master.pieces)
+  @master.brackets.push(Bracket { option, parent: @inside, follows, line, has_space_after_colon })
   bracket = BracketId.at(@master.brackets, @master.brackets.size - 1)
   @master.options[option].brackets.push(bracket)
   @master.pieces.push(Piece { content: :opening(bracket), inside: @inside })
   @inside = bracket
+}
+
+// The bracket that the pieces end with, apart from white space that has no empty line. A no-break
+// space and its like are among the words.
+fn bracket_just_ended(pieces: [Piece]) -> BracketId? {
+  var line_breaks = 0
+  for piece in reverse pieces {
+    match piece.content {
+      :closing(id) if line_breaks < 2 => return id
+      :gap(gap) => line_breaks += gap.line_breaks
+      :words(words) if words.chars.all(character => character.is_space()) => {}
+      else => break
+    }
+  }
+
+  none
 }
 
 // Consumes the underscores and the closing bracket of a blank, if they come next. "[mils: ____

@@ -227,6 +227,38 @@ fn Model.question_lines(self) -> List<Text> {
   lines
 }
 
+// The place of the next item in one direction, past a gap that has no empty line.
+fn Model.beside(self, at: Int, step: Int) -> Int {
+  is_gap = @items.get(at + step)?.kind is some(:gap(spacing)) and spacing != :paragraph
+  if is_gap { at + 2 * step } else { at + step }
+}
+
+// The options of the question's brackets that stand in a row from `at` on.
+fn Model.row_from(self, at: Int, question: Str) -> List<Pick> {
+  some(:opening(pick)) = @items.get(at)?.kind else return []
+  if pick.question != question { return [] }
+  size = @items[at..].find(Item { kind: :closing(pick), path: @items[at].path })
+    else panic("every bracket that's drawn is closed")
+  [pick] + @row_from(@beside(at + size, 1), question)
+}
+
+fn Model.warnings(self) -> List<Text> {
+  var lines = List<Text>()
+  for at, item in @items {
+    :opening(first) = item.kind else continue
+    before = @items.get(@beside(at, -1))?.kind
+    if before is some(:closing(other)) and other.question == first.question { continue }
+    run = @row_from(at, first.question)
+    if Set.of(run).size >= 2 and run.all(pick => @is_out(pick)) and @survives(item) {
+      line = 1 + master_text(@items[..at]).count("\n")
+      lines.push("Check line {line}: every option of {first.question} there is removed.")
+    }
+  }
+
+  if not lines.is_empty() { lines.insert(0, "") }
+  lines
+}
+
 // The decisions and marks that a report shows have to conflict with all the others taken away.
 fn check_report(master: Master, model: Model, report: Conflicts) {
   expect not report.conflicts.is_empty()
@@ -243,8 +275,9 @@ fn check_report(master: Master, model: Model, report: Conflicts) {
   }
 }
 
-// Returns whether the decisions conflicted.
-fn check_against_model(seed: u64) -> Bool {
+type Ending = conflict | copy_with_warnings | copy_alone
+
+fn check_against_model(seed: u64) -> Ending {
   var rng = random.new(seed)
   items = draw_master(edit rng)
   model = Model(items, draw_decisions(edit rng))
@@ -253,25 +286,23 @@ fn check_against_model(seed: u64) -> Bool {
   outcome = resolve(master, decisions) catch Conflicts(report) {
     expect model.has_conflict()
     check_report(master, model, report)
-    return true
+    return :conflict
   }
 
   expect not model.has_conflict()
   expect plainly_spaced(project_copy(master, outcome)) == plainly_spaced(model.text(model.cited()))
   report = describe_questions(master, outcome)
   lines = report.lines().map(line => Text(line.cut_text(" with ").0))
-  expect lines[1..] == model.question_lines()
-  false
+  warnings = model.warnings()
+  expect lines[1..] == model.question_lines() + warnings
+  if warnings.is_empty() { :copy_alone } else { :copy_with_warnings }
 }
 
 test "the program agrees with the model" (seed: u64) { _ = check_against_model(seed) }
 
 test "it agrees on a fixed run of masters, many with a conflict and many without" {
   set_time_limit(120s)
-  var conflict_count = 0
-  for seed in 0..3000 {
-    if check_against_model(u64(seed)) { conflict_count += 1 }
-  }
-
-  expect 500 < conflict_count < 2500
+  endings = List.filled_by(3000, seed => check_against_model(u64(seed)))
+  expect 500 < endings.count(ending => ending is :conflict) < 2500
+  expect endings.count(ending => ending is :copy_with_warnings) > 50
 }

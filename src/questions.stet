@@ -6,6 +6,7 @@ import ./extent { Extents }
 import ./master { Master, OptionId, QuestionId }
 import ./meaning { removes_as_told }
 import ./outcome { Outcome }
+import ./runs { warnings }
 import ./well_formed { is_well_formed }
 
 // `words` is how much text the question controls. A blank has no offers.
@@ -147,11 +148,17 @@ fn try_each_option(
   }
 }
 
-// Each answer is written as it would be in the file of decisions.
+// The list of questions, and after it the warnings of emptied runs.
 pub fn describe_questions(master: Master, outcome: Outcome) -> Text {
   proved require is_well_formed(master) and removes_as_told(master, outcome.facts)
 
-  open = open_questions(master, outcome)
+  list = list_questions(master, outcome, open_questions(master, outcome))
+  lines = warnings(master, outcome)
+  if lines.is_empty() { list } else { "{list}\n\n{lines.join("\n")}" }
+}
+
+// Each answer is written as it would be in the file of decisions.
+fn list_questions(master: Master, outcome: Outcome, open: [OpenQuestion]) -> Text {
   if open.is_empty() { return "No questions are open." }
 
   notes = master.notes.filter(note => outcome.survives(note.inside)).group_by(note => note.question)

@@ -66,3 +66,33 @@ test "an answer that would conflict names each decision involved, in the order o
 test "a dash or a bullet isn't a word, and a no-break space parts two words" {
   expect ranking("[a: • one — two] [b: one\u{a0}two\u{a0}three]") == "b 3, a 2"
 }
+
+test "the warnings of emptied runs follow the list" {
+  master_text = """
+    [cold: Work in winter. \{removes l=a, l=b}]
+    Provide [l=a: epoxy][l=b: zinc][l=c: glass].
+    Thin with [l=a: xylene]
+    [l=b: ketone].
+    [tests: Test by [l=a: sponge] [l=b: rub].]
+    [spare: Leave [l=a: one kit][l=b: two kits].]
+    Keep dry [l=a: and warm] [l=a: and dark].
+
+    [l=a: Submit data.]
+
+    [l=b: Submit samples.]
+    """
+  (master, outcome) = resolved(master_text, "cold = yes; spare = no")
+  expect describe_questions(master, outcome) == """
+    Open questions, starting with those that control the most text:
+
+    1. tests (line 5) controls 2 words
+       tests = yes
+       tests = no
+
+    2. l (line 2) controls 1 word
+       l = c  (the only option left)
+
+    Check line 3: every option of l there is removed.
+    Check line 5: every option of l there is removed.
+    """
+}

@@ -42,3 +42,13 @@ test "$("$PROGRAM" master decisions 2> err)" = end
 awk 'BEGIN { for (i = 0; i < 1000; i++) print "[color=c" i ": word]" }' > master
 "$PROGRAM" --questions master > out
 test "$(grep -c ' color = ' out)" = 1000
+
+# An emptied run of 100,000 brackets, and then 50,000 short ones.
+awk 'BEGIN {
+  for (i = 0; i < 50000; i++) print "[l=a: one] [l=b: two]"
+  for (i = 0; i < 50000; i++) print "Use [l=a: one] [l=b: two]."
+  print "[l=c: three]"
+}' > master
+echo 'l = c' > decisions
+"$PROGRAM" --questions master decisions > out
+test "$(grep -c '^Check line ' out)" = 50001
