@@ -35,8 +35,8 @@ pub type Kind =
   | gap(Spacing)
   | opening(Pick)
   | closing(Pick)
-  | requires(Pick)
-  | removes(Pick)
+  | requires(List<Pick>)
+  | removes(List<Pick>)
   | blank(Blank)
   | note(question: Text, text: Text)
   | citation(Text)
@@ -112,7 +112,9 @@ pub fn draw_master(edit rng: random.Rng) -> List<Item> {
         path.push(next)
       }
     } else if roll < 17 and not path.is_empty() {
-      items.push(Item { kind: if roll < 15 { :requires(pick) } else { :removes(pick) }, path })
+      more = if rng.below(2) == 0 { 0 } else { rng.below(5) }
+      picks = [pick] + List.filled_by(more, _ => one_of(edit rng, Pick.all))
+      items.push(Item { kind: if roll < 15 { :requires(picks) } else { :removes(picks) }, path })
     } else {
       for _ in 0..=rng.below(3) {
         items.push(Item { kind: draw_prose(edit rng, edit unwritten, items.size), path })
@@ -183,14 +185,16 @@ fn escaped(word: Str) -> Text {
   text
 }
 
+fn labels(picks: [Pick]) -> Text { picks.map(pick => pick.label()).join(", ") }
+
 pub fn master_text(items: [Item]) -> Text {
   parts = items.map(item => match item.kind {
     :word(word) => escaped(word)
     :gap(spacing) => Text(spacing.written)
     :opening(pick) => "[{pick.label()}:"
     :closing(_) => "]"
-    :requires(pick) => "\{requires {pick.label()}}"
-    :removes(pick) => "\{removes {pick.label()}}"
+    :requires(picks) => "\{requires {labels(picks)}}"
+    :removes(picks) => "\{removes {labels(picks)}}"
     :blank(blank) => "[{blank.name}: ____]"
     :note(question, text) => "\{note {question}: {text}}"
     :citation(name) => "\{cite {name}}"

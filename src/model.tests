@@ -24,7 +24,9 @@ fn Model.new(items: [Item], decisions: [Line]) -> Model {
   var model = Model { items, decisions, chosen }
   for _ in Pick.all {
     for item in items {
-      if item.kind is :requires(pick) and model.is_kept(item) { model.chosen.push_unique(pick) }
+      if item.kind is :requires(picks) and model.is_kept(item) {
+        for pick in picks { model.chosen.push_unique(pick) }
+      }
     }
   }
 
@@ -37,7 +39,7 @@ fn Model.is_open(self, pick: Pick) -> Bool { not @chosen.has(pick) and not @is_o
 
 fn Model.is_out(self, pick: Pick) -> Bool {
   @chosen.any(other => other != pick and other.question == pick.question)
-    or @items.any(item => item.kind == :removes(pick) and @is_kept(item))
+    or @items.any(item => item.kind is :removes(picks) and picks.has(pick) and @is_kept(item))
 }
 
 fn Model.openings(self, picks: [Pick]) -> List<Item> {
@@ -57,7 +59,8 @@ fn Model.has_conflict(self) -> Bool {
   Blank.all.any(blank => @answers(blank).size > 1) or Pick.all.any(pick => {
     own = @openings([pick])
     rivals = picks_of(pick.question)
-    is_required = @items.any(item => item.kind == :requires(pick) and @is_kept(item))
+    is_required =
+      @items.any(item => item.kind is :requires(picks) and picks.has(pick) and @is_kept(item))
     needed = if is_required { own } else { @openings(rivals) }
     is_lost = not own.is_empty() and not needed.any(item => @survives(item))
     has_no_option = rivals.all(rival => @is_out(rival)) and own.any(item => @is_kept(item))
@@ -259,13 +262,22 @@ fn Model.warnings(self) -> List<Text> {
   lines
 }
 
+// A report shows each name of a mark as a mark of its own.
+fn one_name_at_a_time(item: Item) -> List<Item> {
+  match item.kind {
+    :requires(picks) => picks.map(pick => Item { ..item, kind: :requires([pick]) })
+    :removes(picks) => picks.map(pick => Item { ..item, kind: :removes([pick]) })
+    else => [item]
+  }
+}
+
 // The decisions and marks that a report shows have to conflict with all the others taken away.
 fn check_report(master: Master, model: Model, report: Conflicts) {
   expect not report.conflicts.is_empty()
   for conflict in report.conflicts {
     shown = decisions_in(conflict.steps).map(decision => model.decisions[decision.line - 1])
     var remaining = List<Item>(), mark_count = 0
-    for item in model.items {
+    for item in model.items.flat_map(one_name_at_a_time) {
       is_mark = item.kind is :requires(_) | :removes(_)
       if not is_mark or conflict.steps.has(:mark(master.marks[mark_count])) { remaining.push(item) }
       if is_mark { mark_count += 1 }

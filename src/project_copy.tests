@@ -41,6 +41,19 @@ test "marks are followed from one bracket to the next" {
   expect copy_of(master, "zinc = yes") == "Tent. Zinc. Blast."
 }
 
+test "every name in a mark takes effect" {
+  master = `[a: A {requires b, c, d} {removes e, f, g}] [b: B] [c: C] [d: D] [e: E] [f: F] [g: G]`
+  expect copy_of(master, "a = yes") == "A B C D"
+}
+
+test "a mark loses no name, however many it has and however they're spaced" {
+  names = List.filled_by(each(1, 2, 3, 4, 10, 300), number => "q{number}")
+  list = names.join(each(",", ", ", " ,\n\t"))
+  brackets = names.map(name => "[{name}: {name}]").join(" ")
+  expect copy_of("[a: \{requires {list}}] {brackets}", "a = yes") == names.join(" ")
+  expect copy_of("[a: \{removes {list}}] {brackets}", "a = yes") == ""
+}
+
 test "a mark waits until its text is kept" {
   master = `[inside: [heat: Heat. {requires vent}]] [vent: Vent.]`
   expect copy_of(master, "heat = yes") == "[inside: Heat.] [vent: Vent.]"
