@@ -136,9 +136,14 @@ isn't found.
 
 Only tested: counting the words, flagging an answer that would conflict, and wording the list.
 
+**The warnings.** The runs that are found are proved to be exactly the emptied ones, each once and in
+the master's order. Seeing that two brackets have only white space and no empty line between them is
+only tested, and so are wording the warnings and adding them to the list.
+
 Besides the examples in the tests, thousands of random masters are compared with a plain model
-(src/model.tests), on the copy, the list of questions and the conflicts. They have blanks, notes,
-escapes, mixed spacing, and documents whose names overlap or are broken by lines and brackets.
+(src/model.tests), on the copy, the list of questions, the warnings and the conflicts. They have
+blanks, notes, escapes, mixed spacing, marks with several names, and documents whose names overlap or
+are broken by lines and brackets.
 
 A 10 MB master with 60,000 questions takes about a second. Every open answer is tried out, so the
 time grows with the square of a chain of open marks: a chain of 3,000 takes about 5 seconds.
