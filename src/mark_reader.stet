@@ -67,10 +67,18 @@ fn Reader.read_note(edit self, line: Int) {
 
 // A mark outside every bracket would decide something before the editor had been asked.
 fn Reader.read_marks(edit self, effect: Effect, line: Int) {
+  // No name is lost: there's a new mark for each, however many commas part them.
+  claim if succeeds {
+    (old @marks).is_prefix_of(@marks)
+      and any Reader.read_body returned body {
+        @marks.size == old @marks.size + 1 + body.bytes.count(byte => byte == ',')
+      }
+  }
+
   inside = @inside
     else fail Mistake { line, message: "a {effect.name} mark has to be inside a bracket" }
   body = @read_body(line)
-  for target in body.split(',') { @marks.push(UnlinkedMark { effect, target, inside, line }) }
+  @marks.append(body.split(',').map(target => UnlinkedMark { effect, target, inside, line }))
   @add(:unprinted)
 }
 
