@@ -153,8 +153,11 @@ pub fn lay_out(tokens: [Token]) -> Text {
 
     match token {
       :words(words) => {
+        // Without a gap there's nothing to close, so a word in many parts is only read once.
         before = tokens[..at]
-        closes_up = starts_with_closer(words, before) and first_word_is_punctuation(tokens[at..])
+        closes_up = page.pending != Gap {}
+          and starts_with_closer(words, before)
+          and first_word_is_punctuation(tokens[at..])
         page.write(words, is_punctuation: closes_up)
         page.is_after_opener = ends_with_opener(page.text, words, before, tokens[at + 1..])
       }

@@ -52,3 +52,8 @@ awk 'BEGIN {
 echo 'l = c' > decisions
 "$PROGRAM" --questions master decisions > out
 test "$(grep -c '^Check line ' out)" = 50001
+
+# One word of 100,000 quotes, with a removed bracket before each.
+awk 'BEGIN { for (i = 0; i < 100000; i++) printf "[x: gone]\"" }' > master
+echo 'x = no' > decisions
+test "$("$PROGRAM" master decisions 2> err | wc -c)" -eq 100001
