@@ -24,11 +24,15 @@
 - The editor's notes never appear in the copy.
 - Paragraphs aren't renumbered and lines aren't refilled. The white space around a removal closes
   up, even the tabs of a table.
+- Closing punctuation, quotes too, closes up only if the rest of its word has no letter, number or
+  blank. So `.5` keeps the space before it, as does a comma that touches an undecided bracket.
 - A straight quote is still right after a removed bracket if only notes, marks or the ends of chosen
   brackets come between them.
 - Choosing or requiring an inner bracket doesn't choose the one around it. Its marks wait for that.
 - A decision only conflicts with the removal of its text if every bracket of its question stands in
   removed text. A `requires` mark conflicts once every bracket of its own option does.
+- Any kind of white space can stand between the brackets of a run, and a line of it is empty. Two
+  emptied runs on one line get a warning each.
 - Filling a blank in removed text is allowed, and so is choosing an option that has no bracket.
 - The same decision can be given twice. An answer for a blank is printed as written, with no markup.
 - A word is counted from one space or piece of markup to the next, if it has a letter or a number.

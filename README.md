@@ -92,9 +92,9 @@ finish. They don't rule out a crash, and no rule rests on a check at run time.
 
 **The master.** Its questions, options and brackets are proved to agree with each other, its text to
 nest properly, and each `{cite}` to have an entry that no decision can remove. Each decision is
-proved to answer its own question, and reading a mark to give as many names as its commas part.
-Looking those names up is only tested. So is that the files are otherwise read as above, with no
-text, mark or decision left out.
+proved to answer its own question. Splitting a mark at its commas is proved to give the right number
+of names, but that each leads to its own option is only tested. So is that the files are otherwise
+read as above, with no text, mark or decision left out.
 
 **Consequences.** Proved:
 - An option is chosen exactly when a decision or a mark in kept text chooses it. It's ruled out

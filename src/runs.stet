@@ -139,6 +139,7 @@ spec fn has_lost_all_options(master: Master, outcome: Outcome, run: [BracketId])
     and not (master.brackets[run[0]].parent is some(parent) and outcome.facts.has(:removed(parent)))
 }
 
+// A bracket follows at most one other, so only one row leads up to it.
 proof fn last_bracket_fixes_row(master: Master, one: [BracketId], other: [BracketId]) {
   claim if starts_a_run(master, one)
       and starts_a_run(master, other)
