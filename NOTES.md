@@ -1,5 +1,11 @@
 # Notes
 
+## Open questions
+- Should a note on the line of a number and an entry keep the number? Today it does, since the line
+  holds more than those two. So `{#4} {document A: Title} {note: why}` can still leave a bare "1.".
+- Does a name that touches a number or a reference cite its document? Today it does, so
+  `SP 1{ref dust}` cites SP 1, though it may print as "SP 12.1".
+
 ## Rules that must always hold
 1. Nothing is chosen for me. An option loses its brackets only if I chose it, or a mark in text
    that's kept requires it.
@@ -13,6 +19,9 @@
    option's colon.
 8. I'm warned of every emptied run, and of no other.
 9. Every name in a mark in kept text takes effect.
+10. The numbers in a copy run in order under their own parents, with none skipped or repeated.
+11. Every reference that prints a number gives the one that its own paragraph has in that same copy.
+12. I never get a copy whose kept text refers to a removed paragraph.
 
 ## Other rules
 - A master is in the format of README.md, so a publisher's master has to be marked up first.
@@ -22,7 +31,7 @@
   the abatement open, and the list of questions says that yes would conflict.
 - Choosing text that something else has removed is a conflict, so that it isn't dropped unseen.
 - The editor's notes never appear in the copy.
-- Paragraphs aren't renumbered and lines aren't refilled. The white space around a removal closes
+- Typed numbers aren't changed and lines aren't refilled. The white space around a removal closes
   up, even the tabs of a table.
 - Closing punctuation, quotes too, closes up only if the rest of its word has no letter, number or
   blank. So `.5` keeps the space before it, as does a comma that touches an undecided bracket.
@@ -46,6 +55,11 @@
   it's decided, `SP [grade=a: 6][grade=b: 10]` cites neither, and `SP 1[grade=a:0][grade=b:1]` cites
   SP 1.
 - An entry that isn't cited leaves the rest of its line, such as the "1." of `1. {document A: Title}`.
+  Only a number such as `{#4}` goes with it. The two can be in either order, with any kind of white
+  space around them, and a line break inside their braces doesn't end the line.
+- A number that's alone with an entry can't have a name or be a parent, even if the document is
+  always cited. No document's name runs across it, even when it goes.
+- A paragraph is removed when its number is, whatever happens to the words after the number.
 - A bare name has to match an entry's designation as whole words, in the same case and within one
   paragraph. Of two that overlap, the one that starts first wins, and then the longer.
 - A bare name is matched as it looks. Any space or hyphen will do, even an en dash, a line can end
