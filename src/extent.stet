@@ -14,7 +14,7 @@ fn word_count(content: Content) -> Int {
   match content {
     :words(text) | :citation(text) => unicode.words(text).count(has_letter_or_number)
     :blank(_) => 1
-    :gap(_) | :opening(_) | :closing(_) | :entry(_) | :unprinted => 0
+    :gap(_) | :opening(_) | :closing(_) | :number(_) | :entry(_) | :unprinted => 0
   }
 }
 

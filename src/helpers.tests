@@ -2,12 +2,23 @@ import ./decisions { read_decisions }
 import ./master { Master }
 import ./master_reader { read_master }
 import ./outcome { Outcome, resolve }
+import ./project_copy { project_copy }
 
 // Resolves a master, with decisions that are separated by semicolons.
 pub fn resolved(master_text: Str, decisions: Str) -> (Master, Outcome) {
   master = read_master(master_text)
   outcome = resolve(master, read_decisions(master, decisions.replace(";", "\n")))
   (master, outcome)
+}
+
+pub fn copy_of(master_text: Str, decisions: Str = "") -> Text {
+  (master, outcome) = resolved(master_text, decisions)
+  project_copy(master, outcome).trim_suffix("\n")
+}
+
+pub fn mistake_in(text: Str) -> Text {
+  _ = read_master(text) catch e { return "{e.line}: {e.message}" }
+  "no mistake"
 }
 
 // All the white space in Unicode that doesn't end a line.

@@ -17,6 +17,7 @@ fn Reader.read_braces(edit self, line: Int) {
     "note" => @read_note(line)
     "cite" => @read_citation(line)
     "document" => @read_document(line)
+    "" if @input.peek_byte() == '#' => @read_number(line)
     else => fail Mistake {
       line,
       message: `expected requires, removes, note, cite or document after { (write \{ for one that's part of the text)`,

@@ -4,6 +4,7 @@ import ./layout { Gap }
 pub type QuestionId = index of Master.questions
 pub type OptionId = index of Master.options
 pub type BracketId = index of Master.brackets
+pub type NumberId = index of Master.numbers
 
 pub data Master {
   pieces: List<Piece> = [],
@@ -12,6 +13,7 @@ pub data Master {
   brackets: List<Bracket> = [],  // In the order in which they open.
   marks: List<Mark> = [],
   notes: List<Note> = [],
+  numbers: List<Number> = [],
   documents: Map<Text, Document> = Map(),  // By designation.
   question_ids: Map<Text, QuestionId> = Map(),
 }
@@ -26,6 +28,7 @@ pub type Content =
   | opening(BracketId)
   | closing(BracketId)
   | blank(QuestionId)
+  | number(NumberId)
   | citation(Text)
   | entry(Text)  // A document's place in the list of references.
   | unprinted    // Where a mark or a note stood.
@@ -55,6 +58,16 @@ pub type Effect = requires | removes
 pub data Note { question: QuestionId, text: Text, inside: BracketId? }
 
 pub data Document { title: Text, line: Int }
+
+pub type Level = Int where 1 <= it <= 5
+
+// Where a paragraph's number stands. What it prints depends on the decisions.
+pub data Number {
+  level: Level,
+  parent: NumberId?,  // The nearest earlier number that's one level up.
+  inside: BracketId?,
+  line: Int,
+}
 
 // Something that's wrong with a master or a file of decisions.
 pub data Mistake { line: Int, message: Text }

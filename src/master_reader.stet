@@ -1,13 +1,13 @@
 // Reads the markup of a master, which README.md describes.
-part mark_reader
+part mark_reader, number_reader
 
 import scan
 import unicode
 import ./characters { with_line_feeds }
 import ./layout { Gap, is_white }
 import ./master {
-  Bracket, BracketId, Content, Document, Effect, Mark, Master, Mistake, Note, Option, OptionId,
-  Piece, Question, QuestionId,
+  Bracket, BracketId, Content, Document, Effect, Level, Mark, Master, Mistake, Note, Number,
+  NumberId, Option, OptionId, Piece, Question, QuestionId,
 }
 import ./well_formed { is_consistent, is_well_formed, open_at }
 
@@ -22,6 +22,7 @@ type Reader {
   lines: scan.LineIndex,
   master: Master = Master {},
   inside: BracketId? = none,
+  open_brackets: Set<BracketId> = Set(),  // That one, and all those around it.
   marks: List<UnlinkedMark> = [],
   notes: List<UnlinkedNote> = [],
   citations: List<UnlinkedCitation> = [],
@@ -78,7 +79,7 @@ fn Reader.add(edit self, take content: Content) {
     :gap(gap) => is_white(gap.spaces)
     :blank(id) => Int(id) < @master.questions.size and @master.questions[id].is_blank()
     :citation(cited) => any citation in @citations { citation.designation == cited }
-    :opening(_) | :closing(_) | :entry(_) => false
+    :opening(_) | :closing(_) | :number(_) | :entry(_) => false
   }
 
   @master.pieces.push(Piece { content, inside: @inside })
@@ -159,6 +160,7 @@ fn Reader.read_opening(edit self, line: Int) {
   @master.options[option].brackets.push(bracket)
   @master.pieces.push(Piece { content: :opening(bracket), inside: @inside })
   @inside = bracket
+  @open_brackets.add(bracket)
 }
 
 // The bracket that the pieces end with, apart from white space that has no empty line. A no-break
@@ -196,6 +198,7 @@ fn Reader.read_closing(edit self, line: Int) {
   bracket = @inside else fail Mistake { line, message: "this ] closes no bracket" }
   _ = @input.eat("]")
   @inside = @master.brackets[bracket].parent
+  _ = @open_brackets.swap_remove(bracket)
   @master.pieces.push(Piece { content: :closing(bracket), inside: @inside })
 }
 

@@ -1,4 +1,4 @@
-import ./helpers { spaces_within_a_line }
+import ./helpers { mistake_in, spaces_within_a_line }
 
 // Lists each question with its options, and how many brackets each of those has.
 fn outline(text: Str) -> Text {
@@ -10,11 +10,6 @@ fn outline(text: Str) -> Text {
       "{question.name}{options.join("")}"
     })
     .join(", ")
-}
-
-fn mistake_in(text: Str) -> Text {
-  _ = read_master(text) catch e { return "{e.line}: {e.message}" }
-  "no mistake"
 }
 
 test "brackets with the same name are one question" {

@@ -2,6 +2,7 @@
 import ./copy_meaning { is_cited, is_removed, shown, spelling, whole_copy }
 import ./layout { Token, ink, ink_of, is_white, lay_out }
 import ./master { Content, Master }
+import ./numbering { Numeral, number_paragraphs }
 import ./outcome { Outcome }
 import ./references { designations_in }
 import ./well_formed { is_well_formed }
@@ -16,7 +17,8 @@ pub fn project_copy(master: Master, outcome: Outcome) -> Text {
 
   named = named_documents(master, outcome)
   surviving = surviving_content(master, outcome)
-  printed = without_uncited_entries(surviving, named)
+  numerals = number_paragraphs(master, outcome)
+  printed = without_uncited_entries(surviving, named).map(content => numbered(numerals, content))
   prove printed.flat_map(content => spelling(master, outcome, content))
       == whole_copy(master, outcome, named) by {
     spec pieces = master.pieces.filter(piece => not is_removed(outcome, piece))
@@ -64,15 +66,33 @@ fn tokens_of(master: Master, outcome: Outcome, contents: [Content]) -> List<Toke
 }
 
 // The surviving text without the list of references or the labels of brackets, which cite nothing.
-// An entry leaves a cut, as it does in the copy, so that a paragraph's end beside it isn't lost.
 fn wording(master: Master, outcome: Outcome, surviving: [Content]) -> Text {
   proved require every content in surviving {
     if content is :gap(gap) { is_white(gap.spaces) }
   }
 
-  prose = surviving.map(content => if content is :entry(_) { Content.unprinted } else { content })
+  prose = surviving.map(content => as_prose(content))
   tokens = tokens_of(master, outcome, prose)
   lay_out(tokens.map(token => if token is :opening(_) { Token.opening("") } else { token }))
+}
+
+// An entry leaves a cut, as it does in the copy, so that a paragraph's end beside it isn't lost. A
+// number leaves an empty line that nothing closes up, so that no name runs across it.
+fn as_prose(content: Content) -> Content {
+  match content {
+    :entry(_) => :unprinted
+    :number(_) => :words("\n\n")
+    else => content
+  }
+}
+
+// Turns a number into the words that it prints, so that it's spaced as if they were typed.
+fn numbered(numerals: [Numeral?], content: Content) -> Content {
+  match content {
+    :number(id) if numerals[Int(id)] is some(numeral) => :words(numeral.short)
+    :number(_) => :unprinted
+    else => content
+  }
 }
 
 // A document is cited by a citation in the surviving text, or by being `named` in its wording.
@@ -135,5 +155,6 @@ fn tokens_for(master: Master, outcome: Outcome, content: Content) -> List<Token>
     :closing(_) | :unprinted => [:cut]
     :blank(id) if outcome.fillings.get(id)?.answer is some(:text(text)) => [:words(text)]
     :blank(id) => [:opening(master.questions[id].name), :words("____"), :closing]
+    :number(_) => panic("a number is turned into words before it's laid out")
   }
 }

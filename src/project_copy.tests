@@ -1,9 +1,4 @@
-import ./helpers { resolved }
-
-fn copy_of(master_text: Str, decisions: Str = "") -> Text {
-  (master, outcome) = resolved(master_text, decisions)
-  project_copy(master, outcome).trim_suffix("\n")
-}
+import ./helpers { copy_of }
 
 const coats = "Apply [coat=epoxy: epoxy][coat=zinc: zinc] in [color: ____] [logo: with a logo]."
 
