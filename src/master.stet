@@ -67,6 +67,7 @@ pub data Number {
   parent: NumberId?,  // The nearest earlier number that's one level up.
   inside: BracketId?,
   line: Int,
+  entry: Text? = none,  // The document whose entry is the only other thing on its line.
 }
 
 // Something that's wrong with a master or a file of decisions.

@@ -53,6 +53,7 @@ pub fn read_master(source: Str) -> Master {
     }
   }
 
+  reader.end_line()
   var master = take reader.master
   if reader.inside is some(id) {
     bracket = master.brackets[id]
@@ -88,6 +89,7 @@ fn Reader.add(edit self, take content: Content) {
 fn Reader.read_gap(edit self) {
   run = @input.eat_while(white_space)
   (before, after) = run.cut_last('\n')
+  if after is not none { @end_line() }
   @add(:gap(Gap { line_breaks: run.count("\n"), spaces: after else before }))
 }
 

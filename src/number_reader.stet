@@ -35,8 +35,36 @@ fn find_parent(master: Master, level: Level, line: Int) -> NumberId? {
 }
 
 fn Reader.check_parent(self, parent: Number, line: Int) {
+  if parent.entry is not none {
+    message =
+      "this number could go with its entry, so it can't be the parent of the one on line {line}"
+    fail Mistake { line: parent.line, message }
+  }
+
   if parent.inside is some(bracket) and not @open_brackets.has(bracket) {
     message = "this number is outside a bracket that its parent, on line {parent.line}, is inside"
     fail Mistake { line, message }
   }
+}
+
+fn Reader.end_line(edit self) {
+  if lone_numbered_entry(@master.pieces) is some((id, designation)) {
+    @master.numbers[id].entry = designation
+  }
+}
+
+// The number and the entry on the last line, if it has nothing else but white space.
+fn lone_numbered_entry(pieces: [Piece]) -> (NumberId, Text)? {
+  var number: NumberId? = none, entry: Text? = none
+  for piece in reverse pieces {
+    match piece.content {
+      :number(id) if number is none => number = id
+      :entry(designation) if entry is none => entry = designation
+      :gap(gap) => if gap.line_breaks > 0 { break }
+      :words(words) if words.chars.all(character => character.is_space()) => {}
+      else => return none
+    }
+  }
+
+  (try number, try entry)
 }

@@ -6,10 +6,11 @@ import ./outcome { Outcome }
 pub data Numeral { count: Int, short: Text }
 
 // Returns a numeral for each of the master's numbers, or none if it isn't in the copy.
-pub fn number_paragraphs(master: Master, outcome: Outcome) -> List<Numeral?> {
+pub fn number_paragraphs(master: Master, outcome: Outcome, cited: Set<Text>) -> List<Numeral?> {
   var numerals = List<Numeral?>(), counts = Map<NumberId?, Int>()
   for number in master.numbers {
-    if not outcome.survives(number.inside) {
+    goes_with_entry = number.entry is some(designation) and not cited.has(designation)
+    if goes_with_entry or not outcome.survives(number.inside) {
       numerals.push(none)
       continue
     }

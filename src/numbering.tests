@@ -46,3 +46,45 @@ test "a number has to be inside every bracket that its parent is" {
 }
 
 expect mistake_in(`{#1} [c: {#2} [d: [e: {#3}]] {#3}] {#2}`) == "no mistake"
+
+test "a number goes with its entry, and isn't counted" {
+  master = [
+    `{#1} GENERAL`,
+    `{#2} REFERENCES`,
+    `  {#3} Standards:`,
+    `    {#4} {document SP 1: Solvent}`,
+    `    {#4} {document SP 3: Power Tool}`,
+    `    {#4} {document SP 10: Near-White}`,
+    `{#2} CLEANING`,
+    `  {#3} Grades begin with SP`,
+    `    {#4} Use [p=blast: SP 10][p=tool: SP 3].`,
+  ].join("\n")
+  expect copy_of(master, "p = blast") == """
+    PART 1 GENERAL
+    1.1 REFERENCES
+      A. Standards:
+        1. SP 10  Near-White
+    1.2 CLEANING
+      A. Grades begin with SP
+        1. Use SP 10.
+    """
+}
+
+test "it goes however the line is spaced and ended, and whichever comes first" {
+  (first, second) = each((`{#1}`, "\{document N1: Long\n title}"), (`{document N1: T}`, `{#1}`))
+  space = each("", " ", "\t", "\u{a0}")
+  (before, after) = each(("", "\n\{#1}"), ("\{#1}\r", ""), ("\{#1}\n\n", "\r\n"))
+  text = copy_of("{before}{space}{first}{space}{second}{space}{after}")
+  expect text.replace("\u{a0}", "").trim() == "PART 1"
+}
+
+test "a number stays if anything else shares the line" {
+  var parts: List<Text> = [`{#1}`, `{document N1: T}`]
+  parts.insert(each(0..=2), each("-", `{note: why}`, "[x: gone]", `{document N2: U}`, `{#1}`))
+  expect copy_of("{parts.join(" ")}\n[x:]", "x = no").contains("PART 1")
+}
+
+test "a number that could go with its entry can't be a parent, even if it's always cited" {
+  expect mistake_in("\{#1} N1\n\{#2} \{document N1: T}\n\n[x: \{#3}]")
+    == "2: this number could go with its entry, so it can't be the parent of the one on line 4"
+}

@@ -16,9 +16,10 @@ pub fn project_copy(master: Master, outcome: Outcome) -> Text {
   }
 
   named = named_documents(master, outcome)
+  cited = cited_documents(master, outcome, named)
+  numerals = number_paragraphs(master, outcome, cited)
   surviving = surviving_content(master, outcome)
-  numerals = number_paragraphs(master, outcome)
-  printed = without_uncited_entries(surviving, named).map(content => numbered(numerals, content))
+  printed = surviving.map(content => as_printed(cited, numerals, content))
   prove printed.flat_map(content => spelling(master, outcome, content))
       == whole_copy(master, outcome, named) by {
     spec pieces = master.pieces.filter(piece => not is_removed(outcome, piece))
@@ -86,44 +87,31 @@ fn as_prose(content: Content) -> Content {
   }
 }
 
-// Turns a number into the words that it prints, so that it's spaced as if they were typed.
-fn numbered(numerals: [Numeral?], content: Content) -> Content {
+// A document is cited by a citation in the surviving text, or by being `named` in its wording.
+fn cited_documents(master: Master, outcome: Outcome, named: Set<Text>) -> Set<Text> {
+  claim every designation: Text {
+    result.has(designation) == is_cited(master, outcome, named, designation)
+  }
+
+  var cited = copy named
+  for piece in master.pieces {
+    if piece.content is :citation(designation) and outcome.survives(piece.inside) {
+      cited.add(designation)
+    }
+  }
+
+  cited
+}
+
+// Settles what depends on the rest of the copy. A number becomes words, so that it's spaced as if
+// they were typed.
+fn as_printed(cited: Set<Text>, numerals: [Numeral?], content: Content) -> Content {
   match content {
+    :entry(designation) if not cited.has(designation) => :unprinted
     :number(id) if numerals[Int(id)] is some(numeral) => :words(numeral.short)
     :number(_) => :unprinted
     else => content
   }
-}
-
-// A document is cited by a citation in the surviving text, or by being `named` in its wording.
-fn without_uncited_entries(surviving: [Content], named: Set<Text>) -> List<Content> {
-  claim result.size == surviving.size
-  claim every at, content in surviving {
-    if content is :entry(designation) {
-      is_wanted = named.has(designation) or surviving.has(:citation(designation))
-      result[at] == if is_wanted { content } else { Content.unprinted }
-    } else {
-      result[at] == content
-    }
-  }
-
-  var cited = copy named
-  for at, content in surviving {
-    invariant every designation: Text {
-      cited.has(designation)
-        == (named.has(designation) or surviving[..at].has(:citation(designation)))
-    }
-
-    if content is :citation(designation) { cited.add(designation) }
-  }
-
-  surviving.map(content => {
-    if content is :entry(designation) and not cited.has(designation) {
-      Content.unprinted
-    } else {
-      content
-    }
-  })
 }
 
 fn tokens_for(master: Master, outcome: Outcome, content: Content) -> List<Token> {
