@@ -9,11 +9,11 @@ type Span { start: Int, end: Int }
 
 pub type Extents { spans: SideTable<BracketId, Span> }
 
-// Punctuation on its own isn't a word, and a blank is one word, whatever it's filled with.
+// Punctuation on its own isn't a word, and a blank or a reference is one, whatever it prints.
 fn word_count(content: Content) -> Int {
   match content {
     :words(text) | :citation(text) => unicode.words(text).count(has_letter_or_number)
-    :blank(_) => 1
+    :blank(_) | :cross_reference(_) => 1
     :gap(_) | :opening(_) | :closing(_) | :number(_) | :entry(_) | :unprinted => 0
   }
 }

@@ -17,10 +17,11 @@ fn Reader.read_braces(edit self, line: Int) {
     "note" => @read_note(line)
     "cite" => @read_citation(line)
     "document" => @read_document(line)
+    "ref" => @read_cross_reference(line)
     "" if @input.peek_byte() == '#' => @read_number(line)
     else => fail Mistake {
       line,
-      message: `expected requires, removes, note, cite or document after { (write \{ for one that's part of the text)`,
+      message: `expected requires, removes, note, cite, document, ref or # after { (write \{ for one that's part of the text)`,
     }
   }
 }

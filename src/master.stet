@@ -5,6 +5,7 @@ pub type QuestionId = index of Master.questions
 pub type OptionId = index of Master.options
 pub type BracketId = index of Master.brackets
 pub type NumberId = index of Master.numbers
+pub type CrossReferenceId = index of Master.cross_references
 
 pub data Master {
   pieces: List<Piece> = [],
@@ -14,8 +15,10 @@ pub data Master {
   marks: List<Mark> = [],
   notes: List<Note> = [],
   numbers: List<Number> = [],
+  cross_references: List<CrossReference> = [],
   documents: Map<Text, Document> = Map(),  // By designation.
   question_ids: Map<Text, QuestionId> = Map(),
+  number_ids: Map<Text, NumberId> = Map(),
 }
 
 // The text is a flat list of pieces, so that brackets can nest to any depth.
@@ -29,6 +32,7 @@ pub type Content =
   | closing(BracketId)
   | blank(QuestionId)
   | number(NumberId)
+  | cross_reference(CrossReferenceId)
   | citation(Text)
   | entry(Text)  // A document's place in the list of references.
   | unprinted    // Where a mark or a note stood.
@@ -64,11 +68,14 @@ pub type Level = Int where 1 <= it <= 5
 // Where a paragraph's number stands. What it prints depends on the decisions.
 pub data Number {
   level: Level,
+  name: Text?,
   parent: NumberId?,  // The nearest earlier number that's one level up.
   inside: BracketId?,
   line: Int,
   entry: Text? = none,  // The document whose entry is the only other thing on its line.
 }
+
+pub data CrossReference { name: Text, inside: BracketId?, line: Int }
 
 // Something that's wrong with a master or a file of decisions.
 pub data Mistake { line: Int, message: Text }
@@ -77,6 +84,10 @@ pub fn Question.is_blank(self) -> Bool { @options.is_empty() }
 
 pub fn Master.question_of(self, id: BracketId) -> QuestionId {
   @options[@brackets[id].option].question
+}
+
+pub fn Master.target_of(self, id: CrossReferenceId) -> NumberId {
+  @number_ids[@cross_references[id].name]
 }
 
 // Names an option as a master does, where "logo" is short for "logo=yes".

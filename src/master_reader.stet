@@ -6,8 +6,8 @@ import unicode
 import ./characters { with_line_feeds }
 import ./layout { Gap, is_white }
 import ./master {
-  Bracket, BracketId, Content, Document, Effect, Level, Mark, Master, Mistake, Note, Number,
-  NumberId, Option, OptionId, Piece, Question, QuestionId,
+  Bracket, BracketId, Content, CrossReference, CrossReferenceId, Document, Effect, Level, Mark,
+  Master, Mistake, Note, Number, NumberId, Option, OptionId, Piece, Question, QuestionId,
 }
 import ./well_formed { is_consistent, is_well_formed, open_at }
 
@@ -70,6 +70,7 @@ pub fn read_master(source: Str) -> Master {
     check_citation(master, citation)
   }
 
+  check_cross_references(master)
   master
 }
 
@@ -80,7 +81,7 @@ fn Reader.add(edit self, take content: Content) {
     :gap(gap) => is_white(gap.spaces)
     :blank(id) => Int(id) < @master.questions.size and @master.questions[id].is_blank()
     :citation(cited) => any citation in @citations { citation.designation == cited }
-    :opening(_) | :closing(_) | :number(_) | :entry(_) => false
+    :opening(_) | :closing(_) | :number(_) | :cross_reference(_) | :entry(_) => false
   }
 
   @master.pieces.push(Piece { content, inside: @inside })

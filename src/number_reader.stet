@@ -1,16 +1,58 @@
-// Reads the numbers of paragraphs, and refuses any that some decision could put out of order.
+// Reads the numbers of paragraphs and the references to them, and refuses any that some decision
+// could make wrong.
 part of master_reader
 
 fn Reader.read_number(edit self, line: Int) {
   _ = @input.eat("#")
-  level = level_of(@read_body(line))
+  body = @read_body(line)
+  (digits, name) = body.cut(' ')
+  level = level_of(digits)
     else fail Mistake { line, message: `a number needs a level from 1 to 5, as in {#3}` }
+  if name is some(given) { check_new_name(@master, given, line) }
   parent = find_parent(@master, level, line)
   if parent is some(id) { @check_parent(@master.numbers[id], line) }
 
-  @master.numbers.push(Number { level, parent, inside: @inside, line })
+  @master.numbers.push(Number { level, name, parent, inside: @inside, line })
   id = NumberId.at(@master.numbers, @master.numbers.size - 1)
+  if name is some(given) { @master.number_ids[given] = id }
   @master.pieces.push(Piece { content: :number(id), inside: @inside })
+}
+
+fn Reader.read_cross_reference(edit self, line: Int) {
+  name = @read_body(line)
+  if not is_name(name) {
+    fail Mistake { line, message: `a reference is written {ref name}` }
+  }
+
+  @master.cross_references.push(CrossReference { name, inside: @inside, line })
+  id = CrossReferenceId.at(@master.cross_references, @master.cross_references.size - 1)
+  @master.pieces.push(Piece { content: :cross_reference(id), inside: @inside })
+}
+
+fn is_name(text: Str) -> Bool {
+  not text.is_empty() and text.skip(0, name_characters) == text.size
+}
+
+fn check_new_name(master: Master, name: Str, line: Int) {
+  if not is_name(name) {
+    fail Mistake { line, message: "a number's name can only have letters, digits, _, - and ." }
+  }
+
+  if master.number_ids.get(name) is some(id) {
+    fail Mistake {
+      line,
+      message: "{name} already names the number on line {master.numbers[id].line}",
+    }
+  }
+}
+
+fn check_cross_references(master: Master) {
+  for reference in master.cross_references {
+    CrossReference { name, line, .. } = reference
+    if not master.number_ids.has(name) {
+      fail Mistake { line, message: "the master has no number named \"{name}\"" }
+    }
+  }
 }
 
 fn level_of(digits: Str) -> Level? { Level.of(try digits.parse_digits(10)) }
@@ -48,9 +90,14 @@ fn Reader.check_parent(self, parent: Number, line: Int) {
 }
 
 fn Reader.end_line(edit self) {
-  if lone_numbered_entry(@master.pieces) is some((id, designation)) {
-    @master.numbers[id].entry = designation
+  (id, designation) = lone_numbered_entry(@master.pieces) else return
+  number = @master.numbers[id]
+  if number.name is not none {
+    message = "this number could go with its entry, so it can't have a name"
+    fail Mistake { line: number.line, message }
   }
+
+  @master.numbers[id].entry = designation
 }
 
 // The number and the entry on the last line, if it has nothing else but white space.

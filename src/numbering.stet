@@ -2,8 +2,12 @@
 import ./master { Level, Master, NumberId }
 import ./outcome { Outcome }
 
-// A paragraph's number in one copy. `count` is 1 for the first under its parent.
-pub data Numeral { count: Int, short: Text }
+// A paragraph's number in one copy.
+pub data Numeral {
+  count: Int,   // 1 for the first under its parent.
+  short: Text,  // What the number prints, such as "B.".
+  full: Text,   // What a reference to it prints, such as "2.1.B".
+}
 
 // Returns a numeral for each of the master's numbers, or none if it isn't in the copy.
 pub fn number_paragraphs(master: Master, outcome: Outcome, cited: Set<Text>) -> List<Numeral?> {
@@ -28,17 +32,23 @@ pub fn number_paragraphs(master: Master, outcome: Outcome, cited: Set<Text>) -> 
   numerals
 }
 
-fn part_numeral(count: Int) -> Numeral { Numeral { count, short: "PART {count}" } }
+fn part_numeral(count: Int) -> Numeral {
+  Numeral { count, short: "PART {count}", full: "PART {count}" }
+}
 
 fn numeral_under(parent: Numeral, level: Level, count: Int) -> Numeral {
-  if level == 2 { return Numeral { count, short: "{parent.count}.{count}" } }
+  if level == 2 {
+    article = "{parent.count}.{count}"
+    return Numeral { count, short: article, full: article }
+  }
+
   own = match level {
     3 => letters(count)
     5 => letters(count).lower_ascii()
     else => "{count}"
   }
 
-  Numeral { count, short: "{own}." }
+  Numeral { count, short: "{own}.", full: "{parent.full}.{own}" }
 }
 
 // Counts A to Z, then AA, AB and so on.

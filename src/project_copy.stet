@@ -19,7 +19,7 @@ pub fn project_copy(master: Master, outcome: Outcome) -> Text {
   cited = cited_documents(master, outcome, named)
   numerals = number_paragraphs(master, outcome, cited)
   surviving = surviving_content(master, outcome)
-  printed = surviving.map(content => as_printed(cited, numerals, content))
+  printed = surviving.map(content => as_printed(master, cited, numerals, content))
   prove printed.flat_map(content => spelling(master, outcome, content))
       == whole_copy(master, outcome, named) by {
     spec pieces = master.pieces.filter(piece => not is_removed(outcome, piece))
@@ -78,11 +78,11 @@ fn wording(master: Master, outcome: Outcome, surviving: [Content]) -> Text {
 }
 
 // An entry leaves a cut, as it does in the copy, so that a paragraph's end beside it isn't lost. A
-// number leaves an empty line that nothing closes up, so that no name runs across it.
+// number or a reference leaves an empty line that nothing closes up, so no name runs across it.
 fn as_prose(content: Content) -> Content {
   match content {
     :entry(_) => :unprinted
-    :number(_) => :words("\n\n")
+    :number(_) | :cross_reference(_) => :words("\n\n")
     else => content
   }
 }
@@ -103,13 +103,16 @@ fn cited_documents(master: Master, outcome: Outcome, named: Set<Text>) -> Set<Te
   cited
 }
 
-// Settles what depends on the rest of the copy. A number becomes words, so that it's spaced as if
-// they were typed.
-fn as_printed(cited: Set<Text>, numerals: [Numeral?], content: Content) -> Content {
+// Settles what depends on the rest of the copy. A number or a reference becomes words, so that it's
+// spaced as if they were typed.
+fn as_printed(master: Master, cited: Set<Text>, numerals: [Numeral?], content: Content) -> Content {
   match content {
     :entry(designation) if not cited.has(designation) => :unprinted
     :number(id) if numerals[Int(id)] is some(numeral) => :words(numeral.short)
     :number(_) => :unprinted
+    :cross_reference(id) if numerals[Int(master.target_of(id))] is some(numeral) =>
+      :words(numeral.full)
+    :cross_reference(id) => :words("(removed: {master.cross_references[id].name})")
     else => content
   }
 }
@@ -143,6 +146,6 @@ fn tokens_for(master: Master, outcome: Outcome, content: Content) -> List<Token>
     :closing(_) | :unprinted => [:cut]
     :blank(id) if outcome.fillings.get(id)?.answer is some(:text(text)) => [:words(text)]
     :blank(id) => [:opening(master.questions[id].name), :words("____"), :closing]
-    :number(_) => panic("a number is turned into words before it's laid out")
+    :number(_) | :cross_reference(_) => panic("these become words before they're laid out")
   }
 }

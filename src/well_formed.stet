@@ -90,6 +90,8 @@ spec fn fits(master: Master, piece: Piece) -> Bool {
       Int(id) < master.brackets.size and master.brackets[id].parent == piece.inside
     :blank(id) => Int(id) < master.questions.size and master.questions[id].options.is_empty()
     :number(id) => Int(id) < master.numbers.size and master.numbers[id].inside == piece.inside
+    :cross_reference(id) =>
+      Int(id) < master.cross_references.size and master.cross_references[id].inside == piece.inside
     :entry(designation) => piece.inside is none and master.documents.has(designation)
     :gap(gap) => is_white(gap.spaces)
     :words(_) | :citation(_) | :unprinted => true
