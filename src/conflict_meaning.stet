@@ -4,7 +4,7 @@ import ./conflicts { Conflict }
 import ./decisions { Decision }
 import ./explanation { Step }
 import ./inference { Reason }
-import ./master { Master, OptionId, QuestionId }
+import ./master { CrossReferenceId, Master, OptionId, QuestionId }
 import ./meaning { is_marked, obeys_brackets, obeys_decision, obeys_mark }
 import ./rules { Fact, Problem }
 
@@ -68,6 +68,7 @@ pub spec fn has_problem(master: Master, facts: Map<Fact, Reason>, problem: Probl
       and (is_moot(master, facts, master.options[id].question)
         or is_marked(master, facts, :requires, id))
     :no_option_left(id) => is_exhausted(master, facts, id) and is_needed(master, facts, id)
+    :refers_to_removed(id) => dangles(master, facts, id)
   }
 }
 
@@ -102,4 +103,13 @@ spec fn is_needed(master: Master, facts: Map<Fact, Reason>, id: QuestionId) -> B
     master.options.get(Int(bracket.option))?.question == id
       and if bracket.parent is some(parent) { facts.has(:kept(parent)) } else { true }
   }
+}
+
+// Whether a reference is in kept text, and the number that it names is in removed text.
+pub spec fn dangles(master: Master, facts: Map<Fact, Reason>, id: CrossReferenceId) -> Bool {
+  master.cross_references.get(Int(id)) is some(reference)
+    and master.number_ids.get(reference.name) is some(target)
+    and master.numbers.get(Int(target))?.inside is some(paragraph)
+    and facts.has(:removed(paragraph))
+    and if reference.inside is some(inside) { facts.has(:kept(inside)) } else { true }
 }

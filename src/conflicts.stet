@@ -5,7 +5,7 @@ import ./conflict_meaning {
 import ./decisions { Decision }
 import ./explanation { FileNames, Step, decisions_in, steps_of }
 import ./inference { Reason, Rulebook }
-import ./master { Master, OptionId, QuestionId }
+import ./master { BracketId, Master, OptionId, QuestionId }
 import ./rules { Cause, Fact, Problem, all_are_true, are_sound }
 
 pub data Conflict { problem: Problem, steps: List<Step> }
@@ -139,14 +139,33 @@ fn headline(master: Master, problem: Problem) -> Text {
     :chosen_but_ruled_out(id) => "{master.label(id)} is both chosen and ruled out"
     :chosen_but_cut_off(id) => "{master.label(id)} is chosen, but the text around it is removed"
     :no_option_left(id) => "every option of {master.questions[id].name} is removed"
+    :refers_to_removed(id) =>
+      "{master.cross_references[id].name} is referred to, but its paragraph is removed"
   }
+}
+
+// A reference and its number aren't among a conflict's steps, so they're shown after those.
+fn places(master: Master, names: FileNames, problem: Problem) -> List<Text> {
+  :refers_to_removed(id) = problem else return []
+  reference = master.cross_references[id]
+  number = master.numbers[master.target_of(id)]
+  [
+    "{names.master}:{reference.line}: the reference stands {position(master, reference.inside)}",
+    "{names.master}:{number.line}: its paragraph stands {position(master, number.inside)}",
+  ]
+}
+
+fn position(master: Master, inside: BracketId?) -> Text {
+  bracket = inside else return "outside every bracket"
+  "inside {master.label(master.brackets[bracket].option)}"
 }
 
 pub fn Conflicts.describe(self, master: Master, names: FileNames) -> Text {
   @conflicts
     .map(conflict => {
-      steps = conflict.steps.map(step => "\n  {step.describe(master, names)}")
-      "Conflict: {headline(master, conflict.problem)}.{steps.join("")}"
+      steps = conflict.steps.map(step => step.describe(master, names))
+      lines = steps + places(master, names, conflict.problem)
+      "Conflict: {headline(master, conflict.problem)}.\n  {lines.join("\n  ")}"
     })
     .join("\n\n")
 }

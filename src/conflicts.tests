@@ -122,3 +122,39 @@ test "a report gives a repeated decision's first line, and an inner bracket's ow
       m:2: logo stands inside top
     """
 }
+
+test "kept text can't refer to a removed paragraph" {
+  master = [
+    `[old: {requires lead}] [logo: L]`,
+    `[tank: [lead:`,
+    `See {ref dust}.]]`,
+    `[tool: {removes tent}]`,
+    `[tent: [fan:`,
+    `{#1 dust} Dust.]]`,
+  ]
+
+  expect report(master, "old = yes; tool = yes") == "no conflict"
+  expect report(master, "tank = no; tool = yes") == "no conflict"
+  expect report(master, "tank = yes; old = yes") == "no conflict"
+  expect report(master, "tank = yes; old = yes; logo = no; tool = yes") == """
+    Conflict: dust is referred to, but its paragraph is removed.
+      d:1: tank = yes
+      d:2: old = yes
+      m:1: old requires lead
+      m:2: lead stands inside tank
+      d:4: tool = yes
+      m:4: tool removes tent
+      m:5: fan stands inside tent
+      m:3: the reference stands inside lead
+      m:6: its paragraph stands inside fan
+    """
+}
+
+test "a reference outside every bracket is always kept" {
+  expect report([`[a=x: {#1 dust}][a=y: Y]`, `See {ref dust}.`], "a = y") == """
+    Conflict: dust is referred to, but its paragraph is removed.
+      d:1: a = y
+      m:2: the reference stands outside every bracket
+      m:1: its paragraph stands inside a=x
+    """
+}

@@ -1,3 +1,5 @@
+import ./conflicts { Conflicts }
+import ./explanation { FileNames }
 import ./helpers { copy_of, mistake_in, resolved }
 import ./questions { describe_questions }
 
@@ -89,6 +91,36 @@ test "undecided text says that the paragraph is removed" {
           a.  Remove oil.
           b.  Remove dust.
     """
+}
+
+test "kept text conflicts with the removal" {
+  (master, _) = resolved(section, "")
+  report = copy_of(section, "lead = yes; p = tool") catch Conflicts(conflicts) {
+    conflicts.describe(master, FileNames { master: "m", decisions: "d" })
+  }
+
+  expect report == """
+    Conflict: enclosure is referred to, but its paragraph is removed.
+      d:1: lead = yes
+      d:2: p = tool
+      m:15: p=tool removes containment
+      m:5: the reference stands inside lead
+      m:10: its paragraph stands inside containment
+    """
+}
+
+test "an answer is flagged if it would keep the reference, or remove its paragraph" {
+  expect questions_of(section, "p = tool") == """
+    Open questions, starting with those that control the most text:
+
+    1. lead (line 5) controls 7 words
+       lead = yes  (would conflict with p = tool)
+       lead = no
+    """
+  expect questions_of(section, "lead = yes")
+    .contains("{each("p = tool", "containment = no")}  (would conflict with lead = yes)")
+  expect questions_of(`[a: {#1 n}] {ref n}`)
+    .ends_with("a = yes\n   a = no  (would conflict with its own consequences)")
 }
 
 test "a reference has a form for each level" {

@@ -4,7 +4,9 @@ part proofs/rules, proofs/soundness
 
 import ./conflict_meaning { has_problem, has_text, is_cut_off, is_exhausted, is_moot }
 import ./inference { Reason, is_in_order }
-import ./master { Bracket, BracketId, Mark, Master, OptionId, Question, QuestionId }
+import ./master {
+  Bracket, BracketId, CrossReferenceId, Mark, Master, OptionId, Question, QuestionId,
+}
 import ./meaning { are_rivals, is_closed, obeys_brackets, obeys_mark }
 import ./well_formed { is_well_formed }
 
@@ -26,6 +28,7 @@ pub type Problem =
   | chosen_but_ruled_out(OptionId)
   | chosen_but_cut_off(OptionId)
   | no_option_left(QuestionId)
+  | refers_to_removed(CrossReferenceId)
 
 // What a rule stands for, if that's worth telling the editor.
 pub type Cause = obvious | nesting(List<BracketId>) | mark(Mark)
@@ -84,6 +87,10 @@ pub fn rules_of(master: Master) -> List<Rule> {
     }
 
     rules.append(mark_rules(mark))
+  }
+
+  for id: CrossReferenceId, _ in master.cross_references {
+    rules.append(cross_reference_rules(master, id))
   }
 
   rules
@@ -165,4 +172,12 @@ fn mark_rules(mark: Mark) -> List<Rule> {
     ]
     :removes => [rule([:kept(inside)], :ruled_out(target), :mark(mark))]
   }
+}
+
+// A reference chooses nothing. It only conflicts, once it's kept and its paragraph is removed.
+fn cross_reference_rules(master: Master, id: CrossReferenceId) -> List<Rule> {
+  paragraph = master.numbers[master.target_of(id)].inside else return []
+  problem = Fact.problem(:refers_to_removed(id))
+  inside = master.cross_references[id].inside else return [rule([:removed(paragraph)], problem)]
+  [rule([:kept(inside), :removed(paragraph)], problem)]
 }
