@@ -41,6 +41,8 @@ pub type Kind =
   | note(question: Text, text: Text)
   | citation(Text)
   | entry(Text)
+  | number(level: Int, name: Text)  // The name may be empty.
+  | reference(Text)
 
 // `path` has the options of all the brackets around it.
 pub data Item { kind: Kind, path: List<Pick> }
@@ -169,6 +171,39 @@ fn with_gaps(edit rng: random.Rng, items: [Item]) -> List<Item> {
   spaced
 }
 
+// Some of these are also the names of questions or documents.
+const paragraph_names: List<Text> = ["a", "rule", "N1", "p", "q", "r.2"]
+
+// Adds a number or a reference anywhere, which may well be a mistake.
+pub fn draw_numbering(edit rng: random.Rng, items: [Item]) -> List<Item> {
+  name = one_of(edit rng, paragraph_names)
+  number = Kind.number(1 + rng.below(5), one_of(edit rng, [name, Text("")]))
+  gap = Kind.gap(one_of(edit rng, Spacing.all))
+  if rng.below(4) == 0 {
+    entry = Kind.entry(one_of(edit rng, documents))
+    at = items.find_where(item => item.kind == entry) else panic("every document has an entry")
+    var line: List<Kind> = [:gap(:line), number, gap, entry, :gap(:line)]
+    if rng.below(4) == 0 { line.reverse() }
+    return joined(items[..at], line.map(kind => Item { kind, path: [] }), items[at + 1..])
+  }
+
+  at = rng.below(items.size)
+  path = if items[at].kind is :closing(pick) { items[at].path + [pick] } else { items[at].path }
+  var added: List<Kind> = [if rng.below(3) == 0 { Kind.reference(name) } else { number }]
+  if rng.below(2) == 0 { added.insert(rng.below(2), gap) }
+  joined(items[..at], added.map(kind => Item { kind, path }), items[at..])
+}
+
+// Where two gaps meet, only the first is left.
+fn joined(before: [Item], added: [Item], after: [Item]) -> List<Item> {
+  var items = List<Item>()
+  for item in before + added + after {
+    if item.kind is not :gap(_) or items.last()?.kind is not some(:gap(_)) { items.push(item) }
+  }
+
+  items
+}
+
 pub fn draw_decisions(edit rng: random.Rng) -> List<Line> {
   var lines = List.filled_by(rng.below(5), _ => Line.pick(one_of(edit rng, Pick.all)))
   for _ in 0..rng.below(3) {
@@ -199,6 +234,8 @@ pub fn master_text(items: [Item]) -> Text {
     :note(question, text) => "\{note {question}: {text}}"
     :citation(name) => "\{cite {name}}"
     :entry(name) => "\{document {name}: not N1}"
+    :number(level, name) => "\{#{level} {name}}"
+    :reference(name) => "\{ref {name}}"
   })
 
   parts.join("")

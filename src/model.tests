@@ -6,11 +6,13 @@ import ./conflicts { Conflicts }
 import ./decisions { read_decisions }
 import ./drawing {
   Blank, Item, Line, Pick, decisions_text, documents, draw_decisions, draw_line_ends, draw_master,
-  master_text, signs,
+  draw_numbering, master_text, signs,
 }
 import ./explanation { decisions_in }
+import ./helpers { mistake_in }
 import ./master { Master }
 import ./master_reader { read_master }
+import ./numbering_model { entry_beside, find_number, level_of, lines_of_mistakes, spelled }
 import ./outcome { resolve }
 import ./project_copy { project_copy }
 import ./questions { describe_questions }
@@ -55,7 +57,16 @@ fn Model.answers(self, blank: Blank) -> List<Text> {
   answers
 }
 
+fn Model.paragraph(self, name: Str) -> Int {
+  find_number(@items, name) else panic("a master with a mistake has no model")
+}
+
+fn Model.refers_to_removed(self, item: Item) -> Bool {
+  item.kind is :reference(name) and not @survives(@items[@paragraph(name)])
+}
+
 fn Model.has_conflict(self) -> Bool {
+  if @items.any(item => @refers_to_removed(item) and @is_kept(item)) { return true }
   Blank.all.any(blank => @answers(blank).size > 1) or Pick.all.any(pick => {
     own = @openings([pick])
     rivals = picks_of(pick.question)
@@ -76,14 +87,29 @@ fn keeps_space_after_colon(text_before: Str) -> Bool {
   unicode.category(last).label[0] is 'L' | 'N' or ".,;:!?)%".contains("{last}")
 }
 
+// The levels of the numbers that are printed, up to and including the item at `last`.
+fn Model.levels_to(self, last: Int, listed: [Text]) -> List<Int> {
+  var levels = List<Int>()
+  for at, item in @items[..last + 1] {
+    if level_of(item) is some(level) and @is_counted(at, listed) { levels.push(level) }
+  }
+
+  levels
+}
+
+fn Model.is_counted(self, at: Int, listed: [Text]) -> Bool {
+  if entry_beside(@items, at) is some(name) { listed.has(name) } else { @survives(@items[at]) }
+}
+
 // The surviving text, with the entries of the `listed` documents. Of the gaps between two things
-// that are printed, the widest is left.
-fn Model.text(self, listed: [Text]) -> Text {
+// that are printed, the widest is left. If numbers are hidden, a # stands for each, and for a
+// reference.
+fn Model.text(self, listed: [Text], hides_numbers: Bool = false) -> Text {
   var text = "", width = 0
   for at, item in @items {
     if not @survives(item) { continue }
     if item.kind is :gap(spacing) {
-      is_after_colon = spacing.width == 1 and @items[at - 1].kind is :opening(_)
+      is_after_colon = spacing.width == 1 and @items.get(at - 1)?.kind is some(:opening(_))
       if not is_after_colon or keeps_space_after_colon(text) { width = max(width, spacing.width) }
     }
 
@@ -93,6 +119,10 @@ fn Model.text(self, listed: [Text]) -> Text {
       :closing(pick) if @is_open(pick) => "]"
       :blank(blank) => @answers(blank).first() else "[{blank.name}: ____]"
       :entry(name) if listed.has(name) => "{name} not N1"
+      :number(_, _) | :reference(_) if hides_numbers => "#"
+      :number(_, _) if @is_counted(at, listed) => spelled(@levels_to(at, listed)).0
+      :reference(name) if @refers_to_removed(item) => "(removed: {name})"
+      :reference(name) => spelled(@levels_to(@paragraph(name), listed)).1
       else => continue
     }
 
@@ -105,7 +135,7 @@ fn Model.text(self, listed: [Text]) -> Text {
 }
 
 fn Model.cited(self) -> List<Text> {
-  named = plainly_spaced(@text([])).split_text("\n\n").flat_map(names_in)
+  named = plainly_spaced(@text([], hides_numbers: true)).split_text("\n\n").flat_map(names_in)
   documents.filter(name => {
     named.has(name) or @items.any(item => item.kind == :citation(name) and @survives(item))
   })
@@ -152,7 +182,7 @@ fn word_count(item: Item) -> Int {
     :word(word) if signs.has(word) => 0
     :word(word) => 1 + word.count("\u{a0}") + word.count("\u{2009}")
     :citation(name) => name.words().count()
-    :blank(_) => 1
+    :blank(_) | :reference(_) => 1
     else => 0
   }
 }
@@ -287,18 +317,35 @@ fn check_report(master: Master, model: Model, report: Conflicts) {
   }
 }
 
-type Ending = conflict | copy_with_warnings | copy_alone
+// Tries to add a number or a reference. If that's a mistake, the program has to refuse it.
+fn try_numbering(edit rng: random.Rng, edit items: List<Item>) {
+  numbered = draw_numbering(edit rng, items)
+  lines = lines_of_mistakes(numbered)
+  if lines.is_empty() {
+    items = numbered
+  } else {
+    mistake = mistake_in(master_text(numbered))
+    expect lines.any(line => mistake.starts_with("{line}: "))
+  }
+}
 
-fn check_against_model(seed: u64) -> Ending {
+type Ending = conflict | removed_paragraph | copy_with_warnings | copy_alone
+
+fn check_against_model(seed: u64, numbering_tries: Int = 0) -> Ending {
   var rng = random.new(seed)
-  items = draw_master(edit rng)
+  var items = draw_master(edit rng)
+  for _ in 0..numbering_tries { try_numbering(edit rng, edit items) }
   model = Model(items, draw_decisions(edit rng))
   master = read_master(draw_line_ends(edit rng, master_text(items)))
   decisions = read_decisions(master, draw_line_ends(edit rng, decisions_text(model.decisions)))
   outcome = resolve(master, decisions) catch Conflicts(report) {
     expect model.has_conflict()
     check_report(master, model, report)
-    return :conflict
+    return if report.conflicts[0].problem is :refers_to_removed(_) {
+      :removed_paragraph
+    } else {
+      :conflict
+    }
   }
 
   expect not model.has_conflict()
@@ -317,4 +364,15 @@ test "it agrees on a fixed run of masters, many with a conflict and many without
   endings = List.filled_by(3000, seed => check_against_model(u64(seed)))
   expect 500 < endings.count(ending => ending is :conflict) < 2500
   expect endings.count(ending => ending is :copy_with_warnings) > 50
+}
+
+test "it agrees on numbered masters" (seed: u64) {
+  _ = check_against_model(seed, numbering_tries: 60)
+}
+
+test "it agrees on a fixed run of numbered masters, many of which refer to a removed paragraph" {
+  set_time_limit(120s)
+  endings = List.filled_by(600, seed => check_against_model(u64(seed), numbering_tries: 60))
+  expect endings.count(ending => ending is :removed_paragraph) > 40
+  expect endings.count(ending => ending is :copy_alone) > 150
 }
