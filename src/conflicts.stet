@@ -124,10 +124,23 @@ fn without_echoes(conflicts: [Conflict]) -> List<Conflict> {
 
   var reported = List<(List<Int>, Conflict)>()
   with_lines = conflicts.map(conflict => (conflict.decision_lines(), conflict))
+  var uses = Map<Int, Int>()
+  for line in with_lines.flat_map(((lines, _)) => lines) { uses.increment(line) }
+
+  // The lines of each reported conflict are filed under the rarest of them, so few are compared.
+  var filed = Map<Int, List<List<Int>>>()
   for (lines, conflict) in with_lines.sorted_by(((lines, _)) => lines.size) {
     involved = Set.of(lines)
-    is_echo = reported.any(((earlier, _)) => earlier.all(line => involved.has(line)))
-    if not is_echo { reported.push((lines, conflict)) }
+    is_echo = lines.any(key => {
+      filed.get(key) is some(earlier)
+        and earlier.any(other => other.all(line => involved.has(line)))
+    })
+
+    if is_echo { continue }
+
+    rarest = lines.min_by(line => uses[line]) else panic("nothing conflicts without a decision")
+    filed.get_or_insert(rarest, []).push(lines)
+    reported.push((lines, conflict))
   }
 
   reported.sorted_by(((lines, _)) => lines[..]).map(((_, conflict)) => conflict)

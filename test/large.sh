@@ -57,3 +57,19 @@ test "$(grep -c '^Check line ' out)" = 50001
 awk 'BEGIN { for (i = 0; i < 100000; i++) printf "[x: gone]\"" }' > master
 echo 'x = no' > decisions
 test "$("$PROGRAM" master decisions 2> err | wc -c)" -eq 100001
+
+# 60,000 optional paragraphs, each with a reference to it: undecided, and then all removed.
+awk 'BEGIN {
+  print "{#1} {#2}"
+  for (i = 0; i < 60000; i++) print "[q" i ": {#3 n" i "} Text.] See {ref n" 59999 - i "}."
+}' > master
+"$PROGRAM" master > out 2> err
+test "$(sed -n 2p out)" = '[q0: A. Text.] See 1.1.CJSR.'
+test "$(tail -n 1 out)" = '[q59999: CJSR. Text.] See 1.1.A.'
+test "$(grep -c ' = no  (would conflict' err)" = 60000
+awk 'BEGIN { for (i = 0; i < 60000; i++) print "q" i " = no" }' > decisions
+code=0
+"$PROGRAM" master decisions > out 2> err || code=$?
+test "$code" = 1
+test ! -s out
+test "$(grep -c '^Conflict: n[0-9]* is referred to' err)" = 60000
