@@ -31,13 +31,36 @@ pub fn find_conflicts(
   claim if decisions.is_empty() and facts.is_empty() { result.is_empty() }
 
   var conflicts = blanks_filled_twice(decisions)
+  if not facts.any((fact, _) => fact is :problem(_)) { return conflicts }
+
+  // One removal can break thousands of references, and all but the first would be echoes.
+  origins = origins_of(rulebook, facts)
+  var traced = Set<Int>()
   for fact, _ in facts {
-    if fact is :problem(problem) {
+    if fact is :problem(problem) and not traced.has(origins[fact]) {
+      traced.add(origins[fact])
       conflicts.push(trace_back(decisions, rulebook, facts, choices, problem))
     }
   }
 
   without_echoes(conflicts)
+}
+
+// Gives each fact a number, which facts only share if they rest on the same decisions.
+fn origins_of(rulebook: Rulebook<Fact, Cause>, facts: Map<Fact, Reason>) -> Map<Fact, Int> {
+  var origins = Map<Fact, Int>(), mixtures = Map<List<Int>, Int>()
+  for fact, reason in facts {
+    var origin: Int = origins.size
+    if reason is :rule(at) {
+      var sources = rulebook.rules[at].conditions.map(condition => origins[condition]).sorted()
+      sources.dedup()
+      origin = if sources is [only] { only } else { mixtures.get_or_insert(sources, origin) }
+    }
+
+    origins[fact] = origin
+  }
+
+  origins
 }
 
 // Whether each fact's reason is a rule that concludes it, or one of the decisions.

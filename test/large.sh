@@ -73,3 +73,15 @@ code=0
 test "$code" = 1
 test ! -s out
 test "$(grep -c '^Conflict: n[0-9]* is referred to' err)" = 60000
+
+# One decision removes 60,000 nested paragraphs that are all referred to.
+awk 'BEGIN {
+  for (i = 0; i < 60000; i++) print "[q" i ": {#1 n" i "}"
+  for (i = 0; i < 60000; i++) print "]"
+  for (i = 0; i < 60000; i++) print "{ref n" i "}"
+}' > master
+echo 'q0 = no' > decisions
+code=0
+"$PROGRAM" master decisions > out 2> err || code=$?
+test "$code" = 1
+test "$(grep -c '^Conflict: ' err)" = 1
