@@ -7,6 +7,7 @@ import ./master { Master, OptionId, QuestionId }
 import ./meaning { removes_as_told }
 import ./outcome { Outcome }
 import ./runs { warnings }
+import ./trials { Trials }
 import ./well_formed { is_well_formed }
 
 // `words` is how much text the question controls. A blank has no offers.
@@ -38,6 +39,7 @@ pub fn open_questions(master: Master, outcome: Outcome) -> List<OpenQuestion> {
   }
 
   extents = Extents.new(master, outcome)
+  trials = Trials.new(outcome)
   blank_counts = count_empty_blanks(master, outcome)
   var open = List<OpenQuestion>()
   for id: QuestionId, _ in master.questions {
@@ -57,7 +59,7 @@ pub fn open_questions(master: Master, outcome: Outcome) -> List<OpenQuestion> {
     if blank_counts.get(id) is some(words) {
       open.push(OpenQuestion { id, words, offers: [] })
     } else if is_undecided(master, outcome, id) {
-      open.push(try_each_option(master, outcome, extents, id))
+      open.push(try_each_option(master, outcome, extents, trials, id))
     }
   }
 
@@ -112,6 +114,7 @@ fn try_each_option(
   master: Master,
   outcome: Outcome,
   extents: Extents,
+  trials: Trials,
   id: QuestionId,
 ) -> OpenQuestion {
   claim result.id == id and offers_what_is_left(master, outcome, result)
@@ -121,7 +124,7 @@ fn try_each_option(
   for at, option in options {
     invariant offers.map(offer => offer.option) == options[..at]
 
-    found = outcome.rulebook.follow(outcome.facts, [:chosen(option)])
+    found = trials.choose(outcome, option)
     facts = found.keys()
     if facts.first_where(fact => fact is :problem(_)) is some(problem) {
       derivation = outcome.rulebook.derivation(outcome.facts, found, problem)

@@ -85,3 +85,11 @@ code=0
 "$PROGRAM" master decisions > out 2> err || code=$?
 test "$code" = 1
 test "$(grep -c '^Conflict: ' err)" = 1
+
+# 60,000 open questions that would each remove the paragraph that they all refer to.
+awk 'BEGIN {
+  print "[q: {#1 n}]"
+  for (i = 0; i < 60000; i++) print "[c" i ": {#1} {ref n} {removes q}]"
+}' > master
+"$PROGRAM" --questions master > out
+test "$(grep -c ' = yes  (would conflict' out)" = 60000
