@@ -37,6 +37,10 @@ pub fn find_conflicts(
   origins = origins_of(rulebook, facts)
   var traced = Set<Int>()
   for fact, _ in facts {
+    invariant if conflicts.is_empty() {
+      traced.is_empty() and every done, _ in facts { _rest.has(done) or done is not :problem(_) }
+    }
+
     if fact is :problem(problem) and not traced.has(origins[fact]) {
       traced.add(origins[fact])
       conflicts.push(trace_back(decisions, rulebook, facts, choices, problem))
@@ -152,7 +156,10 @@ fn without_echoes(conflicts: [Conflict]) -> List<Conflict> {
 
   // The lines of each reported conflict are filed under the rarest of them, so few are compared.
   var filed = Map<Int, List<List<Int>>>()
-  for (lines, conflict) in with_lines.sorted_by(((lines, _)) => lines.size) {
+  for at, (lines, conflict) in with_lines.sorted_by(((lines, _)) => lines.size) {
+    invariant if reported.is_empty() { at == 0 and filed.is_empty() }
+    invariant every earlier in reported { conflicts.has(earlier.1) }
+
     involved = Set.of(lines)
     is_echo = lines.any(key => {
       filed.get(key) is some(earlier)

@@ -1,21 +1,47 @@
 // What the project copy should show, apart from its white space. Only claims use these.
 import ./layout { ink }
 import ./master { BracketId, Content, Master, OptionId, Piece, QuestionId }
+import ./numbering { Numeral }
 import ./outcome { Outcome }
 import ./well_formed { is_well_formed, open_at }
 
-// `named` has the documents that the text cites by their bare names.
-pub spec fn whole_copy(master: Master, outcome: Outcome, named: Set<Text>) -> [u8] {
-  master.pieces.flat_map(piece => shown(master, outcome, named, piece))
+// `named` has the documents that the text cites by their bare names. A number and the references to
+// it all show the same one of the `numerals`.
+pub spec fn whole_copy(
+  master: Master,
+  outcome: Outcome,
+  named: Set<Text>,
+  numerals: [Numeral?],
+) -> [u8] {
+  master.pieces.flat_map(piece => shown(master, outcome, named, numerals, piece))
 }
 
-pub spec fn shown(master: Master, outcome: Outcome, named: Set<Text>, piece: Piece) -> [u8] {
+pub spec fn shown(
+  master: Master,
+  outcome: Outcome,
+  named: Set<Text>,
+  numerals: [Numeral?],
+  piece: Piece,
+) -> [u8] {
   if is_removed(outcome, piece) { return [] }
-  if piece.content is :entry(designation) and not is_cited(master, outcome, named, designation) {
-    return []
+  match piece.content {
+    :entry(designation) if not is_cited(master, outcome, named, designation) => []
+    :number(id) if Int(id) < numerals.size and numerals[Int(id)] is some(numeral) =>
+      ink(numeral.short)
+    :cross_reference(id) if master.cross_references.get(Int(id)) is some(reference) =>
+      reference_to(master, numerals, reference.name)
+    else => spelling(master, outcome, piece.content)
   }
+}
 
-  spelling(master, outcome, piece.content)
+pub spec fn reference_to(master: Master, numerals: [Numeral?], name: Text) -> [u8] {
+  if master.number_ids.get(name) is some(id)
+      and Int(id) < numerals.size
+      and numerals[Int(id)] is some(numeral) {
+    ink(numeral.full)
+  } else {
+    "(removed:".bytes + ink(name) + [')']
+  }
 }
 
 pub spec fn spelling(master: Master, outcome: Outcome, content: Content) -> [u8] {

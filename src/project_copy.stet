@@ -1,5 +1,5 @@
 // Writes the project copy.
-import ./copy_meaning { is_cited, is_removed, shown, spelling, whole_copy }
+import ./copy_meaning { is_cited, is_removed, reference_to, shown, spelling, whole_copy }
 import ./layout { Token, ink, ink_of, is_white, lay_out }
 import ./master { Content, Master }
 import ./numbering { Numeral, number_paragraphs }
@@ -11,8 +11,10 @@ pub fn project_copy(master: Master, outcome: Outcome) -> Text {
   proved require is_well_formed(master)
 
   // Apart from white space, the copy is all that survives of the master, in order, and no more.
-  claim if named_documents(master, outcome) returns named {
-    ink(result) == whole_copy(master, outcome, named)
+  claim if named_documents(master, outcome) returns named
+      and cited_documents(master, outcome, named) returns cited
+      and number_paragraphs(master, outcome, cited) returns numerals {
+    ink(result) == whole_copy(master, outcome, named, numerals)
   }
 
   named = named_documents(master, outcome)
@@ -21,24 +23,24 @@ pub fn project_copy(master: Master, outcome: Outcome) -> Text {
   surviving = surviving_content(master, outcome)
   printed = surviving.map(content => as_printed(master, cited, numerals, content))
   prove printed.flat_map(content => spelling(master, outcome, content))
-      == whole_copy(master, outcome, named) by {
+      == whole_copy(master, outcome, named, numerals) by {
     spec pieces = master.pieces.filter(piece => not is_removed(outcome, piece))
     prove identical(surviving, pieces.map(piece => piece.content))
-    prove every designation: Text {
-      is_cited(master, outcome, named, designation)
-        == (named.has(designation) or surviving.has(:citation(designation)))
+    prove every piece in pieces {
+      spelling(master, outcome, as_printed(master, cited, numerals, piece.content))
+        == shown(master, outcome, named, numerals, piece)
     }
 
     filter_flat_map(
       master.pieces,
       piece => not is_removed(outcome, piece),
-      piece => shown(master, outcome, named, piece),
+      piece => shown(master, outcome, named, numerals, piece),
     )
     flat_map_same(
       printed,
       content => spelling(master, outcome, content),
       pieces,
-      piece => shown(master, outcome, named, piece),
+      piece => shown(master, outcome, named, numerals, piece),
     )
   }
 
@@ -106,6 +108,11 @@ fn cited_documents(master: Master, outcome: Outcome, named: Set<Text>) -> Set<Te
 // Settles what depends on the rest of the copy. A number or a reference becomes words, so that it's
 // spaced as if they were typed.
 fn as_printed(master: Master, cited: Set<Text>, numerals: [Numeral?], content: Content) -> Content {
+  claim if content is :cross_reference(id) {
+    result is :words(words)
+      and ink(words) == reference_to(master, numerals, master.cross_references[id].name)
+  }
+
   match content {
     :entry(designation) if not cited.has(designation) => :unprinted
     :number(id) if numerals[Int(id)] is some(numeral) => :words(numeral.short)

@@ -2,7 +2,7 @@
 // from what has been chosen, so no rule chooses an option because the others are gone.
 part proofs/rules, proofs/soundness
 
-import ./conflict_meaning { has_problem, has_text, is_cut_off, is_exhausted, is_moot }
+import ./conflict_meaning { dangles, has_problem, has_text, is_cut_off, is_exhausted, is_moot }
 import ./inference { Reason, is_in_order }
 import ./master {
   Bracket, BracketId, CrossReferenceId, Mark, Master, OptionId, Question, QuestionId,
@@ -90,6 +90,15 @@ pub fn rules_of(master: Master) -> List<Rule> {
   }
 
   for id: CrossReferenceId, _ in master.cross_references {
+    invariant are_faithful(master, rules) and are_sound(master, rules)
+    invariant every done: QuestionId, _ in master.questions { watch_question(master, rules, done) }
+    invariant every done: OptionId, _ in master.options { watch_option(master, rules, done) }
+    invariant every bracket in master.brackets { watch_bracket(master, rules, bracket) }
+    invariant every mark in master.marks { covers_mark(rules, mark) and watch_mark(rules, mark) }
+    invariant every done: CrossReferenceId, _ in master.cross_references {
+      if Int(done) < id { watch_cross_reference(master, rules, done) }
+    }
+
     rules.append(cross_reference_rules(master, id))
   }
 
@@ -176,6 +185,9 @@ fn mark_rules(mark: Mark) -> List<Rule> {
 
 // A reference chooses nothing. It only conflicts, once it's kept and its paragraph is removed.
 fn cross_reference_rules(master: Master, id: CrossReferenceId) -> List<Rule> {
+  claim are_faithful(master, result) and are_sound(master, result)
+  claim watch_cross_reference(master, result, id)
+
   paragraph = master.numbers[master.target_of(id)].inside else return []
   problem = Fact.problem(:refers_to_removed(id))
   inside = master.cross_references[id].inside else return [rule([:removed(paragraph)], problem)]

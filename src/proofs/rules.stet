@@ -106,11 +106,22 @@ pub spec fn watch_mark(rules: [Rule], mark: Mark) -> Bool {
     )
 }
 
+pub spec fn watch_cross_reference(master: Master, rules: [Rule], id: CrossReferenceId) -> Bool {
+  every facts: Map<Fact, Reason> {
+    if is_closed(rules, facts) and dangles(master, facts, id) {
+      facts.has(:problem(:refers_to_removed(id)))
+    }
+  }
+}
+
 pub spec fn watch_everything(master: Master, rules: [Rule]) -> Bool {
   (every id: QuestionId, _ in master.questions { watch_question(master, rules, id) })
     and (every id: OptionId, _ in master.options { watch_option(master, rules, id) })
     and (every bracket in master.brackets { watch_bracket(master, rules, bracket) })
-    and every mark in master.marks { watch_mark(rules, mark) }
+    and (every mark in master.marks { watch_mark(rules, mark) })
+    and every id: CrossReferenceId, _ in master.cross_references {
+      watch_cross_reference(master, rules, id)
+    }
 }
 
 pub proof fn no_problem_is_missed(
@@ -123,4 +134,6 @@ pub proof fn no_problem_is_missed(
   require every id: OptionId, _ in master.options { covers_option(master, rules, id) }
   require has_problem(master, facts, problem)
   claim facts.has(:problem(problem))
+
+  if problem is :refers_to_removed(id) { prove watch_cross_reference(master, rules, id) }
 }
