@@ -10,6 +10,7 @@ import ./master {
   Master, Mistake, Note, Number, NumberId, Option, OptionId, Piece, Question, QuestionId,
 }
 import ./well_formed { is_consistent, is_well_formed, open_at }
+import ./well_numbered { is_parent_at, is_well_numbered, numbers_agree, parents_are_nearest }
 
 const name_characters = ascii_set_where(c => c.is_letter() or c.is_digit() or c is '_' | '-' | '.')
 const spaces = ascii_set(" \t")
@@ -30,6 +31,14 @@ type Reader {
   claim is_consistent(@master)
   claim @inside == open_at(@master.pieces, @master.pieces.size)
   claim if @inside is some(id) { Int(id) < @master.brackets.size }
+  claim numbers_agree(@master)
+  claim every open in @open_brackets {
+    @inside is some(innermost)
+      and innermost >= open
+      and every at in Int(open) + 1..@master.brackets.size {
+        @master.brackets[at].parent is some(parent) and parent >= open
+      }
+  }
   claim every piece in @master.pieces {
     if piece.content is :citation(cited) {
       any citation in @citations { citation.designation == cited }
@@ -38,6 +47,7 @@ type Reader {
 
 pub fn read_master(source: Str) -> Master {
   claim if succeeds { is_well_formed(result) }
+  claim if succeeds { is_well_numbered(result) }
 
   text = with_line_feeds(source)
   var reader = Reader { input: scan.new(text), lines: scan.LineIndex.new(text) }

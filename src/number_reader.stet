@@ -47,6 +47,9 @@ fn check_new_name(master: Master, name: Str, line: Int) {
 }
 
 fn check_cross_references(master: Master) {
+  claim succeeds
+    == every reference in master.cross_references { master.number_ids.has(reference.name) }
+
   for reference in master.cross_references {
     CrossReference { name, line, .. } = reference
     if not master.number_ids.has(name) {
@@ -60,6 +63,11 @@ fn level_of(digits: Str) -> Level? { Level.of(try digits.parse_digits(10)) }
 // The parent of the master's next number. It's the last number or one that the last is under, so
 // there's no need to search back past a long list of paragraphs.
 fn find_parent(master: Master, level: Level, line: Int) -> NumberId? {
+  proved require parents_are_nearest(master.numbers)
+  claim if succeeds {
+    is_parent_at(master.numbers, master.numbers.size, level, result)
+  }
+
   if level == 1 { return none }
   last = master.numbers.last()
     else fail Mistake { line, message: "the first number has to be level 1" }
@@ -70,6 +78,9 @@ fn find_parent(master: Master, level: Level, line: Int) -> NumberId? {
 
   var id = NumberId.at(master.numbers, master.numbers.size - 1)
   while master.numbers[id].level >= level {
+    invariant Int(id) < master.numbers.size and master.numbers[id].level >= level - 1
+    invariant every at in Int(id) + 1..master.numbers.size { master.numbers[at].level >= level }
+
     id = master.numbers[id].parent else panic("only level 1 has no parent")
   }
 
@@ -90,7 +101,8 @@ fn Reader.check_parent(self, parent: Number, line: Int) {
 }
 
 fn Reader.end_line(edit self) {
-  (id, designation) = lone_numbered_entry(@master.pieces) else return
+  designation = lone_numbered_entry(@master.pieces) else return
+  id = NumberId.at(@master.numbers, @master.numbers.size - 1)
   number = @master.numbers[id]
   if number.name is not none {
     message = "this number could go with its entry, so it can't have a name"
@@ -100,12 +112,12 @@ fn Reader.end_line(edit self) {
   @master.numbers[id].entry = designation
 }
 
-// The number and the entry on the last line, if it has nothing else but white space.
-fn lone_numbered_entry(pieces: [Piece]) -> (NumberId, Text)? {
-  var number: NumberId? = none, entry: Text? = none
+// The entry on the last line, if that has nothing else but a number and white space.
+fn lone_numbered_entry(pieces: [Piece]) -> Text? {
+  var has_number = false, entry: Text? = none
   for piece in reverse pieces {
     match piece.content {
-      :number(id) if number is none => number = id
+      :number(_) if not has_number => has_number = true
       :entry(designation) if entry is none => entry = designation
       :gap(gap) => if gap.line_breaks > 0 { break }
       :words(words) if words.chars.all(character => character.is_space()) => {}
@@ -113,5 +125,5 @@ fn lone_numbered_entry(pieces: [Piece]) -> (NumberId, Text)? {
     }
   }
 
-  (try number, try entry)
+  if has_number { entry } else { none }
 }
