@@ -1,6 +1,13 @@
 // Counts the paragraphs of a copy, and spells their numbers.
-import ./master { Level, Master, NumberId }
-import ./outcome { Outcome }
+part proofs/numbering
+
+import ./conflict_meaning { has_problem }
+import ./decisions { Decision }
+import ./master { BracketId, CrossReferenceId, Level, Master, Number, NumberId, Piece }
+import ./meaning { removes_as_told }
+import ./outcome { Outcome, resolve }
+import ./well_formed { is_well_formed }
+import ./well_numbered { encloses, is_well_numbered }
 
 // A paragraph's number in one copy.
 pub data Numeral {
@@ -11,8 +18,28 @@ pub data Numeral {
 
 // Returns a numeral for each of the master's numbers, or none if it isn't in the copy.
 pub fn number_paragraphs(master: Master, outcome: Outcome, cited: Set<Text>) -> List<Numeral?> {
+  claim result.size == master.numbers.size and are_counted(master, outcome, cited, result)
+
+  // Each is spelled from its own count, and from its parent's numeral in the same copy.
+  claim every at, number in master.numbers {
+    if result[at] is some(own) {
+      if number.parent is some(parent) {
+        Int(parent) < at
+          and result[Int(parent)] is some(above)
+          and own == numeral_under(above, number.level, own.count)
+      } else {
+        own == part_numeral(own.count)
+      }
+    }
+  }
+
   var numerals = List<Numeral?>(), counts = Map<NumberId?, Int>()
-  for number in master.numbers {
+  for at, number in master.numbers {
+    invariant numerals.size == at and are_counted(master, outcome, cited, numerals)
+    invariant every parent: NumberId? {
+      (counts.get(parent) else 0) == count_under(master, outcome, cited, parent, at)
+    }
+
     goes_with_entry = number.entry is some(designation) and not cited.has(designation)
     if goes_with_entry or not outcome.survives(number.inside) {
       numerals.push(none)
@@ -55,4 +82,39 @@ fn numeral_under(parent: Numeral, level: Level, count: Int) -> Numeral {
 fn letters(count: Int) -> Text {
   if count == 0 { return "" }
   "{letters((count - 1) / 26)}{Char('A' + u8((count - 1) % 26))}"
+}
+
+// Whether just the numbers in the copy have numerals, and each counts its parent's children so far.
+pub spec fn are_counted(
+  master: Master,
+  outcome: Outcome,
+  cited: Set<Text>,
+  numerals: [Numeral?],
+) -> Bool {
+  numerals.size <= master.numbers.size and every at, numeral in numerals {
+    number = master.numbers[at]
+    if numeral is some(own) {
+      is_in_copy(outcome, cited, number)
+        and own.count == 1 + count_under(master, outcome, cited, number.parent, at)
+    } else {
+      not is_in_copy(outcome, cited, number)
+    }
+  }
+}
+
+pub spec fn is_in_copy(outcome: Outcome, cited: Set<Text>, number: Number) -> Bool {
+  not (number.inside is some(bracket) and outcome.facts.has(:removed(bracket)))
+    and if number.entry is some(designation) { cited.has(designation) } else { true }
+}
+
+// How many of the numbers before `end` are in the copy, and are children of `parent`.
+pub spec fn count_under(
+  master: Master,
+  outcome: Outcome,
+  cited: Set<Text>,
+  parent: NumberId?,
+  end: Int,
+) -> Int {
+  master.numbers.first_items(end)
+    .count(number => number.parent == parent and is_in_copy(outcome, cited, number))
 }
