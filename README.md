@@ -17,7 +17,7 @@ Decisions that conflict give no copy:
     Conflict: containment is both chosen and ruled out.
       conflict.decisions:2: coating = zinc
       tower.master:40: coating=zinc requires preparation=blast
-      tower.master:67: preparation=blast requires containment
+      tower.master:69: preparation=blast requires containment
       conflict.decisions:3: containment = no
 
 The exit code is 0 even if questions are open, 1 for a conflict, 2 for a mistake in the input, and 3
