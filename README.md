@@ -36,11 +36,43 @@ A master is UTF-8 text with this markup. example/tower.master has all of it.
 | `{note: text}`, `{note coating: text}` | a note to the editor. One with a name is shown with that question |
 | `{document AWWA D102: Title}` | an entry in the list of references, printed there if it's cited |
 | `{cite AWWA D102}` | a citation, which has to have an entry. The bare name cites it too, unchecked |
+| `{#3}`, `{#3 dust}` | the number of a paragraph at level 3. The second also names it |
+| `{ref dust}` | a reference to that paragraph, before or after it |
 | `\[ \] \{ \} \\` | those characters as plain text |
 
 Brackets can nest and can hold whole paragraphs, and all those with the same name are one question.
 A name is made of ASCII letters, digits, `_`, `-` and `.`. Text is *kept* when every bracket around
 it is chosen. It *survives* into the copy as long as none of them is ruled out.
+
+### Numbers and cross-references
+| Level | The number prints | A reference prints |
+|-|-|-|
+| 1 | `PART 2` | `PART 2` |
+| 2 | `2.1` | `2.1` |
+| 3 | `B.` | `2.1.B` |
+| 4 | `1.` | `2.1.B.1` |
+| 5 | `a.` | `2.1.B.1.a` |
+
+A number's *parent* is the nearest earlier number in the master that's one level up. Numbers count
+from 1, A or a under each parent, and after Z come AA, AB and so on. Those in undecided text count,
+and those in removed text don't. When a line holds only a number and a document's entry, and the
+document isn't cited, the number goes too.
+
+A reference chooses nothing, so put a `requires` mark beside it if it should. It prints its
+paragraph's number as long as that survives, even undecided. Otherwise it's a conflict in kept text,
+and prints `(removed: dust)` in undecided text.
+
+The names of numbers are separate from those of questions. Numbers and references are spaced as typed
+words would be, but neither cites a document, and a document's name can't run across one. In a note
+they're only part of the note. Typed numbers stay plain text.
+
+These are mistakes in the master, whatever the decisions are:
+- A level that isn't 1 to 5, a first number that isn't level 1, or a number more than one level
+  deeper than the one before it.
+- A number that's outside a bracket that its parent is inside, even if it's in another bracket of
+  the same option.
+- A name given to two numbers, or a reference to a name that no number has.
+- A number that could go with its entry, if it has a name or is a parent.
 
 ### Spacing
 Spaces after the colon of a chosen bracket are kept, as one space, if the copy just before ends with
@@ -66,12 +98,14 @@ Single quotes don't close up, and nor do quotes beside just a note or a mark.
 Each line is `NAME = ANSWER`, where the answer is an option, `yes`, `no`, or the text for a blank.
 A line that starts with `#` is a comment, and one with no answer leaves its question open.
 
-They conflict in four ways:
+They conflict in five ways:
 - A blank has two answers.
 - An option is both chosen and ruled out.
 - A question stands in kept text, and every option that it has anywhere in the master is ruled out.
 - An option's text is chosen, but all the brackets of its question stand in removed text. If a mark
   requires it, it's enough that all of its own do.
+- Kept text refers to a paragraph that's removed. The report ends with the lines of the reference and
+  the number.
 
 So a sentence that has only some of a question's options can lose them all, with no conflict. You're
 warned of that after the list of questions, with a line for each emptied run, in the master's order:
@@ -84,7 +118,8 @@ options, all of them are ruled out, and no bracket around it is removed. The lin
 its first bracket opens.
 
 A question *controls* the surviving words in its own brackets, and in every bracket that one of its
-answers would settle through marks. Each word counts once. An answer that would conflict is flagged.
+answers would settle through marks. Each word counts once. A reference is one word, and a paragraph's
+number is none. An answer that would conflict is flagged.
 
 ## What's proved, and what's tested
 The proofs start from the master and the decisions as they've been read, and cover the runs that
@@ -106,12 +141,12 @@ read as above, with no text, mark or decision left out.
 What `--consequences` prints is only tested.
 
 **Conflicts.** Proved:
-- Decisions are refused exactly when they conflict in one of the four ways above, and then no copy
+- Decisions are refused exactly when they conflict in one of the five ways above, and then no copy
   is printed.
 - A refusal has at least one conflict. Each holds decisions and marks that were really given, and
   those alone are enough to cause it.
 
-Only tested: the exit code, printing the report, its order, its "stands inside" lines, that it
+Only tested: the exit code, printing the report, its order, its lines on where things stand, that it
 leaves out marks that have no part in the conflict, and which of several conflicts are shown.
 
 **The copy.** Proved:
@@ -123,7 +158,19 @@ leaves out marks that have no part in the conflict, and which of several conflic
 
 Where white space goes is only tested, and so is that two words don't run together.
 
-**The references.** An entry is proved to be printed exactly when its document has a `{cite}` in the
+**The numbers.** Proved:
+- A number is printed exactly when its text survives and it doesn't go with an uncited entry.
+- The printed numbers under each parent count up from the first, with none skipped or repeated. That
+  parent is printed too, and no other heading of its level or above comes between them.
+- A reference prints a number exactly when it and its paragraph are both in the copy, and that's
+  spelled from the same counts as the paragraph's own.
+- No copy has kept text that refers to a removed paragraph.
+
+Only tested: spelling the counts as `AB.` or `2.1.AB`, reading the level and the name that were
+typed, seeing that a line holds only a number and an entry, and that a master's numbers are refused
+just for the mistakes above, with the right line.
+
+**The documents.** An entry is proved to be printed exactly when its document has a `{cite}` in the
 surviving text, or was found by name. The search for names is proved to read each paragraph from the
 left, and to take the longest designation wherever one stands. That it's given the right wording and
 designations, which spellings count as the same, and where a word or a paragraph begins and ends,
@@ -144,7 +191,9 @@ only tested, and so are wording the warnings and adding them to the list.
 Besides the examples in the tests, thousands of random masters are compared with a plain model
 (src/model.tests), on the copy, the list of questions, the warnings and the conflicts. They have
 blanks, notes, escapes, mixed spacing, marks with several names, and documents whose names overlap or
-are broken by lines and brackets.
+are broken by lines and brackets. Hundreds also have numbers and references, and mistakes in those
+are compared too.
 
-A 10 MB master with 60,000 questions takes about a second. Every open answer is tried out, so the
-time grows with the square of a chain of open marks: a chain of 3,000 takes about 5 seconds.
+A 10 MB master with 60,000 questions takes about a second, and one with 60,000 numbers and as many
+references takes no longer. Every open answer is tried out, so the time grows with the square of a
+chain of open marks: a chain of 3,000 takes about 5 seconds.
