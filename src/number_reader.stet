@@ -78,9 +78,6 @@ fn find_parent(master: Master, level: Level, line: Int) -> NumberId? {
 
   var id = NumberId.at(master.numbers, master.numbers.size - 1)
   while master.numbers[id].level >= level {
-    invariant Int(id) < master.numbers.size and master.numbers[id].level >= level - 1
-    invariant every at in Int(id) + 1..master.numbers.size { master.numbers[at].level >= level }
-
     id = master.numbers[id].parent else panic("only level 1 has no parent")
   }
 

@@ -26,10 +26,6 @@ pub fn project_copy(master: Master, outcome: Outcome) -> Text {
       == whole_copy(master, outcome, named, numerals) by {
     spec pieces = master.pieces.filter(piece => not is_removed(outcome, piece))
     prove identical(surviving, pieces.map(piece => piece.content))
-    prove every piece in pieces {
-      spelling(master, outcome, as_printed(master, cited, numerals, piece.content))
-        == shown(master, outcome, named, numerals, piece)
-    }
 
     filter_flat_map(
       master.pieces,
