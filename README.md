@@ -118,8 +118,8 @@ options, all of them are ruled out, and no bracket around it is removed. The lin
 its first bracket opens.
 
 A question *controls* the surviving words in its own brackets, and in every bracket that one of its
-answers would settle through marks. Each word counts once. A reference is one word, and a paragraph's
-number is none. An answer that would conflict is flagged.
+answers would settle through marks. Each word counts once. A reference is one word, and a
+paragraph's number is none. An answer that would conflict is flagged.
 
 ## What's proved, and what's tested
 The proofs start from the master and the decisions as they've been read, and cover the runs that
