@@ -1,18 +1,20 @@
 # Notes
 
 ## Open questions
-- Should a note on the line of a number and an entry keep the number? Today it does, since the line
-  holds more than those two. So `{#4} {document A: Title} {note: why}` can still leave a bare "1.".
-- Does a name that touches a number or a reference cite its document? Today it does, so
-  `SP 1{ref dust}` cites SP 1, though it may print as "SP 12.1".
+- Should a heading whose references have all gone stay while kept text refers to it? Today it does,
+  with nothing under it, since rule 12 outranks the ticket. It could be a conflict instead. A
+  reference in undecided text doesn't keep it, and prints `(removed: name)` until that text is kept.
+- Should such a heading stay while its own text has an undecided option or an empty blank? Today it
+  does, since dropping it would settle that text for you (rule 1). It goes once you've answered.
 
 ## Rules that must always hold
 1. Nothing is chosen for me. An option loses its brackets only if I chose it, or a mark in text
    that's kept requires it.
-2. Nothing disappears unless a decision removed it, and all that survives is printed in order.
+2. Nothing disappears unless a decision removed it, or it goes with an uncited entry. All the rest
+   is printed in order.
 3. Every consequence is followed, however long the chain, and whatever the order of my decisions.
 4. Decisions that conflict never give a copy. I'm shown them, and the marks that connect them.
-5. The list of references has exactly the documents that the surviving text cites.
+5. The list of references has exactly the documents that the text left in the copy cites.
 6. Whatever is still bracketed in the copy is in the list of questions, and the question that
    controls the most text comes first.
 7. A letter or number never runs into another across a space that survives, even the space after an
@@ -22,6 +24,8 @@
 10. The numbers in a copy run in order under their own parents, with none skipped or repeated.
 11. Every reference that prints a number gives the one that its own paragraph has in that same copy.
 12. I never get a copy whose kept text refers to a removed paragraph.
+13. A heading never goes while a number under it is printed.
+14. A master with no numbered entries loses no heading.
 
 ## Other rules
 - A master is in the format of README.md, so a publisher's master has to be marked up first.
@@ -55,11 +59,20 @@
   it's decided, `SP [grade=a: 6][grade=b: 10]` cites neither, and `SP 1[grade=a:0][grade=b:1]` cites
   SP 1.
 - An entry that isn't cited leaves the rest of its line, such as the "1." of `1. {document A: Title}`.
-  Only a number such as `{#4}` goes with it. The two can be in either order, with any kind of white
-  space around them, and a line break inside their braces doesn't end the line.
+  Only a number such as `{#4}` goes with it. The two can be in either order, with notes and any kind
+  of white space around them, and a line break inside their braces doesn't end the line.
 - A number that's alone with an entry can't have a name or be a parent, even if the document is
   always cited. No document's name runs across it, even when it goes.
+- A name that touches a number or a reference cites its document, so `SP 1{ref dust}` cites SP 1.
 - A paragraph is removed when its number is, whatever happens to the words after the number.
+- A heading stays if its own text holds the entry of a cited document (rule 5).
+- A heading that goes cites nothing and refers to nothing, so other entries and headings may follow
+  it. But one that cites an entry under itself stays, and so do headings that cite each other's.
+- If a heading's going would uncover a name in the text after it, the headings over that document's
+  entry stay.
+- A heading's text ends at the next number even if that one is removed. Empty lines within the text
+  go with it, and the widest of the gaps around it is left.
+- The marks, notes, conflicts and warnings of a heading's text count even when it goes.
 - A bare name has to match an entry's designation as whole words, in the same case and within one
   paragraph. Of two that overlap, the one that starts first wins, and then the longer.
 - A bare name is matched as it looks. Any space or hyphen will do, even an en dash, a line can end
