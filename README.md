@@ -55,8 +55,8 @@ it is chosen. It *survives* into the copy as long as none of them is ruled out.
 
 A number's *parent* is the nearest earlier number in the master that's one level up. Numbers count
 from 1, A or a under each parent, and after Z come AA, AB and so on. Those in undecided text count,
-and those in removed text don't. When a line holds only a number and a document's entry, and the
-document isn't cited, the number goes too.
+and those in removed text don't. When a line holds only a number, a document's entry and any notes,
+and the document isn't cited, the number goes too.
 
 A reference chooses nothing, so put a `requires` mark beside it if it should. It prints its
 paragraph's number as long as that survives, even undecided. Otherwise it's a conflict in kept text,

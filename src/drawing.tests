@@ -183,6 +183,7 @@ pub fn draw_numbering(edit rng: random.Rng, items: [Item]) -> List<Item> {
     entry = Kind.entry(one_of(edit rng, documents))
     at = items.find_where(item => item.kind == entry) else panic("every document has an entry")
     var line: List<Kind> = [:gap(:line), number, gap, entry, :gap(:line)]
+    if rng.below(4) == 0 { line.insert(1 + rng.below(4), :note("", "why")) }
     if rng.below(4) == 0 { line.reverse() }
     return joined(items[..at], line.map(kind => Item { kind, path: [] }), items[at + 1..])
   }

@@ -87,6 +87,20 @@ test "input that can't be used is refused, with its place" with scenarios {
   })
 }
 
+test "a named number is refused beside an entry and a note" with scenarios {
+  master = [
+    `{#1} GENERAL`,
+    `{#2} REFERENCES`,
+    `  {#3 tool} {document SP 3: Power Tool} {note: For spot repairs.}`,
+    `{#2} WORK`,
+    `  {#3} Grind to SP 3.`,
+  ].join("\n")
+  with_files(master, "", () => {
+    expect run_command("master decisions")
+      == refused("master:3: this number could go with its entry, so it can't have a name")
+  })
+}
+
 test "a reader that goes away ends the tool with 141" with scenarios {
   with_files("Paint.", "", () => {
     process = start_command("master")

@@ -72,7 +72,7 @@ pub data Number {
   parent: NumberId?,  // The nearest earlier number that's one level up.
   inside: BracketId?,
   line: Int,
-  entry: Text? = none,  // The document whose entry is the only other thing on its line.
+  entry: Text? = none,  // The document whose entry is all else on its line, apart from notes.
 }
 
 pub data CrossReference { name: Text, inside: BracketId?, line: Int }

@@ -109,7 +109,8 @@ fn Reader.end_line(edit self) {
   @master.numbers[id].entry = designation
 }
 
-// The entry on the last line, if that has nothing else but a number and white space.
+// The entry on the last line, if that has nothing else but a number, notes and white space. A mark
+// can't share an entry's line unless the start or the end of its bracket does too.
 fn lone_numbered_entry(pieces: [Piece]) -> Text? {
   var has_number = false, entry: Text? = none
   for piece in reverse pieces {
@@ -118,6 +119,7 @@ fn lone_numbered_entry(pieces: [Piece]) -> Text? {
       :entry(designation) if entry is none => entry = designation
       :gap(gap) => if gap.line_breaks > 0 { break }
       :words(words) if words.chars.all(character => character.is_space()) => {}
+      :unprinted => {}
       else => return none
     }
   }

@@ -78,9 +78,22 @@ test "it goes however the line is spaced and ended, and whichever comes first" {
   expect text.replace("\u{a0}", "").trim() == "PART 1"
 }
 
+test "notes don't keep it, or excuse a name or a child" {
+  var parts: List<Text> = [`{#1}`, `{document N1: T}`]
+  parts.insert(each(0..=2), each(`{note: why}`, "\{note x: two\nlines} \{note: N1}"))
+  line = parts.join(" ")
+  expect copy_of("{line}\n\{#1} [x:]", "x = no") == "PART 1"
+  expect mistake_in(line.replace("#1", "#1 n")).ends_with("so it can't have a name")
+  expect mistake_in("{line}\n\{#2}").contains("so it can't be the parent")
+}
+
+test "a number stays if a mark's bracket ends on its line" {
+  expect copy_of("[x:\n\{requires x}] \{#1} \{document N1: T}", "x = yes") == "PART 1"
+}
+
 test "a number stays if anything else shares the line" {
   var parts: List<Text> = [`{#1}`, `{document N1: T}`]
-  parts.insert(each(0..=2), each("-", `{note: why}`, "[x: gone]", `{document N2: U}`, `{#1}`))
+  parts.insert(each(0..=2), each("-", "[x: gone]", `{document N2: U}`, `{#1}`))
   expect copy_of("{parts.join(" ")}\n[x:]", "x = no").contains("PART 1")
 }
 

@@ -1,11 +1,11 @@
 // The part of model.tests that's about numbers. It calls none of the program's code.
 import ./drawing { Item, master_text }
 
-// The document whose entry is alone on a line with the number at `at`.
+// The document whose entry is alone on a line with the number at `at`, apart from notes.
 pub fn entry_beside(items: [Item], at: Int) -> Text? {
   start = items[..at].find_last_where(ends_line) else 0
   end = at + (items[at..].find_where(ends_line) else (items.size - at))
-  line = items[start..end].map(item => item.kind).filter(kind => kind is not :gap(_))
+  line = items[start..end].map(item => item.kind).filter(kind => kind is not :gap(_) | :note(_, _))
   if line is [_, :entry(name)] | [:entry(name), _] { name } else { none }
 }
 
