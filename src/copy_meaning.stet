@@ -1,31 +1,31 @@
 // What the project copy should show, apart from its white space. Only claims use these.
+import ./headings { Listing }
 import ./layout { ink }
-import ./master { BracketId, Content, Master, OptionId, Piece, QuestionId }
+import ./master { BracketId, Content, Master, NumberId, OptionId, Piece, QuestionId }
 import ./numbering { Numeral }
 import ./outcome { Outcome }
 import ./well_formed { is_well_formed, open_at }
 
-// `named` has the documents that the text cites by their bare names. A number and the references to
-// it all show the same one of the `numerals`.
+// A number and the references to it all show the same one of the `numerals`.
 pub spec fn whole_copy(
   master: Master,
   outcome: Outcome,
-  named: Set<Text>,
+  listing: Listing,
   numerals: [Numeral?],
 ) -> [u8] {
-  master.pieces.flat_map(piece => shown(master, outcome, named, numerals, piece))
+  master.pieces.flat_map(piece => shown(master, outcome, listing, numerals, piece))
 }
 
 pub spec fn shown(
   master: Master,
   outcome: Outcome,
-  named: Set<Text>,
+  listing: Listing,
   numerals: [Numeral?],
   piece: Piece,
 ) -> [u8] {
-  if is_removed(outcome, piece) { return [] }
+  if is_removed(outcome, piece) or is_dropped(listing.dropped, piece) { return [] }
   match piece.content {
-    :entry(designation) if not is_cited(master, outcome, named, designation) => []
+    :entry(designation) if not listing.cited.has(designation) => []
     :number(id) if Int(id) < numerals.size and numerals[Int(id)] is some(numeral) =>
       ink(numeral.short)
     :cross_reference(id) if master.cross_references.get(Int(id)) is some(reference) =>
@@ -74,12 +74,17 @@ pub spec fn is_removed(outcome: Outcome, piece: Piece) -> Bool {
   piece.inside is some(id) and outcome.facts.has(:removed(id))
 }
 
+pub spec fn is_dropped(dropped: Set<NumberId>, piece: Piece) -> Bool {
+  piece.heading is some(id) and dropped.has(id)
+}
+
 pub spec fn is_undecided(master: Master, outcome: Outcome, id: BracketId) -> Bool {
   master.brackets.get(Int(id)) is some(bracket)
     and not outcome.facts.has(:removed(id))
     and not outcome.facts.has(:chosen(bracket.option))
 }
 
+// `named` has the documents that the text cites by their bare names.
 pub spec fn is_cited(
   master: Master,
   outcome: Outcome,

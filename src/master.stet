@@ -22,7 +22,11 @@ pub data Master {
 }
 
 // The text is a flat list of pieces, so that brackets can nest to any depth.
-pub data Piece { content: Content, inside: BracketId? }
+pub data Piece {
+  content: Content,
+  inside: BracketId?,
+  heading: NumberId? = none,  // The number whose text this is, if that has a number under it.
+}
 
 // A bracket's own opening and closing are inside its parent.
 pub type Content =

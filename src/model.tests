@@ -12,14 +12,17 @@ import ./explanation { decisions_in }
 import ./helpers { mistake_in }
 import ./master { Master }
 import ./master_reader { read_master }
-import ./numbering_model { entry_beside, find_number, level_of, lines_of_mistakes, spelled }
+import ./numbering_model {
+  end_of_heading, entry_beside, find_number, level_of, lines_of_mistakes, numbers_under, spelled,
+}
 import ./outcome { resolve }
 import ./project_copy { project_copy }
 import ./questions { describe_questions }
 
 fn picks_of(question: Str) -> List<Pick> { Pick.all.filter(pick => pick.question == question) }
 
-type Model { items: List<Item>, decisions: List<Line>, chosen: List<Pick> }
+// `gone` has the places of the headings that go with their entries.
+type Model { items: List<Item>, decisions: List<Line>, chosen: List<Pick>, gone: List<Int> = [] }
 
 fn Model.new(items: [Item], decisions: [Line]) -> Model {
   chosen = decisions.filter_map(line => if line is :pick(pick) { pick } else { none })
@@ -98,7 +101,34 @@ fn Model.levels_to(self, last: Int, listed: [Text]) -> List<Int> {
 }
 
 fn Model.is_counted(self, at: Int, listed: [Text]) -> Bool {
+  if @gone.has(at) { return false }
   if entry_beside(@items, at) is some(name) { listed.has(name) } else { @survives(@items[at]) }
+}
+
+fn Model.is_in_gone_heading(self, at: Int) -> Bool {
+  @gone.any(heading => heading < at < end_of_heading(@items, heading))
+}
+
+// Starts with all the headings that lost an entry, and puts back one at a time that has to stay.
+fn Model.drop_headings(edit self, listed: [Text]) {
+  @gone = []
+  for at, item in copy @items {
+    has_lost_entry = numbers_under(@items, at)
+      .any(under => entry_beside(@items, under) is some(name) and not listed.has(name))
+    if level_of(item) is some(2..=4) and has_lost_entry { @gone.push(at) }
+  }
+
+  while @gone.find_where(at => @has_to_stay(at, listed)) is some(place) { _ = @gone.remove(place) }
+}
+
+fn Model.has_to_stay(self, heading: Int, listed: [Text]) -> Bool {
+  numbers_under(@items, heading).any(under => @is_counted(under, listed))
+}
+
+fn Model.project_copy(edit self) -> Text {
+  listed = @cited()
+  @drop_headings(listed)
+  @text(listed)
 }
 
 // The surviving text, with the entries of the `listed` documents. Of the gaps between two things
@@ -107,7 +137,7 @@ fn Model.is_counted(self, at: Int, listed: [Text]) -> Bool {
 fn Model.text(self, listed: [Text], hides_numbers: Bool = false) -> Text {
   var text = "", width = 0
   for at, item in @items {
-    if not @survives(item) { continue }
+    if not @survives(item) or @is_in_gone_heading(at) { continue }
     if item.kind is :gap(spacing) {
       is_after_colon = spacing.width == 1 and @items.get(at - 1)?.kind is some(:opening(_))
       if not is_after_colon or keeps_space_after_colon(text) { width = max(width, spacing.width) }
@@ -121,7 +151,7 @@ fn Model.text(self, listed: [Text], hides_numbers: Bool = false) -> Text {
       :entry(name) if listed.has(name) => "{name} not N1"
       :number(_, _) | :reference(_) if hides_numbers => "#"
       :number(_, _) if @is_counted(at, listed) => spelled(@levels_to(at, listed)).0
-      :reference(name) if @refers_to_removed(item) => "(removed: {name})"
+      :reference(name) if not @is_counted(@paragraph(name), listed) => "(removed: {name})"
       :reference(name) => spelled(@levels_to(@paragraph(name), listed)).1
       else => continue
     }
@@ -335,7 +365,7 @@ fn check_against_model(seed: u64, numbering_tries: Int = 0) -> Ending {
   var rng = random.new(seed)
   var items = draw_master(edit rng)
   for _ in 0..numbering_tries { try_numbering(edit rng, edit items) }
-  model = Model(items, draw_decisions(edit rng))
+  var model = Model(items, draw_decisions(edit rng))
   master = read_master(draw_line_ends(edit rng, master_text(items)))
   decisions = read_decisions(master, draw_line_ends(edit rng, decisions_text(model.decisions)))
   outcome = resolve(master, decisions) catch Conflicts(report) {
@@ -349,7 +379,7 @@ fn check_against_model(seed: u64, numbering_tries: Int = 0) -> Ending {
   }
 
   expect not model.has_conflict()
-  expect plainly_spaced(project_copy(master, outcome)) == plainly_spaced(model.text(model.cited()))
+  expect plainly_spaced(project_copy(master, outcome)) == plainly_spaced(model.project_copy())
   report = describe_questions(master, outcome)
   lines = report.lines().map(line => Text(line.cut_text(" with ").0))
   warnings = model.warnings()

@@ -10,12 +10,26 @@ fn Reader.read_number(edit self, line: Int) {
     else fail Mistake { line, message: `a number needs a level from 1 to 5, as in {#3}` }
   if name is some(given) { check_new_name(@master, given, line) }
   parent = find_parent(@master, level, line)
-  if parent is some(id) { @check_parent(@master.numbers[id], line) }
+  if parent is some(id) {
+    @check_parent(@master.numbers[id], line)
+    if Int(id) == @master.numbers.size - 1 { mark_heading(edit @master.pieces, id) }
+  }
 
   @master.numbers.push(Number { level, name, parent, inside: @inside, line })
   id = NumberId.at(@master.numbers, @master.numbers.size - 1)
   if name is some(given) { @master.number_ids[given] = id }
   @master.pieces.push(Piece { content: :number(id), inside: @inside })
+}
+
+// Marks the text since the last number as its own. The white space and the openings at the end of
+// that text lead up to the next number, and are left out.
+fn mark_heading(edit pieces: List<Piece>, id: NumberId) {
+  var is_in_text = false
+  for edit piece in reverse pieces {
+    if piece.content is :number(_) { break }
+    if piece.content is not :gap(_) | :opening(_) { is_in_text = true }
+    if is_in_text { piece.heading = id }
+  }
 }
 
 fn Reader.read_cross_reference(edit self, line: Int) {

@@ -3,6 +3,7 @@ part proofs/numbering
 
 import ./conflict_meaning { has_problem }
 import ./decisions { Decision }
+import ./headings { Listing, is_left }
 import ./master { BracketId, CrossReferenceId, Level, Master, Number, NumberId, Piece }
 import ./meaning { removes_as_told }
 import ./outcome { Outcome, resolve }
@@ -17,8 +18,8 @@ pub data Numeral {
 }
 
 // Returns a numeral for each of the master's numbers, or none if it isn't in the copy.
-pub fn number_paragraphs(master: Master, outcome: Outcome, cited: Set<Text>) -> List<Numeral?> {
-  claim result.size == master.numbers.size and are_counted(master, outcome, cited, result)
+pub fn number_paragraphs(master: Master, outcome: Outcome, listing: Listing) -> List<Numeral?> {
+  claim result.size == master.numbers.size and are_counted(master, outcome, listing, result)
 
   // Each is spelled from its own count, and from its parent's numeral in the same copy.
   claim every at, number in master.numbers {
@@ -34,14 +35,13 @@ pub fn number_paragraphs(master: Master, outcome: Outcome, cited: Set<Text>) -> 
   }
 
   var numerals = List<Numeral?>(), counts = Map<NumberId?, Int>()
-  for at, number in master.numbers {
-    invariant numerals.size == at and are_counted(master, outcome, cited, numerals)
+  for id: NumberId, number in master.numbers {
+    invariant numerals.size == Int(id) and are_counted(master, outcome, listing, numerals)
     invariant every parent: NumberId? {
-      (counts.get(parent) else 0) == count_under(master, outcome, cited, parent, at)
+      (counts.get(parent) else 0) == count_under(master, outcome, listing, parent, Int(id))
     }
 
-    goes_with_entry = number.entry is some(designation) and not cited.has(designation)
-    if goes_with_entry or not outcome.survives(number.inside) {
+    if not is_left(outcome, listing.cited, number) or listing.dropped.has(id) {
       numerals.push(none)
       continue
     }
@@ -88,33 +88,36 @@ fn letters(count: Int) -> Text {
 pub spec fn are_counted(
   master: Master,
   outcome: Outcome,
-  cited: Set<Text>,
+  listing: Listing,
   numerals: [Numeral?],
 ) -> Bool {
   numerals.size <= master.numbers.size and every at, numeral in numerals {
     number = master.numbers[at]
     if numeral is some(own) {
-      is_in_copy(outcome, cited, number)
-        and own.count == 1 + count_under(master, outcome, cited, number.parent, at)
+      is_in_copy(master, outcome, listing, at)
+        and own.count == 1 + count_under(master, outcome, listing, number.parent, at)
     } else {
-      not is_in_copy(outcome, cited, number)
+      not is_in_copy(master, outcome, listing, at)
     }
   }
 }
 
-pub spec fn is_in_copy(outcome: Outcome, cited: Set<Text>, number: Number) -> Bool {
+pub spec fn is_in_copy(master: Master, outcome: Outcome, listing: Listing, at: Int) -> Bool {
+  number = master.numbers.get(at) else return false
   not (number.inside is some(bracket) and outcome.facts.has(:removed(bracket)))
-    and if number.entry is some(designation) { cited.has(designation) } else { true }
+    and not listing.dropped.has(NumberId.at(master.numbers, at))
+    and if number.entry is some(designation) { listing.cited.has(designation) } else { true }
 }
 
 // How many of the numbers before `end` are in the copy, and are children of `parent`.
 pub spec fn count_under(
   master: Master,
   outcome: Outcome,
-  cited: Set<Text>,
+  listing: Listing,
   parent: NumberId?,
   end: Int,
 ) -> Int {
-  master.numbers.first_items(end)
-    .count(number => number.parent == parent and is_in_copy(outcome, cited, number))
+  range_list(0, end).count(at => {
+    is_in_copy(master, outcome, listing, at) and master.numbers[at].parent == parent
+  })
 }

@@ -19,6 +19,27 @@ pub fn find_number(items: [Item], name: Str) -> Int? {
   items.find_where(item => item.kind is :number(_, own) and own == name)
 }
 
+// The places of the numbers under the one at `at`, at any depth.
+pub fn numbers_under(items: [Item], at: Int) -> List<Int> {
+  var places = List<Int>()
+  own = level_of(items[at]) else return places
+  for later in at + 1..items.size {
+    level = level_of(items[later]) else continue
+    if level <= own { break }
+    places.push(later)
+  }
+
+  places
+}
+
+// Where the text of the heading at `at` ends. That's at the next number, or at any white space and
+// openings just before it.
+pub fn end_of_heading(items: [Item], at: Int) -> Int {
+  var end = numbers_under(items, at)[0]
+  while items[end - 1].kind is :gap(_) | :opening(_) { end -= 1 }
+  end
+}
+
 // The lines of all the mistakes in a master's numbers and references.
 pub fn lines_of_mistakes(items: [Item]) -> List<Int> {
   var places = List<Int>(), last_level = 0

@@ -1,7 +1,8 @@
 // Writes the project copy.
 import ./copy_meaning { is_cited, is_removed, reference_to, shown, spelling, whole_copy }
+import ./headings { Listing, headings_to_drop }
 import ./layout { Token, ink, ink_of, is_white, lay_out }
-import ./master { Content, Master }
+import ./master { Content, Master, NumberId, Piece }
 import ./numbering { Numeral, number_paragraphs }
 import ./outcome { Outcome }
 import ./references { designations_in }
@@ -11,46 +12,59 @@ pub fn project_copy(master: Master, outcome: Outcome) -> Text {
   proved require is_well_formed(master)
 
   // Apart from white space, the copy is all that survives of the master, in order, and no more.
-  claim if named_documents(master, outcome) returns named
-      and cited_documents(master, outcome, named) returns cited
-      and number_paragraphs(master, outcome, cited) returns numerals {
-    ink(result) == whole_copy(master, outcome, named, numerals)
+  // Only uncited entries and dropped headings are left out.
+  claim if settle_listing(master, outcome) returns listing
+      and number_paragraphs(master, outcome, listing) returns numerals {
+    ink(result) == whole_copy(master, outcome, listing, numerals)
   }
 
-  named = named_documents(master, outcome)
-  cited = cited_documents(master, outcome, named)
-  numerals = number_paragraphs(master, outcome, cited)
-  surviving = surviving_content(master, outcome)
-  printed = surviving.map(content => as_printed(master, cited, numerals, content))
+  listing = settle_listing(master, outcome)
+  numerals = number_paragraphs(master, outcome, listing)
+  surviving = surviving_content(master, outcome, listing.dropped)
+  printed = surviving.map(content => as_printed(master, listing.cited, numerals, content))
   prove printed.flat_map(content => spelling(master, outcome, content))
-      == whole_copy(master, outcome, named, numerals) by {
+      == whole_copy(master, outcome, listing, numerals) by {
     spec pieces = master.pieces.filter(piece => not is_removed(outcome, piece))
-    prove identical(surviving, pieces.map(piece => piece.content))
+    prove identical(surviving, pieces.map(piece => content_left(listing.dropped, piece)))
 
     filter_flat_map(
       master.pieces,
       piece => not is_removed(outcome, piece),
-      piece => shown(master, outcome, named, numerals, piece),
+      piece => shown(master, outcome, listing, numerals, piece),
     )
     flat_map_same(
       printed,
       content => spelling(master, outcome, content),
       pieces,
-      piece => shown(master, outcome, named, numerals, piece),
+      piece => shown(master, outcome, listing, numerals, piece),
     )
   }
 
   lay_out(tokens_of(master, outcome, printed))
 }
 
-fn surviving_content(master: Master, outcome: Outcome) -> List<Content> {
-  master.pieces.filter(piece => outcome.survives(piece.inside)).map(piece => piece.content)
+fn settle_listing(master: Master, outcome: Outcome) -> Listing {
+  proved require is_well_formed(master)
+
+  cited = cited_documents(master, outcome, named_documents(master, outcome))
+  Listing { cited, dropped: headings_to_drop(master, outcome, cited) }
+}
+
+fn surviving_content(master: Master, outcome: Outcome, dropped: Set<NumberId>) -> List<Content> {
+  master.pieces
+    .filter(piece => outcome.survives(piece.inside))
+    .map(piece => content_left(dropped, piece))
+}
+
+// A heading's text leaves a cut, as an entry does.
+fn content_left(dropped: Set<NumberId>, piece: Piece) -> Content {
+  if piece.heading is some(id) and dropped.has(id) { :unprinted } else { piece.content }
 }
 
 fn named_documents(master: Master, outcome: Outcome) -> Set<Text> {
   proved require is_well_formed(master)
 
-  text = wording(master, outcome, surviving_content(master, outcome))
+  text = wording(master, outcome, surviving_content(master, outcome, Set()))
   designations_in(text, Set.of(master.documents.keys()))
 }
 

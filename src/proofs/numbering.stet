@@ -3,11 +3,11 @@ part of numbering
 
 // A paragraph is never left under the wrong heading. Its parent is in the copy too, and no other
 // number of that level or a higher one comes between them.
-pub proof fn stands_under_its_parent(master: Master, outcome: Outcome, cited: Set<Text>, at: Int) {
+pub proof fn stands_under_its_parent(master: Master, outcome: Outcome, listing: Listing, at: Int) {
   require is_well_formed(master), is_well_numbered(master), removes_as_told(master, outcome.facts)
-  require 0 <= at < master.numbers.size, is_in_copy(outcome, cited, master.numbers[at])
+  require 0 <= at < master.numbers.size, is_in_copy(master, outcome, listing, at)
   claim if master.numbers[at].parent is some(parent) {
-    is_in_copy(outcome, cited, master.numbers[parent]) and every between in Int(parent) + 1..at {
+    is_in_copy(master, outcome, listing, Int(parent)) and every between in Int(parent) + 1..at {
       master.numbers[between].level > master.numbers[parent].level
     }
   } else {
@@ -37,12 +37,12 @@ proof fn removal_reaches(master: Master, outcome: Outcome, outer: BracketId, inn
 pub proof fn follows_the_last(
   master: Master,
   outcome: Outcome,
-  cited: Set<Text>,
+  listing: Listing,
   numerals: [Numeral?],
   previous: Int,
   at: Int,
 ) {
-  require are_counted(master, outcome, cited, numerals), -1 <= previous < at < numerals.size
+  require are_counted(master, outcome, listing, numerals), -1 <= previous < at < numerals.size
   require previous == -1 or master.numbers[previous].parent == master.numbers[at].parent
   require every between in previous + 1..at {
     numerals[between] is none or master.numbers[between].parent != master.numbers[at].parent
@@ -53,27 +53,27 @@ pub proof fn follows_the_last(
     own.count == last.count + 1
   }
 
-  count_stands_still(master, outcome, cited, master.numbers[at].parent, previous + 1, at)
+  count_stands_still(master, outcome, listing, master.numbers[at].parent, previous + 1, at)
 }
 
 proof fn count_stands_still(
   master: Master,
   outcome: Outcome,
-  cited: Set<Text>,
+  listing: Listing,
   parent: NumberId?,
   start: Int,
   end: Int,
 ) {
   require 0 <= start <= end <= master.numbers.size
   require every at in start..end {
-    master.numbers[at].parent != parent or not is_in_copy(outcome, cited, master.numbers[at])
+    master.numbers[at].parent != parent or not is_in_copy(master, outcome, listing, at)
   }
 
-  claim count_under(master, outcome, cited, parent, end)
-    == count_under(master, outcome, cited, parent, start)
+  claim count_under(master, outcome, listing, parent, end)
+    == count_under(master, outcome, listing, parent, start)
 
   if start < end {
-    count_stands_still(master, outcome, cited, parent, start, end - 1)
+    count_stands_still(master, outcome, listing, parent, start, end - 1)
   }
 }
 
@@ -81,7 +81,7 @@ proof fn count_stands_still(
 pub proof fn kept_reference_has_its_paragraph(
   master: Master,
   decisions: [Decision],
-  cited: Set<Text>,
+  listing: Listing,
   piece: Piece,
   id: CrossReferenceId,
 ) {
@@ -89,7 +89,7 @@ pub proof fn kept_reference_has_its_paragraph(
   require master.pieces.has(piece), piece.content == :cross_reference(id)
   claim if resolve(master, decisions) returns outcome
       and (if piece.inside is some(bracket) { outcome.facts.has(:kept(bracket)) } else { true }) {
-    is_in_copy(outcome, cited, master.numbers[master.number_ids[master.cross_references[id].name]])
+    is_in_copy(master, outcome, listing, Int(master.number_ids[master.cross_references[id].name]))
   }
 
   prove if resolve(master, decisions) returns outcome {

@@ -1,0 +1,146 @@
+import ./helpers { copy_of }
+
+const by_publisher = [
+  `{#1} GENERAL`,
+  "",
+  `{#2} REFERENCES`,
+  `  {#3} Water works:`,
+  `    {#4} {document AWWA C652: Disinfection}`,
+  `    {#4} {document AWWA D102: Coating}`,
+  `  {#3} Public health:`,
+  `    {#4} {document NSF 61: Health Effects}`,
+  `  {#3} Surface preparation:`,
+  `    {#4} {document SP 10: Near-White}`,
+  "",
+  `{#2 work} WORK`,
+  `  {#3} Paint the tank.`,
+  `  [coat: {#3} Coat to AWWA D102.]`,
+  `  [lining: {#3} Line to {cite NSF 61}.]`,
+  `  [blast: {#3} Blast to SP 10.]`,
+  `  {#3} Finish all of {ref work} by June.`,
+].join("\n")
+
+test "a heading goes with its entries, and isn't counted" {
+  expect copy_of(by_publisher, "coat = yes; lining = no; blast = yes") == """
+    PART 1 GENERAL
+
+    1.1 REFERENCES
+      A. Water works:
+        1. AWWA D102  Coating
+      B. Surface preparation:
+        1. SP 10  Near-White
+
+    1.2 WORK
+      A. Paint the tank.
+      B. Coat to AWWA D102.
+      C. Blast to SP 10.
+      D. Finish all of 1.2 by June.
+    """
+}
+
+test "a citation in undecided text keeps it" {
+  expect copy_of(by_publisher, "coat = no; blast = no") == """
+    PART 1 GENERAL
+
+    1.1 REFERENCES
+      A. Public health:
+        1. NSF 61  Health Effects
+
+    1.2 WORK
+      A. Paint the tank.
+      [lining: B. Line to NSF 61.]
+      C. Finish all of 1.2 by June.
+    """
+}
+
+test "a whole article can go, and references follow the new numbers" {
+  expect copy_of(by_publisher, "coat = no; lining = no; blast = no") == """
+    PART 1 GENERAL
+
+    1.1 WORK
+      A. Paint the tank.
+      B. Finish all of 1.1 by June.
+    """
+}
+
+test "all its lines go, but a part stays, and so does the text after an entry" {
+  master = [
+    `{#1} GENERAL`,
+    `{#2} REFERENCES`,
+    "\{#3} The Society for Protective Coatings, in the\neditions current on the day of the bid:",
+    `{note: Check the editions.}`,
+    `{#4} Cleaning:`,
+    `{#5} {document SP 3: Power Tool}`,
+    `Ask the engineer for copies.`,
+    `{#1} PRODUCTS`,
+  ].join("\n\n")
+  expect copy_of(master) == "PART 1 GENERAL\n\nAsk the engineer for copies.\n\nPART 2 PRODUCTS"
+}
+
+test "it stays if a paragraph is left under it, or if it never had an entry" {
+  master = [
+    `{#1} GENERAL`,
+    `{#2} REFERENCES`,
+    `  {#3} Water works:`,
+    `    {#4} {document AWWA D102: Coating}`,
+    `    [local: {#4} The town's own rules.]`,
+    `  {#3} Public health:`,
+    `    {#4} {document NSF 61: Health Effects}`,
+    `    {#4} The state's rules.`,
+    `{#2} WORK`,
+    `  {#3} Clean up.`,
+    `    [local: {#4} Sweep the street.]`,
+  ].join("\n")
+  expect copy_of(master, "local = no") == """
+    PART 1 GENERAL
+    1.1 REFERENCES
+      A. Public health:
+        1. The state's rules.
+    1.2 WORK
+      A. Clean up.
+    """
+  expect copy_of(master).contains("A. Water works:\n    [local: 1. The town's own rules.]")
+}
+
+test "notes beside its entries don't keep it" {
+  master = [
+    `{#1} GENERAL`,
+    `{#2} REFERENCES`,
+    `  {#3} Public health:`,
+    `    {#4} {document NSF 61: Health Effects} {note: For drinking water.}`,
+    `  {#3} Surface preparation:`,
+    `    {#4} {document SP 3: Power Tool} {note: For spot repairs.}`,
+    `    {#4} {document SP 10: Near-White} {note: For bare steel.}`,
+    `{#2} WORK`,
+    `  {#3} Blast to SP 10.`,
+  ].join("\n")
+  expect copy_of(master) == """
+    PART 1 GENERAL
+    1.1 REFERENCES
+      A. Surface preparation:
+        1. SP 10  Near-White
+    1.2 WORK
+      A. Blast to SP 10.
+    """
+}
+
+test "an emptied heading that had no entry keeps the one above it" {
+  master = "\{#1} \{#2} A\n\{#3} \{document N1: T}\n\{#3} B [x: \{#4} C]"
+  expect copy_of(master, "x = no") == "PART 1 1.1 A\nA. B"
+}
+
+test "an entry that has no number of its own takes no heading" {
+  expect copy_of("\{#1} \{#2} A\n\{document N1: T}\n[x: \{#3} B]", "x = no") == "PART 1 1.1 A"
+}
+
+test "its text ends at the next number, even one that's removed" {
+  master = "\{#1} \{#2} A [x: \{#3} B] C\n\{#3} \{document N1: T}"
+  expect copy_of(master, "x = no") == "PART 1 C"
+}
+
+test "empty lines in its text go with it, and the widest gap around it is left" {
+  gaps = List.filled_by(4, _ => each("\n", "\n\n"))
+  master = "\{#1}{gaps[0]}\{#2} A{gaps[1]}B{gaps[2]}\{#3} \{document N1: T}{gaps[3]}  \{#2} C"
+  widest = if [gaps[0], gaps[2], gaps[3]].has("\n\n") { "\n\n" } else { "\n" }
+  expect copy_of(master) == "PART 1{widest}  1.1 C"
+}
