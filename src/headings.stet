@@ -1,6 +1,6 @@
 // Finds the headings that go with their entries.
 import ./inference { Rule, index_rules }
-import ./master { Master, Number, NumberId }
+import ./master { Master, Number, NumberId, Piece }
 import ./outcome { Outcome }
 
 // What becomes of the list of references in one copy: the documents that it keeps, and the headings
@@ -8,7 +8,7 @@ import ./outcome { Outcome }
 pub data Listing { cited: Set<Text>, dropped: Set<NumberId> }
 
 // Why one number stays for as long as another is printed.
-type Tie = child
+type Tie = child | reference
 
 pub fn headings_to_drop(master: Master, outcome: Outcome, cited: Set<Text>) -> Set<NumberId> {
   candidates = headings_that_lost_entries(master, cited)
@@ -19,6 +19,17 @@ pub fn headings_to_drop(master: Master, outcome: Outcome, cited: Set<Text>) -> S
     if is_left(outcome, cited, number) and not candidates.has(id) { printed.push(id) }
     if number.parent is some(parent) {
       ties.push(Rule { conditions: [id], conclusion: parent, cause: :child })
+    }
+  }
+
+  for piece in master.pieces {
+    if piece.heading is some(id) and candidates.has(id) {
+      if has_to_be_shown(master, outcome, cited, piece) { printed.push(id) }
+      if kept_target(master, outcome, piece) is some(target) {
+        ties.push(Rule { conditions: [id], conclusion: target, cause: :reference })
+      }
+    } else if kept_target(master, outcome, piece) is some(target) {
+      printed.push(target)
     }
   }
 
@@ -35,6 +46,23 @@ fn headings_that_lost_entries(master: Master, cited: Set<Text>) -> Set<NumberId>
   }
 
   headings
+}
+
+// To drop one of these with its heading would settle a question, or lose a cited document.
+fn has_to_be_shown(master: Master, outcome: Outcome, cited: Set<Text>, piece: Piece) -> Bool {
+  outcome.survives(piece.inside) and match piece.content {
+    :opening(id) | :closing(id) => outcome.is_bracketed(master, id)
+    :blank(id) => not outcome.fillings.has(id)
+    :entry(designation) => cited.has(designation)
+    else => false
+  }
+}
+
+// The paragraph that a piece refers to, if it's a reference in kept text.
+fn kept_target(master: Master, outcome: Outcome, piece: Piece) -> NumberId? {
+  :cross_reference(id) = piece.content else return none
+  if piece.inside is some(bracket) and not outcome.facts.has(:kept(bracket)) { return none }
+  master.target_of(id)
 }
 
 // Whether the decisions and the citations leave a number, which may still go as a heading.

@@ -144,3 +144,46 @@ test "empty lines in its text go with it, and the widest gap around it is left" 
   widest = if [gaps[0], gaps[2], gaps[3]].has("\n\n") { "\n\n" } else { "\n" }
   expect copy_of(master) == "PART 1{widest}  1.1 C"
 }
+
+// An article of one heading, which has `text` and an entry that nothing cites.
+fn article(name: Str, text: Str) -> Text {
+  "\{#2 {name}} {name}\n\{#3 {name}.head} {text}\n\{#4} \{document D-{name}: T}\n"
+}
+
+test "a heading stays while kept text refers to it, and so do those above it" {
+  master = "\{#1}\n{article("a", "Head")}\{#2} [x: See \{ref a.head}.]"
+  expect copy_of(master, "x = yes") == "PART 1\n1.1 a\nA. Head\n1.2 See 1.1.A."
+  expect copy_of(master, "x = no") == "PART 1\n1.1"
+  expect copy_of(master) == "PART 1\n1.1 [x: See (removed: a.head).]"
+  expect copy_of(master.replace("ref a.head", "ref a"), "x = yes") == "PART 1\n1.1 a\n1.2 See 1.1."
+}
+
+test "references in headings that go keep nothing, even in a circle" {
+  master = "\{#1}\n{article("a", `{ref a} {ref b.head}`)}{article("b", `{ref a.head}`)}"
+  expect copy_of(master) == "PART 1"
+  expect copy_of(master + `{ref b.head}`) == "PART 1\n1.1 a\nA. 1.1 1.2.A\n1.2 b\nA. 1.1.A\n1.2.A"
+}
+
+test "a heading stays until the questions in its text are answered" {
+  master = "\{#1}\n{article("a", "Of [year: ____][x: or later]")}"
+  expect copy_of(master, "x = no") == "PART 1\n1.1 a\nA. Of [year: ____]"
+  expect copy_of(master, "year = 1999") == "PART 1\n1.1 a\nA. Of 1999[x: or later]"
+  expect copy_of(master, "year = 1999; x = {each("yes", "no")}") == "PART 1"
+  expect copy_of("\{#1}\n{article("a", "[x: Of [year: ____]]")}", "x = no") == "PART 1"
+}
+
+test "an undecided bracket that only leads up to a removed number is left whole" {
+  master = "\{#1} \{#2} A\n[x: [y: \{#3} B]]\n\{#3} \{document N1: T}"
+  expect copy_of(master, "y = no") == "PART 1\n[x:]"
+}
+
+test "a heading stays if its own text lists a cited document" {
+  master = "\{#1}\n{article("a", `Head {document N1: Title}`)}\{#2} [x: N1]"
+  expect copy_of(master, "x = yes") == "PART 1\n1.1 a\nA. Head N1  Title\n1.2 N1"
+  expect copy_of(master, "x = no") == "PART 1\n1.1"
+}
+
+test "the marks in a heading count even when it goes" {
+  master = "\{#1}\n{article("a", `[x: {requires y}]`)}\{#2} [y: Chosen]"
+  expect copy_of(master, "x = yes") == "PART 1\n1.1 Chosen"
+}

@@ -122,7 +122,22 @@ fn Model.drop_headings(edit self, listed: [Text]) {
 }
 
 fn Model.has_to_stay(self, heading: Int, listed: [Text]) -> Bool {
-  numbers_under(@items, heading).any(under => @is_counted(under, listed))
+  if numbers_under(@items, heading).any(under => @is_counted(under, listed)) { return true }
+  for at, item in @items {
+    :reference(name) = item.kind else continue
+    if @paragraph(name) == heading and @is_kept(item) and not @is_in_gone_heading(at) {
+      return true
+    }
+  }
+
+  @items[heading..end_of_heading(@items, heading)].any(
+    item => @survives(item) and match item.kind {
+      :opening(pick) => @is_open(pick)
+      :blank(blank) => @answers(blank).is_empty()
+      :entry(name) => listed.has(name)
+      else => false
+    }
+  )
 }
 
 fn Model.project_copy(edit self) -> Text {
