@@ -88,11 +88,14 @@ pub spec fn is_undecided(master: Master, outcome: Outcome, id: BracketId) -> Boo
 pub spec fn is_cited(
   master: Master,
   outcome: Outcome,
+  dropped: Set<NumberId>,
   named: Set<Text>,
   designation: Text,
 ) -> Bool {
   named.has(designation) or any piece in master.pieces {
-    piece.content == :citation(designation) and not is_removed(outcome, piece)
+    piece.content == :citation(designation)
+      and not is_removed(outcome, piece)
+      and not is_dropped(dropped, piece)
   }
 }
 

@@ -10,11 +10,17 @@ pub data Listing { cited: Set<Text>, dropped: Set<NumberId> }
 // Why one number stays for as long as another is printed.
 type Tie = child | reference
 
-pub fn headings_to_drop(master: Master, outcome: Outcome, cited: Set<Text>) -> Set<NumberId> {
+// The `spared` ones stay regardless.
+pub fn headings_to_drop(
+  master: Master,
+  outcome: Outcome,
+  cited: Set<Text>,
+  spared: Set<NumberId>,
+) -> Set<NumberId> {
   candidates = headings_that_lost_entries(master, cited)
   if candidates.is_empty() { return Set() }
 
-  var printed = List<NumberId>(), ties = List<Rule<NumberId, Tie>>()
+  var printed = spared.keys(), ties = List<Rule<NumberId, Tie>>()
   for id: NumberId, number in master.numbers {
     if is_left(outcome, cited, number) and not candidates.has(id) { printed.push(id) }
     if number.parent is some(parent) {

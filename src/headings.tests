@@ -187,3 +187,29 @@ test "the marks in a heading count even when it goes" {
   master = "\{#1}\n{article("a", `[x: {requires y}]`)}\{#2} [y: Chosen]"
   expect copy_of(master, "x = yes") == "PART 1\n1.1 Chosen"
 }
+
+test "a heading that goes cites nothing, so others follow it" {
+  (second, third) = each(("D-b", `{cite D-c}`), (`{cite D-b}`, "D-c"))
+  master = "\{#1}\n{article("c", "Last")}{article("a", second)}{article("b", third)}\{#2} [x: D-a]"
+  expect copy_of(master, "x = no") == "PART 1\n1.1"
+  expect copy_of(master, "x = yes").count("1. D-") == 3
+}
+
+test "headings that cite their own entries or each other's stay" {
+  expect copy_of("\{#1}\n{article("a", "D-a")}") == "PART 1\n1.1 a\nA. D-a\n1. D-a  T"
+  expect copy_of("\{#1}\n{article("a", "D-b")}{article("b", "D-a")}").count("1. D-") == 2
+}
+
+test "a name that a heading's going uncovers is listed" {
+  master = "\{#1}\n{article("a", "Head")}\{#2} B[x: \{#3}]D-a\n\{#3} \{document N1: T}"
+  expect copy_of(master, "x = no") == "PART 1\n1.1 a\nA. Head\n1. D-a  T\nD-a"
+
+  // Here the heading would have to come back, and so it stays.
+  expect copy_of("\{#1}\n\{#2} B[x: \{#3}]N1\n\{#3} \{document N1: T}", "x = no")
+    == "PART 1\n1.1 BN1"
+}
+
+test "a heading's going doesn't join the words around it into a name" {
+  master = "\{document SP 1: T}\{#1} SP\n{article("a", "Head")}1"
+  expect copy_of(master) == "PART 1 SP\n1"
+}

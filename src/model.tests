@@ -110,12 +110,12 @@ fn Model.is_in_gone_heading(self, at: Int) -> Bool {
 }
 
 // Starts with all the headings that lost an entry, and puts back one at a time that has to stay.
-fn Model.drop_headings(edit self, listed: [Text]) {
+fn Model.drop_headings(edit self, listed: [Text], spared: [Int]) {
   @gone = []
   for at, item in copy @items {
     has_lost_entry = numbers_under(@items, at)
       .any(under => entry_beside(@items, under) is some(name) and not listed.has(name))
-    if level_of(item) is some(2..=4) and has_lost_entry { @gone.push(at) }
+    if level_of(item) is some(2..=4) and has_lost_entry and not spared.has(at) { @gone.push(at) }
   }
 
   while @gone.find_where(at => @has_to_stay(at, listed)) is some(place) { _ = @gone.remove(place) }
@@ -140,10 +140,16 @@ fn Model.has_to_stay(self, heading: Int, listed: [Text]) -> Bool {
   )
 }
 
+// Reads the text again for citations until no heading goes or comes back. None goes twice.
 fn Model.project_copy(edit self) -> Text {
-  listed = @cited()
-  @drop_headings(listed)
-  @text(listed)
+  var spared = List<Int>()
+  loop {
+    before = copy @gone
+    listed = @cited()
+    @drop_headings(listed, spared)
+    if @gone == before { return @text(listed) }
+    spared.extend(before.filter(at => not @gone.has(at)))
+  }
 }
 
 // The surviving text, with the entries of the `listed` documents. Of the gaps between two things
@@ -181,9 +187,14 @@ fn Model.text(self, listed: [Text], hides_numbers: Bool = false) -> Text {
 
 fn Model.cited(self) -> List<Text> {
   named = plainly_spaced(@text([], hides_numbers: true)).split_text("\n\n").flat_map(names_in)
-  documents.filter(name => {
-    named.has(name) or @items.any(item => item.kind == :citation(name) and @survives(item))
-  })
+  var citations = List<Text>()
+  for at, item in @items {
+    if item.kind is :citation(name) and @survives(item) and not @is_in_gone_heading(at) {
+      citations.push(name)
+    }
+  }
+
+  documents.filter(name => named.has(name) or citations.has(name))
 }
 
 // Lists every place where a name stands as whole words, and then drops those that overlap an

@@ -43,11 +43,20 @@ pub fn project_copy(master: Master, outcome: Outcome) -> Text {
   lay_out(tokens_of(master, outcome, printed))
 }
 
+// A heading that goes cites nothing, so more entries and headings may follow it. Its going can also
+// uncover a name that its last word touched. A heading that comes back for that is spared from then
+// on, so that the rounds end.
 fn settle_listing(master: Master, outcome: Outcome) -> Listing {
   proved require is_well_formed(master)
 
-  cited = cited_documents(master, outcome, named_documents(master, outcome))
-  Listing { cited, dropped: headings_to_drop(master, outcome, cited) }
+  var dropped = Set<NumberId>(), spared = Set<NumberId>()
+  loop {
+    cited = cited_documents(master, outcome, dropped, named_documents(master, outcome, dropped))
+    next = headings_to_drop(master, outcome, cited, spared)
+    if next == dropped { return Listing { cited, dropped } }
+    spared.add_all(dropped.difference(next))
+    dropped = next
+  }
 }
 
 fn surviving_content(master: Master, outcome: Outcome, dropped: Set<NumberId>) -> List<Content> {
@@ -61,10 +70,10 @@ fn content_left(dropped: Set<NumberId>, piece: Piece) -> Content {
   if piece.heading is some(id) and dropped.has(id) { :unprinted } else { piece.content }
 }
 
-fn named_documents(master: Master, outcome: Outcome) -> Set<Text> {
+fn named_documents(master: Master, outcome: Outcome, dropped: Set<NumberId>) -> Set<Text> {
   proved require is_well_formed(master)
 
-  text = wording(master, outcome, surviving_content(master, outcome, Set()))
+  text = wording(master, outcome, surviving_content(master, outcome, dropped))
   designations_in(text, Set.of(master.documents.keys()))
 }
 
@@ -99,15 +108,20 @@ fn as_prose(content: Content) -> Content {
   }
 }
 
-// A document is cited by a citation in the surviving text, or by being `named` in its wording.
-fn cited_documents(master: Master, outcome: Outcome, named: Set<Text>) -> Set<Text> {
+// A document is cited by a citation in the text that's left, or by being `named` in its wording.
+fn cited_documents(
+  master: Master,
+  outcome: Outcome,
+  dropped: Set<NumberId>,
+  named: Set<Text>,
+) -> Set<Text> {
   claim every designation: Text {
-    result.has(designation) == is_cited(master, outcome, named, designation)
+    result.has(designation) == is_cited(master, outcome, dropped, named, designation)
   }
 
   var cited = copy named
   for piece in master.pieces {
-    if piece.content is :citation(designation) and outcome.survives(piece.inside) {
+    if content_left(dropped, piece) is :citation(designation) and outcome.survives(piece.inside) {
       cited.add(designation)
     }
   }
