@@ -185,7 +185,7 @@ pub fn draw_numbering(edit rng: random.Rng, items: [Item]) -> List<Item> {
     var line: List<Kind> = [:gap(:line), number, gap, entry, :gap(:line)]
     if rng.below(4) == 0 { line.insert(1 + rng.below(4), :note("", "why")) }
     if rng.below(4) == 0 { line.reverse() }
-    return joined(items[..at], line.map(kind => Item { kind, path: [] }), items[at + 1..])
+    return joined(items[..at], outside(line), items[at + 1..])
   }
 
   at = rng.below(items.size)
@@ -194,6 +194,54 @@ pub fn draw_numbering(edit rng: random.Rng, items: [Item]) -> List<Item> {
   if rng.below(2) == 0 { added.insert(rng.below(2), gap) }
   joined(items[..at], added.map(kind => Item { kind, path }), items[at..])
 }
+
+// Moves the entries into a list at the start of the master, under headings of any depth.
+pub fn draw_grouped_list(edit rng: random.Rng, items: [Item]) -> List<Item> {
+  var list = outside([:number(1, "")]), names = List<Text>(), level = 1
+  for document in documents {
+    level = 1 + rng.below(level)
+    while level < 4 and rng.below(3) > 0 {
+      level += 1
+      name = paragraph_names.get(names.size) else ""
+      if name != "" { names.push(name) }
+      list = joined(list, outside([:number(level, name)]), draw_heading(edit rng, level, names))
+    }
+
+    // Now and then, the entry has no number of its own.
+    gap = Kind.gap(one_of(edit rng, [Spacing.line, :indented_line, :paragraph]))
+    var line: List<Kind> = [gap, :entry(document), gap]
+    if rng.below(8) > 0 { line.insert(1, :number(level + 1, "")) }
+    list = joined(list, outside(line), [])
+  }
+
+  note = Item { kind: :note("", "moved"), path: [] }
+  joined(list, [], items.map(item => if item.kind is :entry(_) { note } else { item }))
+}
+
+// A heading's text, which may refer to the headings so far, and may have a paragraph in a bracket.
+fn draw_heading(edit rng: random.Rng, level: Int, names: [Text]) -> List<Item> {
+  var items = List<Item>(), unwritten = List<Text>()
+  for count in 0..rng.below(4) {
+    kind = match rng.below(6) {
+      0 => Kind.reference(one_of(edit rng, names))
+      1 => Kind.number(level + 1, "")
+      else => draw_prose(edit rng, edit unwritten, count)
+    }
+
+    if kind is not :number(_, _) and rng.below(6) > 0 {
+      items.push(Item { kind, path: [] })
+    } else {
+      pick = one_of(edit rng, Pick.all)
+      items.extend(outside([:opening(pick)]))
+      items.push(Item { kind, path: [pick] })
+      items.extend(outside([:closing(pick)]))
+    }
+  }
+
+  with_gaps(edit rng, items)
+}
+
+fn outside(kinds: [Kind]) -> List<Item> { kinds.map(kind => Item { kind, path: [] }) }
 
 // Where two gaps meet, only the first is left.
 fn joined(before: [Item], added: [Item], after: [Item]) -> List<Item> {

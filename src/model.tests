@@ -5,8 +5,8 @@ import unicode
 import ./conflicts { Conflicts }
 import ./decisions { read_decisions }
 import ./drawing {
-  Blank, Item, Line, Pick, decisions_text, documents, draw_decisions, draw_line_ends, draw_master,
-  draw_numbering, master_text, signs,
+  Blank, Item, Line, Pick, decisions_text, documents, draw_decisions, draw_grouped_list,
+  draw_line_ends, draw_master, draw_numbering, master_text, signs,
 }
 import ./explanation { decisions_in }
 import ./helpers { mistake_in }
@@ -385,11 +385,12 @@ fn try_numbering(edit rng: random.Rng, edit items: List<Item>) {
   }
 }
 
-type Ending = conflict | removed_paragraph | copy_with_warnings | copy_alone
+type Ending = conflict | removed_paragraph | dropped_heading | copy_with_warnings | copy_alone
 
-fn check_against_model(seed: u64, numbering_tries: Int = 0) -> Ending {
+fn check_against_model(seed: u64, numbering_tries: Int = 0, is_grouped: Bool = false) -> Ending {
   var rng = random.new(seed)
   var items = draw_master(edit rng)
+  if is_grouped { items = draw_grouped_list(edit rng, items) }
   for _ in 0..numbering_tries { try_numbering(edit rng, edit items) }
   var model = Model(items, draw_decisions(edit rng))
   master = read_master(draw_line_ends(edit rng, master_text(items)))
@@ -410,6 +411,7 @@ fn check_against_model(seed: u64, numbering_tries: Int = 0) -> Ending {
   lines = report.lines().map(line => Text(line.cut_text(" with ").0))
   warnings = model.warnings()
   expect lines[1..] == model.question_lines() + warnings
+  if not model.gone.is_empty() { return :dropped_heading }
   if warnings.is_empty() { :copy_alone } else { :copy_with_warnings }
 }
 
@@ -431,4 +433,17 @@ test "it agrees on a fixed run of numbered masters, many of which refer to a rem
   endings = List.filled_by(600, seed => check_against_model(u64(seed), numbering_tries: 60))
   expect endings.count(ending => ending is :removed_paragraph) > 40
   expect endings.count(ending => ending is :copy_alone) > 150
+}
+
+test "it agrees on lists of references under headings" (seed: u64) {
+  _ = check_against_model(seed, numbering_tries: 6, is_grouped: true)
+}
+
+test "it agrees on a fixed run of such lists, many of which lose a heading" {
+  set_time_limit(120s)
+  endings = List.filled_by(1000, seed => {
+    check_against_model(u64(seed), numbering_tries: seed % 12, is_grouped: true)
+  })
+
+  expect endings.count(ending => ending is :dropped_heading) > 250
 }
