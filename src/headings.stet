@@ -1,14 +1,23 @@
 // Finds the headings that go with their entries.
-import ./inference { Rule, index_rules }
+part proofs/headings
+
+import ./heading_meaning {
+  drops_safely, has_lost_entry, holds_on_to, is_kept_reference, is_needed, is_open_or_cited,
+  leads_up_to, takes_heading,
+}
+import ./inference { Reason, Rule, index_rules }
 import ./master { Master, Number, NumberId, Piece }
+import ./numbering { is_in_copy }
 import ./outcome { Outcome }
+import ./well_formed { is_well_formed }
+import ./well_numbered { is_well_numbered, parents_are_nearest }
 
 // What becomes of the list of references in one copy: the documents that it keeps, and the headings
 // that it loses.
 pub data Listing { cited: Set<Text>, dropped: Set<NumberId> }
 
-// Why one number stays for as long as another is printed.
-type Tie = child | reference
+// The number `to` stays for as long as `from` is printed.
+data Tie { from: NumberId, to: NumberId }
 
 // The `spared` ones stay regardless.
 pub fn headings_to_drop(
@@ -17,45 +26,150 @@ pub fn headings_to_drop(
   cited: Set<Text>,
   spared: Set<NumberId>,
 ) -> Set<NumberId> {
+  proved require is_well_formed(master) and is_well_numbered(master)
+  claim drops_safely(master, outcome, Listing { cited, dropped: result })
+
+  // No heading stays without a reason.
+  claim every id: NumberId, _ in master.numbers {
+    if has_lost_entry(master, cited, id) and not result.has(id) {
+      spared.has(id) or is_needed(master, outcome, Listing { cited, dropped: result }, id)
+    }
+  }
+
   candidates = headings_that_lost_entries(master, cited)
   if candidates.is_empty() { return Set() }
 
-  var printed = spared.keys(), ties = List<Rule<NumberId, Tie>>()
+  sure = sure_to_stay(master, outcome, cited, candidates) + spared.keys()
+  ties = ties_of(master, outcome, cited)
+  staying = follow_ties(ties, sure)
+  dropped = Set.of(candidates.keys().filter(id => not staying.has(id)))
+  spec widest = Listing { cited, dropped: candidates }
+  prove every id: NumberId {
+    dropped.has(id) == (candidates.has(id) and not staying.has(id))
+  }
+
+  prove every id: NumberId, _ in master.numbers {
+    if is_sure(master, outcome, widest, id) { staying.has(id) }
+  }
+
+  prove every tie: Tie {
+    if is_tie(master, outcome, cited, tie) and staying.has(tie.from) { staying.has(tie.to) }
+  }
+
+  prove every id in candidates { Int(id) < master.numbers.size }
+  prove every id in candidates {
+    if sure.has(id) { spared.has(id) or is_sure(master, outcome, widest, id) }
+  }
+
+  prove every id in dropped {
+    not is_needed(master, outcome, Listing { cited, dropped }, id)
+  } by {
+    what_is_needed_stays(master, outcome, widest, staying, dropped, id)
+  }
+
+  prove every id in candidates {
+    dropped.has(id) or spared.has(id) or is_needed(master, outcome, Listing { cited, dropped }, id)
+  } by {
+    what_stays_is_needed(master, outcome, widest, ties, staying, dropped, id)
+  }
+
+  dropped
+}
+
+// The numbers that stay even if all the other `candidates` go.
+fn sure_to_stay(
+  master: Master,
+  outcome: Outcome,
+  cited: Set<Text>,
+  candidates: Set<NumberId>,
+) -> List<NumberId> {
+  claim every id: NumberId, _ in master.numbers {
+    result.has(id) == is_sure(master, outcome, Listing { cited, dropped: candidates }, id)
+  }
+
+  var staying = List<NumberId>()
   for id: NumberId, number in master.numbers {
-    if is_left(outcome, cited, number) and not candidates.has(id) { printed.push(id) }
-    if number.parent is some(parent) {
-      ties.push(Rule { conditions: [id], conclusion: parent, cause: :child })
-    }
+    if is_left(outcome, cited, number) and not candidates.has(id) { staying.push(id) }
   }
 
   for piece in master.pieces {
-    if piece.heading is some(id) and candidates.has(id) {
-      if has_to_be_shown(master, outcome, cited, piece) { printed.push(id) }
-      if kept_target(master, outcome, piece) is some(target) {
-        ties.push(Rule { conditions: [id], conclusion: target, cause: :reference })
-      }
-    } else if kept_target(master, outcome, piece) is some(target) {
-      printed.push(target)
+    if piece.heading is some(id) and has_to_be_shown(master, outcome, cited, piece) {
+      staying.push(id)
+    }
+
+    may_go = piece.heading is some(id) and candidates.has(id)
+    if not may_go and kept_target(master, outcome, piece) is some(target) { staying.push(target) }
+  }
+
+  staying
+}
+
+// A number that's printed keeps its parent, and whatever its kept text refers to.
+fn ties_of(master: Master, outcome: Outcome, cited: Set<Text>) -> List<Tie> {
+  claim every tie: Tie { result.has(tie) == is_tie(master, outcome, cited, tie) }
+
+  var ties = List<Tie>()
+  for from: NumberId, number in master.numbers {
+    if is_left(outcome, cited, number) and number.parent is some(to) { ties.push(Tie { from, to }) }
+  }
+
+  for piece in master.pieces {
+    if piece.heading is some(from) and kept_target(master, outcome, piece) is some(to) {
+      ties.push(Tie { from, to })
     }
   }
 
-  staying = index_rules(ties).follow(Map(), printed)
-  Set.of(candidates.keys().filter(id => not staying.has(id)))
+  ties
+}
+
+// Returns the numbers in `start`, and all that they're tied to, however indirectly.
+fn follow_ties(ties: [Tie], start: [NumberId]) -> Map<NumberId, Reason> {
+  claim every id in start { result.has(id) }
+  claim every tie in ties {
+    if result.has(tie.from) { result.has(tie.to) }
+  }
+
+  claim every id, _ in result {
+    start.has(id) or any tie in ties { tie.to == id and result.has(tie.from) }
+  }
+
+  rules = ties.map(tie => Rule { conditions: [tie.from], conclusion: tie.to, cause: tie })
+  index_rules(rules).follow(Map(), start)
 }
 
 // The headings that have a number under them, at any depth, that goes with its entry.
 fn headings_that_lost_entries(master: Master, cited: Set<Text>) -> Set<NumberId> {
+  proved require parents_are_nearest(master.numbers)
+  claim every id: NumberId { result.has(id) == has_lost_entry(master, cited, id) }
+
   var headings = Set<NumberId>()
-  for id: NumberId, number in reverse master.numbers {
-    has_lost = goes_with_entry(cited, number) or headings.has(id)
-    if has_lost and number.level > 2 and number.parent is some(parent) { headings.add(parent) }
+  for number in master.numbers {
+    if goes_with_entry(cited, number) { add_headings(edit headings, master, number.parent) }
   }
 
   headings
 }
 
+// Adds `start` and all the numbers above it, apart from the part.
+fn add_headings(edit headings: Set<NumberId>, master: Master, start: NumberId?) {
+  proved require parents_are_nearest(master.numbers)
+  claim every id: NumberId {
+    headings.has(id)
+      == ((old headings).has(id)
+        or (leads_up_to(master.numbers, start, id)
+          and master.numbers.get(Int(id)) is some(heading)
+          and heading.level >= 2))
+  }
+
+  id = start else return
+  if master.numbers[id].level > 1 { headings.add(id) }
+  add_headings(edit headings, master, master.numbers[id].parent)
+}
+
 // To drop one of these with its heading would settle a question, or lose a cited document.
 fn has_to_be_shown(master: Master, outcome: Outcome, cited: Set<Text>, piece: Piece) -> Bool {
+  claim result == is_open_or_cited(master, outcome, cited, piece)
+
   outcome.survives(piece.inside) and match piece.content {
     :opening(id) | :closing(id) => outcome.is_bracketed(master, id)
     :blank(id) => not outcome.fillings.has(id)
@@ -66,6 +180,10 @@ fn has_to_be_shown(master: Master, outcome: Outcome, cited: Set<Text>, piece: Pi
 
 // The paragraph that a piece refers to, if it's a reference in kept text.
 fn kept_target(master: Master, outcome: Outcome, piece: Piece) -> NumberId? {
+  claim every id: NumberId {
+    (result == id) == is_kept_reference(master, outcome, piece, id)
+  }
+
   :cross_reference(id) = piece.content else return none
   if piece.inside is some(bracket) and not outcome.facts.has(:kept(bracket)) { return none }
   master.target_of(id)

@@ -24,6 +24,14 @@ fn Reader.read_number(edit self, line: Int) {
 // Marks the text since the last number as its own. The white space and the openings at the end of
 // that text lead up to the next number, and are left out.
 fn mark_heading(edit pieces: List<Piece>, id: NumberId) {
+  claim pieces.size == old pieces.size
+  claim every at, piece in pieces {
+    before = (old pieces)[at]
+    piece == before
+      or (piece == Piece { ..before, heading: id }
+        and every later in pieces[at..] { later.content is not :number(_) })
+  }
+
   var is_in_text = false
   for edit piece in reverse pieces {
     if piece.content is :number(_) { break }

@@ -2,7 +2,9 @@
 part proofs/numbering
 
 import ./conflict_meaning { has_problem }
+import ./copy_meaning { is_dropped }
 import ./decisions { Decision }
+import ./heading_meaning { drops_safely }
 import ./headings { Listing, is_left }
 import ./master { BracketId, CrossReferenceId, Level, Master, Number, NumberId, Piece }
 import ./meaning { removes_as_told }
@@ -105,7 +107,7 @@ pub spec fn are_counted(
 pub spec fn is_in_copy(master: Master, outcome: Outcome, listing: Listing, at: Int) -> Bool {
   number = master.numbers.get(at) else return false
   not (number.inside is some(bracket) and outcome.facts.has(:removed(bracket)))
-    and not listing.dropped.has(NumberId.at(master.numbers, at))
+    and (every id in listing.dropped { Int(id) != at })
     and if number.entry is some(designation) { listing.cited.has(designation) } else { true }
 }
 

@@ -1,5 +1,6 @@
 // Writes the project copy.
 import ./copy_meaning { is_cited, is_removed, reference_to, shown, spelling, whole_copy }
+import ./heading_meaning { drops_safely, stays_safe }
 import ./headings { Listing, headings_to_drop }
 import ./layout { Token, ink, ink_of, is_white, lay_out }
 import ./master { Content, Master, NumberId, Piece }
@@ -7,9 +8,10 @@ import ./numbering { Numeral, number_paragraphs }
 import ./outcome { Outcome }
 import ./references { designations_in }
 import ./well_formed { is_well_formed }
+import ./well_numbered { is_well_numbered }
 
 pub fn project_copy(master: Master, outcome: Outcome) -> Text {
-  proved require is_well_formed(master)
+  proved require is_well_formed(master) and is_well_numbered(master)
 
   // Apart from white space, the copy is all that survives of the master, in order, and no more.
   // Only uncited entries and dropped headings are left out.
@@ -47,13 +49,26 @@ pub fn project_copy(master: Master, outcome: Outcome) -> Text {
 // uncover a name that its last word touched. A heading that comes back for that is spared from then
 // on, so that the rounds end.
 fn settle_listing(master: Master, outcome: Outcome) -> Listing {
-  proved require is_well_formed(master)
+  proved require is_well_formed(master) and is_well_numbered(master)
+  claim drops_safely(master, outcome, result)
+  claim if every number in master.numbers { number.entry is none } { result.dropped.is_empty() }
+
+  // The documents are those that the text cites once the headings have gone.
+  claim if named_documents(master, outcome, result.dropped) returns named {
+    every designation: Text {
+      result.cited.has(designation) == is_cited(master, outcome, result.dropped, named, designation)
+    }
+  }
 
   var dropped = Set<NumberId>(), spared = Set<NumberId>()
   loop {
     cited = cited_documents(master, outcome, dropped, named_documents(master, outcome, dropped))
     next = headings_to_drop(master, outcome, cited, spared)
-    if next == dropped { return Listing { cited, dropped } }
+    if next == dropped {
+      proof stays_safe(master, outcome, Listing { cited, dropped: next }, dropped)
+      return Listing { cited, dropped }
+    }
+
     spared.add_all(dropped.difference(next))
     dropped = next
   }

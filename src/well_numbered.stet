@@ -9,10 +9,12 @@ pub spec fn is_well_numbered(master: Master) -> Bool {
 
 // The part that also holds while the master is being read.
 pub spec fn numbers_agree(master: Master) -> Bool {
-  parents_are_nearest(master.numbers)
+  master.numbers.size <= 1 << 32  // So each has an id.
+    and parents_are_nearest(master.numbers)
     and parents_stay(master)
     and names_lead_to_numbers(master)
     and follow_the_text(master)
+    and headings_have_their_own_text(master)
 }
 
 // A parent is one level up, and only deeper numbers stand between it and its child.
@@ -68,4 +70,17 @@ spec fn follow_the_text(master: Master) -> Bool {
     and every id: CrossReferenceId, _ in master.cross_references {
       any piece in master.pieces { piece.content == :cross_reference(id) }
     }
+}
+
+// A heading's text stands after its number, and before the next.
+spec fn headings_have_their_own_text(master: Master) -> Bool {
+  every at, piece in master.pieces {
+    if piece.heading is some(heading) {
+      Int(heading) < master.numbers.size and every place, other in master.pieces {
+        if other.content is :number(id) {
+          if id <= heading { place < at } else { place > at }
+        }
+      }
+    }
+  }
 }

@@ -5,6 +5,7 @@ part of numbering
 // number of that level or a higher one comes between them.
 pub proof fn stands_under_its_parent(master: Master, outcome: Outcome, listing: Listing, at: Int) {
   require is_well_formed(master), is_well_numbered(master), removes_as_told(master, outcome.facts)
+  require drops_safely(master, outcome, listing)
   require 0 <= at < master.numbers.size, is_in_copy(master, outcome, listing, at)
   claim if master.numbers[at].parent is some(parent) {
     is_in_copy(master, outcome, listing, Int(parent)) and every between in Int(parent) + 1..at {
@@ -18,6 +19,30 @@ pub proof fn stands_under_its_parent(master: Master, outcome: Outcome, listing: 
       and master.numbers[parent].inside is some(outer)
       and master.numbers[at].inside is some(inner) {
     removal_reaches(master, outcome, outer, inner)
+  }
+}
+
+// A heading never goes while a number under it is printed, at any depth.
+pub proof fn keeps_its_headings(
+  master: Master,
+  outcome: Outcome,
+  listing: Listing,
+  heading: Int,
+  at: Int,
+) {
+  require is_well_formed(master), is_well_numbered(master), removes_as_told(master, outcome.facts)
+  require drops_safely(master, outcome, listing)
+  require 0 <= heading <= at < master.numbers.size, is_in_copy(master, outcome, listing, at)
+  require every under in heading + 1..at + 1 {
+    master.numbers[under].level > master.numbers[heading].level
+  }
+
+  decreases at
+  claim is_in_copy(master, outcome, listing, heading)
+
+  stands_under_its_parent(master, outcome, listing, at)
+  if heading < at and master.numbers[at].parent is some(parent) {
+    keeps_its_headings(master, outcome, listing, heading, Int(parent))
   }
 }
 
@@ -77,7 +102,7 @@ proof fn count_stands_still(
   }
 }
 
-// Whatever decisions are accepted, the paragraph that kept text refers to is in the copy.
+// Whatever decisions are accepted, the paragraph that kept text in the copy refers to is there too.
 pub proof fn kept_reference_has_its_paragraph(
   master: Master,
   decisions: [Decision],
@@ -87,7 +112,9 @@ pub proof fn kept_reference_has_its_paragraph(
 ) {
   require is_well_formed(master), is_well_numbered(master)
   require master.pieces.has(piece), piece.content == :cross_reference(id)
+  require not is_dropped(listing.dropped, piece)
   claim if resolve(master, decisions) returns outcome
+      and drops_safely(master, outcome, listing)
       and (if piece.inside is some(bracket) { outcome.facts.has(:kept(bracket)) } else { true }) {
     is_in_copy(master, outcome, listing, Int(master.number_ids[master.cross_references[id].name]))
   }
