@@ -93,3 +93,31 @@ awk 'BEGIN {
 }' > master
 "$PROGRAM" --questions master > out
 test "$(grep -c ' = yes  (would conflict' out)" = 60000
+
+# 30,000 articles of references, of which every other one goes.
+awk 'BEGIN {
+  print "{#1} GENERAL"
+  for (i = 0; i < 30000; i++) print "{#2} Group\n{#3} Publisher:\n{#4} {document D" i ": Title}"
+  print "{#2 work} WORK"
+  for (i = 0; i < 30000; i += 2) print "Use D" i " in {ref work}."
+}' > master
+"$PROGRAM" master > out 2> err
+test "$(grep -c '^A. Publisher:$' out)" = 15000
+test "$(tail -n 1 out)" = 'Use D29998 in 1.15001.'
+
+# A circle of 60,000 emptied headings that refer to each other. All go, unless one is needed.
+awk 'BEGIN {
+  print "{#1} [x: {ref n0}]"
+  for (i = 0; i < 60000; i++) print "{#2 n" i "} {ref n" (i + 1) % 60000 "}\n{#3} {document D" i ": T}"
+}' > master
+echo 'x = no' > decisions
+test "$("$PROGRAM" master decisions 2> err)" = 'PART 1'
+echo 'x = yes' > decisions
+test "$("$PROGRAM" master decisions 2> err | tail -n 1)" = '1.60000 1.1'
+
+# A chain of 500 headings that each cite the next one's entry, and go one after another.
+awk 'BEGIN {
+  print "{#1}"
+  for (i = 0; i < 500; i++) print "{#2} See D" i + 1 "\n{#3} {document D" i ": Title}"
+}' > master
+test "$("$PROGRAM" master 2> err)" = 'PART 1'
