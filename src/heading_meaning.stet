@@ -16,7 +16,7 @@ pub spec fn has_lost_entry(master: Master, cited: Set<Text>, id: NumberId) -> Bo
   any number in master.numbers { takes_heading(master, cited, number, id) }
 }
 
-pub spec fn takes_heading(master: Master, cited: Set<Text>, number: Number, id: NumberId) -> Bool {
+spec fn takes_heading(master: Master, cited: Set<Text>, number: Number, id: NumberId) -> Bool {
   number.entry is some(designation)
     and not cited.has(designation)
     and leads_up_to(master.numbers, number.parent, id)

@@ -3,7 +3,7 @@ part proofs/headings
 
 import ./heading_meaning {
   drops_safely, has_lost_entry, holds_on_to, is_kept_reference, is_needed, is_open_or_cited,
-  leads_up_to, takes_heading,
+  leads_up_to,
 }
 import ./inference { Reason, Rule, index_rules }
 import ./master { Master, Number, NumberId, Piece }

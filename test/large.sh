@@ -108,7 +108,9 @@ test "$(tail -n 1 out)" = 'Use D29998 in 1.15001.'
 # A circle of 60,000 emptied headings that refer to each other. All go, unless one is needed.
 awk 'BEGIN {
   print "{#1} [x: {ref n0}]"
-  for (i = 0; i < 60000; i++) print "{#2 n" i "} {ref n" (i + 1) % 60000 "}\n{#3} {document D" i ": T}"
+  for (i = 0; i < 60000; i++) {
+    print "{#2 n" i "} {ref n" (i + 1) % 60000 "}\n{#3} {document D" i ": T}"
+  }
 }' > master
 echo 'x = no' > decisions
 test "$("$PROGRAM" master decisions 2> err)" = 'PART 1'
