@@ -65,13 +65,12 @@
   always cited. No document's name runs across it, even when it goes.
 - A name that touches a number or a reference cites its document, so `SP 1{ref dust}` cites SP 1.
 - A paragraph is removed when its number is, whatever happens to the words after the number.
-- A heading stays if its own text holds the entry of a cited document (rule 5).
-- A heading that goes cites nothing and refers to nothing, so other entries and headings may follow
-  it. But one that cites an entry under itself stays, and so do headings that cite each other's.
+- Other entries and headings may follow a heading that goes, if only it cited them. But one that
+  cites an entry under itself stays, and so do headings that cite each other's.
 - If a heading's going would uncover a name in the text after it, the headings over that document's
   entry stay.
 - A heading's text ends at the next number even if that one is removed. Empty lines within the text
-  go with it, and the widest of the gaps around it is left.
+  go with it, and the widest of the gaps around it is left. No name runs across its place.
 - The marks, notes, conflicts and warnings of a heading's text count even when it goes.
 - A bare name has to match an entry's designation as whole words, in the same case and within one
   paragraph. Of two that overlap, the one that starts first wins, and then the longer.

@@ -74,6 +74,27 @@ These are mistakes in the master, whatever the decisions are:
 - A name given to two numbers, or a reference to a name that no number has.
 - A number that could go with its entry, if it has a name or is a parent.
 
+### Headings go with their entries
+A *heading* is a number of level 2 to 4, with its text up to the next number in the master, however
+many lines that takes. It goes when no number under it is left in the copy, and at least one number
+under it, at any depth, went with an uncited entry. If a job cites only SP 10:
+
+    {#2} REFERENCES                                1.1 REFERENCES
+      {#3} Public health:                            A. Surface preparation:
+        {#4} {document NSF 61: Health Effects}         1. SP 10  Near-White
+      {#3} Surface preparation:
+        {#4} {document SP 10: Near-White}
+
+So a whole article can go, but a part always stays. A heading that goes isn't counted, cites nothing
+and refers to nothing, and the white space closes up as it does for an entry. Unnumbered text after
+an entry's line stays. So does a heading whose paragraphs were all removed by decisions, with no
+entry among them.
+
+A heading that would go stays, even with nothing under it, while:
+- Kept text in the copy refers to it. A reference in undecided text doesn't keep it, and prints
+  `(removed: name)` until you keep that text.
+- Its own text has an undecided option, an empty blank, or the entry of a cited document.
+
 ### Spacing
 Spaces after the colon of a chosen bracket are kept, as one space, if the copy just before ends with
 a letter, a number or one of `. , ; : ! ? ) %`. So `SP 6[w: or SP 10]` gives "SP 6 or SP 10", and
@@ -150,16 +171,17 @@ Only tested: the exit code, printing the report, its order, its lines on where t
 leaves out marks that have no part in the conflict, and which of several conflicts are shown.
 
 **The copy.** Proved:
-- Apart from white space, the copy is all the surviving text, in order, and nothing else. An
-  undecided option has its label and both of its brackets, and those brackets pair up. A blank has
-  its answer, or else stays bracketed.
+- Apart from white space, uncited entries and the headings that go with them, the copy is all the
+  surviving text, in order, and nothing else. An undecided option has its label and both of its
+  brackets, and those brackets pair up. A blank has its answer, or else stays bracketed.
 - Without `--questions` or `--consequences`, a run that succeeds prints exactly that copy, and its
   write of the list of questions has succeeded too.
 
 Where white space goes is only tested, and so is that two words don't run together.
 
 **The numbers.** Proved:
-- A number is printed exactly when its text survives and it doesn't go with an uncited entry.
+- A number is printed exactly when its text survives, and it doesn't go with an uncited entry or as
+  a heading.
 - The printed numbers under each parent count up from the first, with none skipped or repeated. That
   parent is printed too, and no other heading of its level or above comes between them.
 - A reference prints a number exactly when it and its paragraph are both in the copy, and that's
@@ -167,15 +189,25 @@ Where white space goes is only tested, and so is that two words don't run togeth
 - No copy has kept text that refers to a removed paragraph.
 
 Only tested: spelling the counts as `AB.` or `2.1.AB`, reading the level and the name that were
-typed, seeing that a line holds only a number and an entry, and that a master's numbers are refused
-just for the mistakes above, with the right line.
+typed, seeing that a line holds only a number, an entry and notes, and that a master's numbers are
+refused just for the mistakes above, with the right line.
+
+**The headings.** Proved:
+- A heading never goes while a number under it is printed, at any depth.
+- It only goes if a number under it went with an uncited entry, and a part never does. So a master
+  with no numbered entries loses no heading.
+- The text that goes with it stands between its number and the next, and has no undecided option,
+  empty blank or cited entry.
+
+Only tested: that every heading that should go does, with all of its text, and that a master with
+no numbered entries otherwise gives the answers that it used to.
 
 **The documents.** An entry is proved to be printed exactly when its document has a `{cite}` in the
-surviving text, or was found by name. The search for names is proved to read each paragraph from the
-left, and to take the longest designation wherever one stands. That it's given the right wording and
-designations, which spellings count as the same, and where a word or a paragraph begins and ends,
-are only tested. A name that's shortened, as in `SP 6 or 10`, or that an undecided bracket breaks,
-isn't found.
+text that's left in the copy, or was found by name. The search for names is proved to read each
+paragraph from the left, and to take the longest designation wherever one stands. That it's given
+the right wording and designations, which spellings count as the same, and where a word or a
+paragraph begins and ends, are only tested. A name that's shortened, as in `SP 6 or 10`, or that an
+undecided bracket breaks, isn't found.
 
 **The questions.** Proved:
 - A question is listed exactly when the copy has a bracket or a blank of it, and is listed once.
@@ -192,8 +224,10 @@ Besides the examples in the tests, thousands of random masters are compared with
 (src/model.tests), on the copy, the list of questions, the warnings and the conflicts. They have
 blanks, notes, escapes, mixed spacing, marks with several names, and documents whose names overlap or
 are broken by lines and brackets. Hundreds also have numbers and references, and mistakes in those
-are compared too.
+are compared too. A thousand more have their entries grouped under headings.
 
 A 10 MB master with 60,000 questions takes about a second, and one with 60,000 numbers and as many
 references takes no longer. Every open answer is tried out, so the time grows with the square of a
-chain of open marks: a chain of 3,000 takes about 5 seconds.
+chain of open marks: a chain of 3,000 takes about 5 seconds. It does too with a chain of headings
+that each cite the next one's entry, since the text is read again as each goes: 3,000 take about 13
+seconds.
