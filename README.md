@@ -143,14 +143,18 @@ answers would settle through marks. Each word counts once. A reference is one wo
 paragraph's number is none. An answer that would conflict is flagged.
 
 ## What's proved, and what's tested
-The proofs start from the master and the decisions as they've been read, and cover the runs that
-finish. They don't rule out a crash, and no rule rests on a check at run time.
+The proofs cover the runs that finish, so they don't rule out a crash. No rule rests on a check at
+run time. Two jobs are only tested, and the rules below depend on them:
+- **Reading the files** as described above, with no text, mark or decision left out. That includes
+  which options a mark names, each number's level and name, and seeing that a line holds only a
+  number, an entry and notes.
+- **Writing the reports.** What's proved is which conflicts, questions and warnings are found, and
+  not that each is then printed, or how it's worded. Nothing is proved of the exit code, or of what
+  `--consequences` prints.
 
 **The master.** Its questions, options and brackets are proved to agree with each other, its text to
-nest properly, and each `{cite}` to have an entry that no decision can remove. Each decision is
-proved to answer its own question. Splitting a mark at its commas is proved to give the right number
-of names, but that each leads to its own option is only tested. So is that the files are otherwise
-read as above, with no text, mark or decision left out.
+nest properly, and each `{cite}` to have an entry outside every bracket. Splitting a mark at its
+commas is proved to give the right number of names, and each decision to answer its own question.
 
 **Consequences.** Proved:
 - An option is chosen exactly when a decision or a mark in kept text chooses it. It's ruled out
@@ -159,38 +163,35 @@ read as above, with no text, mark or decision left out.
 - No consequence is missed, and a circle of marks can't set itself off. With no decisions, nothing
   is settled. Their order doesn't change what's chosen, removed or refused.
 
-What `--consequences` prints is only tested.
-
 **Conflicts.** Proved:
 - Decisions are refused exactly when they conflict in one of the five ways above, and then no copy
-  is printed.
+  is printed. A reference to a removed paragraph conflicts even in a heading that would go.
 - A refusal has at least one conflict. Each holds decisions and marks that were really given, and
   those alone are enough to cause it.
 
-Only tested: the exit code, printing the report, its order, its lines on where things stand, that it
-leaves out marks that have no part in the conflict, and which of several conflicts are shown.
+Only tested: which of several conflicts are shown and in what order, the lines that say where things
+stand, and that marks with no part in a conflict are left out.
 
 **The copy.** Proved:
 - Apart from white space, uncited entries and the headings that go with them, the copy is all the
   surviving text, in order, and nothing else. An undecided option has its label and both of its
   brackets, and those brackets pair up. A blank has its answer, or else stays bracketed.
-- Without `--questions` or `--consequences`, a run that succeeds prints exactly that copy, and its
-  write of the list of questions has succeeded too.
+- Without `--questions` or `--consequences`, a run that succeeds prints exactly that copy. It
+  doesn't succeed if the list of questions couldn't be written.
 
 Where white space goes is only tested, and so is that two words don't run together.
 
 **The numbers.** Proved:
-- A number is printed exactly when its text survives, and it doesn't go with an uncited entry or as
-  a heading.
+- Every number in surviving text is printed, unless it goes with an uncited entry or as a heading.
+  No other number is.
 - The printed numbers under each parent count up from the first, with none skipped or repeated. That
   parent is printed too, and no other heading of its level or above comes between them.
-- A reference prints a number exactly when it and its paragraph are both in the copy, and that's
-  spelled from the same counts as the paragraph's own.
+- A reference prints a number exactly when it and its paragraph are both in the copy. It's made
+  from the same counts as the paragraph's own number.
 - No copy has kept text that refers to a removed paragraph.
 
-Only tested: spelling the counts as `AB.` or `2.1.AB`, reading the level and the name that were
-typed, seeing that a line holds only a number, an entry and notes, and that a master's numbers are
-refused just for the mistakes above, with the right line.
+Only tested: how the counts are spelled, so that a reference's `2.1.B` matches the `2.1` and `B.` on
+the page, and that a master's numbers are refused just for the mistakes above, with the right line.
 
 **The headings.** Proved:
 - A heading never goes while a number under it is printed, at any depth.
@@ -206,19 +207,20 @@ no numbered entries otherwise gives the answers that it used to.
 text that's left in the copy, or was found by name. The search for names is proved to read each
 paragraph from the left, and to take the longest designation wherever one stands. That it's given
 the right wording and designations, which spellings count as the same, and where a word or a
-paragraph begins and ends, are only tested. A name that's shortened, as in `SP 6 or 10`, or that an
-undecided bracket breaks, isn't found.
+paragraph begins and ends, are only tested. A name isn't found if it's shortened, as in
+`SP 6 or 10`, or broken by an undecided bracket, or by a line that ends at its slash. Its entry then
+goes with no warning, so use `{cite}` to be sure.
 
 **The questions.** Proved:
 - A question is listed exactly when the copy has a bracket or a blank of it, and is listed once.
 - It offers exactly the options that haven't been ruled out.
 - The list is in order of the counts of words, and ties stay in the master's order.
 
-Only tested: counting the words, flagging an answer that would conflict, and wording the list.
+Only tested: counting the words, and flagging an answer that would conflict.
 
 **The warnings.** The runs that are found are proved to be exactly the emptied ones, each once and in
 the master's order. Seeing that two brackets have only white space and no empty line between them is
-only tested, and so are wording the warnings and adding them to the list.
+only tested.
 
 Besides the examples in the tests, thousands of random masters are compared with a plain model
 (src/model.tests), on the copy, the list of questions, the warnings and the conflicts. They have
