@@ -1,4 +1,5 @@
 // Tests tables, which have tabs between their cells.
+import random
 import ./helpers { copy_of }
 
 test "an emptied cell keeps its tabs" {
@@ -26,4 +27,73 @@ test "tabs that hold no text in its column close up as spaces do" {
   ].join("\n")
   expect copy_of(master, "x = no; y = yes")
     == "Schedule:\n\tPrimer\t\t\t5\n\tFinish\t2\n\tApply both coats."
+}
+
+// What a cell can hold, and what that prints apart from spaces, if s is chosen and x is removed.
+table Part      | written: Str           | printed: Str {
+  value         | "5"                    | "5"
+  stop          | "."                    | "."
+  parenthesis   | "("                    | "("
+  ditto         | `"`                    | `"`
+  space         | " "                    | ""
+  note          | `{note: why}`          | ""
+  removed       | "[x: gone]"            | ""
+  stranded_stop | "[x: gone]."           | "."
+  chosen        | "[s: 3 ]"              | "3"
+  mark          | "[s:\t\{removes x}]"   | ""
+  undecided     | "[u: [x: gone]]"       | "[u:]"
+  entry         | `{document D@: Title}` | ""
+}
+
+type Row { cells: List<List<Part>> }
+
+fn Row.written(self) -> Text {
+  @cells.map(cell => cell.map(item => item.written).join("")).join("\t")
+}
+
+fn Row.printed(self) -> Text {
+  @cells.map(cell => cell.map(item => item.printed).join("")).join("\t").trim_end()
+}
+
+fn draw_row(edit rng: random.Rng) -> Row {
+  var row = Row { cells: [] }
+  for _ in 0..=rng.below(5) {
+    row.cells.push(List.filled_by(rng.below(4), _ => Part.all[rng.below(Part.all.size)]))
+  }
+
+  // An empty line isn't a row, and nor is a lone cell that starts with the end of a sentence.
+  text = row.printed().trim()
+  ends_sentence = not text.has('\t') and text.get(0) is some('.' | '"')
+  if ends_sentence or row.written().is_blank() { row.cells.push([:value]) }
+  row
+}
+
+// What each column has, from top to bottom.
+fn columns_of(lines: [Text]) -> List<Text> {
+  var columns = List<Text>()
+  for line in lines {
+    for at, cell in line.split('\t').list() {
+      if at == columns.size { columns.push("") }
+      columns[at].add(cell)
+    }
+  }
+
+  columns
+}
+
+test "whatever is left out of a table, all the rest stays in its own column" {
+  var rng = random.new(u64(each(0..3000)))
+  rows = List.filled_by(3, _ => draw_row(edit rng))
+  var master = ""
+  for count, stretch in rows.map(row => row.written()).join("\n").split('@').list() {
+    master.add(if count == 0 { Text(stretch) } else { "{count}{stretch}" })  // Entries differ.
+  }
+
+  text = copy_of("{master}\n[s:][x:]", "s = yes; x = no")
+  lines = text.lines().map(line => line.replace(" ", ""))
+  expected = rows.map(row => row.printed()).filter(line => line != "")
+  expect columns_of(lines) == columns_of(expected)
+
+  // The rows stay apart too, though punctuation can close up to a line that prints just one cell.
+  if expected.all(line => line.trim().has('\t')) { expect lines == expected }
 }
