@@ -26,6 +26,7 @@
 12. I never get a copy whose kept text refers to a removed paragraph.
 13. A heading never goes while a number under it is printed.
 14. A master with no numbered entries loses no heading.
+15. Emptying a table's cell never moves another value to a different column.
 
 ## Other rules
 - A master is in the format of README.md, so a publisher's master has to be marked up first.
@@ -36,7 +37,7 @@
 - Choosing text that something else has removed is a conflict, so that it isn't dropped unseen.
 - The editor's notes never appear in the copy.
 - Typed numbers aren't changed and lines aren't refilled. The white space around a removal closes
-  up, even the tabs of a table.
+  up, even in a table that's lined up with spaces.
 - Closing punctuation, quotes too, closes up only if the rest of its word has no letter, number or
   blank. So `.5` keeps the space before it, as does a comma that touches an undecided bracket.
 - A straight quote is still right after a removed bracket if only notes, marks or the ends of chosen

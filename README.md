@@ -115,6 +115,16 @@ That can be wrong. An opening quote that touches a removed bracket before it, as
 left alone. Write a space before it, or use curly quotes, where “ always opens and ” always closes.
 Single quotes don't close up, and nor do quotes beside just a note or a mark.
 
+### Tables
+Put tabs, shown here as ⇥, between the cells. Where the white space after anything that's left out
+holds a tab, and text is printed after that tab on its line, the white space on both sides stays. So
+`Primer⇥[min: 3]⇥5` gives `Primer⇥⇥5` with `min = no`, and a line's first cell can be emptied too.
+Punctuation doesn't close up across a tab to text on its own line. Nor does it close up to the line
+above if that would move its later cells to other columns, or into another row of several cells.
+
+An emptied line goes, and so does white space at a line's end. A tab straight after an option's colon
+counts as a space, and one inside a removed bracket goes with it.
+
 ## The decisions
 Each line is `NAME = ANSWER`, where the answer is an option, `yes`, `no`, or the text for a blank.
 A line that starts with `#` is a comment, and one with no answer leaves its question open.

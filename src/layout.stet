@@ -33,13 +33,16 @@ pub spec fn ink_of(token: Token) -> [u8] {
 
 const closing_punctuation = ascii_set(".,;:!?)")
 
-// The gap that's left when the text between two gaps is cut.
-fn merge(earlier: Gap, later: Gap) -> Gap {
-  if later.line_breaks > 0 {
-    return Gap { ..later, line_breaks: max(earlier.line_breaks, later.line_breaks) }
-  }
+// A tab within a line parts two cells of a table.
+fn Gap.parts_cells(self) -> Bool { @line_breaks == 0 and @spaces.has('\t') }
 
-  if earlier == Gap {} { later } else { earlier }
+// Leaves one gap, when the text between this and a later one is cut.
+fn Gap.merge(edit self, later: Gap) {
+  if later.line_breaks > 0 {
+    self = Gap { ..later, line_breaks: max(@line_breaks, later.line_breaks) }
+  } else if later.parts_cells() or self == Gap {} {
+    @spaces.add(later.spaces)
+  }
 }
 
 fn Token.is_visible(self) -> Bool { self is :words(_) | :opening(_) | :closing }
@@ -90,6 +93,21 @@ fn first_word_is_punctuation(tokens: [Token]) -> Bool {
   true
 }
 
+// Whether anything is printed after a tab, before the line ends.
+fn has_later_cell(tokens: [Token]) -> Bool {
+  var is_after_tab = false
+  for token in tokens {
+    match token {
+      :gap(gap) if gap.line_breaks > 0 => break
+      :gap(gap) if gap.parts_cells() => is_after_tab = true
+      :words(words) if words.has('\t') => return true
+      else => if is_after_tab and token.is_visible() { return true }
+    }
+  }
+
+  false
+}
+
 // After anything else, such as "$" or "(", the option's text belongs to the same word.
 fn keeps_space_after_colon(text_before: Str) -> Bool {
   last = last_seen(text_before) else return false
@@ -102,16 +120,21 @@ type Page {
   pending: Gap = Gap { line_breaks: 1 },
   is_at_cut: Bool = false,
   is_after_opener: Bool = false,
+  is_at_new_cell: Bool = false,  // Whether the pending gap has a tab that isn't just an indent.
 }
   claim is_white(@pending.spaces)
 
 fn Page.add_gap(edit self, gap: Gap) {
   proved require is_white(gap.spaces)
 
+  is_first_indent = @text.is_empty() and not @is_at_cut
+  if gap.line_breaks > 0 { @is_at_new_cell = false }
+  if gap.parts_cells() and not is_first_indent { @is_at_new_cell = true }
+
   if not @is_at_cut {
     @pending = gap
-  } else if gap.line_breaks > 0 or not @is_after_opener {
-    @pending = merge(@pending, gap)
+  } else if gap.line_breaks > 0 or gap.parts_cells() or not @is_after_opener {
+    @pending.merge(gap)
   }
 
   @is_at_cut = false
@@ -125,10 +148,20 @@ fn Page.start_chosen(edit self, has_space: Bool) {
   @is_at_cut = true
 }
 
-fn Page.write(edit self, visible: Str, is_punctuation: Bool = false) {
+// Whether punctuation at the start of `rest` joins the last word. It mustn't leave its own cell, or
+// take the later cells of its row into other columns, or into another row of cells.
+fn Page.can_close_up(self, rest: [Token]) -> Bool {
+  if not @is_at_cut or @is_at_new_cell or @pending.line_breaks >= 2 { return false }
+  starts_line = @pending.line_breaks > 0 or @text.is_empty()
+  if not starts_line or not has_later_cell(rest) { return true }
+  (before, after) = @text.cut_last('\n')
+  line_above = after else before
+  line_above.count("\t") == @pending.spaces.count("\t") and not line_above.trim().has('\t')
+}
+
+fn Page.write(edit self, visible: Str, joins_last_word: Bool = false) {
   claim ink(@text) == ink(old @text) + ink(visible)
 
-  joins_last_word = is_punctuation and @is_at_cut and @pending.line_breaks < 2
   if not joins_last_word {
     if not @text.is_empty() { @text.add("\n".repeat(@pending.line_breaks)) }
     @text.add(@pending.spaces)
@@ -138,6 +171,7 @@ fn Page.write(edit self, visible: Str, is_punctuation: Bool = false) {
   @pending = Gap {}
   @is_at_cut = false
   @is_after_opener = false
+  @is_at_new_cell = false
 }
 
 pub fn lay_out(tokens: [Token]) -> Text {
@@ -158,7 +192,8 @@ pub fn lay_out(tokens: [Token]) -> Text {
         closes_up = page.pending != Gap {}
           and starts_with_closer(words, before)
           and first_word_is_punctuation(tokens[at..])
-        page.write(words, is_punctuation: closes_up)
+          and page.can_close_up(tokens[at..])
+        page.write(words, joins_last_word: closes_up)
         page.is_after_opener = ends_with_opener(page.text, words, before, tokens[at + 1..])
       }
       :gap(gap) => page.add_gap(gap)
@@ -169,7 +204,7 @@ pub fn lay_out(tokens: [Token]) -> Text {
         page.pending = Gap { spaces: " " }
         page.is_at_cut = true
       }
-      :closing => page.write("]", is_punctuation: true)
+      :closing => page.write("]", joins_last_word: page.can_close_up(tokens[at..]))
     }
   }
 

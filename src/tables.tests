@@ -29,6 +29,22 @@ test "tabs that hold no text in its column close up as spaces do" {
     == "Schedule:\n\tPrimer\t\t\t5\n\tFinish\t2\n\tApply both coats."
 }
 
+test "punctuation closes up to the line above, unless that would move the cells after it" {
+  indent = each("", "\t")
+  expect copy_of("a\tb\n{indent}[x: 1]. c\t[x: 2]", "x = no") == "a\tb. c"
+  expect copy_of("{indent}a\n{indent}[x: 1].\t2", "x = no") == "{indent}a.\t2"
+  expect copy_of("a\tb\n{indent}[x: 1].\t2", "x = no") == "a\tb\n{indent}.\t2"
+  expect copy_of("a\tb\n{indent}[x: 1]\t[x: 2].", "x = no") == "a\tb\n{indent}\t."
+}
+
+test "an undecided bracket closes in its own cell" {
+  expect copy_of("[u: a\t[x: b]]\tc", "x = no") == "[u: a\t]\tc"
+}
+
+test "a tab inside a bracket goes with it, so a whole column can be optional" {
+  expect copy_of("Coat\t[x: Min\t]Max\nPrimer\t[x: 3\t]5", "x = no") == "Coat\tMax\nPrimer\t5"
+}
+
 // What a cell can hold, and what that prints apart from spaces, if s is chosen and x is removed.
 table Part      | written: Str           | printed: Str {
   value         | "5"                    | "5"
