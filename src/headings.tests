@@ -213,3 +213,30 @@ test "a heading's going doesn't join the words around it into a name" {
   master = "\{document SP 1: T}\{#1} SP\n{article("a", "Head")}1"
   expect copy_of(master) == "PART 1 SP\n1"
 }
+
+test "text after the line of an entry with no number stays" {
+  master = [
+    `{#1} GENERAL`,
+    `{#2} REFERENCES`,
+    `{document A 1: First}`,
+    `Ask the engineer for copies.`,
+    `{document C 3: Third}`,
+    `{#3} {document B 2: Second}`,
+    `{#2} WORK`,
+    `{#3} Paint the tank[c: to C 3].`,
+  ].join("\n")
+  expect copy_of(master, "c = no") == """
+    PART 1 GENERAL
+    Ask the engineer for copies.
+    1.1 WORK
+    A. Paint the tank.
+    """
+  expect copy_of(master, "c = yes") == """
+    PART 1 GENERAL
+    1.1 REFERENCES
+    Ask the engineer for copies.
+    C 3  Third
+    1.2 WORK
+    A. Paint the tank to C 3.
+    """
+}
