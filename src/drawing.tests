@@ -207,11 +207,18 @@ pub fn draw_grouped_list(edit rng: random.Rng, items: [Item]) -> List<Item> {
       list = joined(list, outside([:number(level, name)]), draw_heading(edit rng, level, names))
     }
 
-    // Now and then, the entry has no number of its own.
+    // Some entries have no number of their own, and then text can share their line.
     gap = Kind.gap(one_of(edit rng, [Spacing.line, :indented_line, :paragraph]))
     var line: List<Kind> = [gap, :entry(document), gap]
-    if rng.below(8) > 0 { line.insert(1, :number(level + 1, "")) }
+    match rng.below(8) {
+      0 => line.truncate(2)
+      1 | 2 => {}
+      else => line.insert(1, :number(level + 1, ""))
+    }
+
     list = joined(list, outside(line), [])
+    if level > 1 and rng.below(2) == 0 { list += draw_heading(edit rng, level, names) }
+    list = joined(list, outside([gap]), [])
   }
 
   note = Item { kind: :note("", "moved"), path: [] }

@@ -130,11 +130,12 @@ fn Model.has_to_stay(self, heading: Int, listed: [Text]) -> Bool {
     }
   }
 
+  to_next_number = @items[heading..numbers_under(@items, heading)[0]]
+  if to_next_number.any(item => item.kind is :entry(name) and listed.has(name)) { return true }
   @items[heading..end_of_heading(@items, heading)].any(
     item => @survives(item) and match item.kind {
       :opening(pick) => @is_open(pick)
       :blank(blank) => @answers(blank).is_empty()
-      :entry(name) => listed.has(name)
       else => false
     }
   )

@@ -33,10 +33,17 @@ pub fn numbers_under(items: [Item], at: Int) -> List<Int> {
 }
 
 // Where the text of the heading at `at` ends. That's at the next number, or at any white space and
-// openings just before it.
+// openings just before it, unless a line that holds an entry ends sooner.
 pub fn end_of_heading(items: [Item], at: Int) -> Int {
   var end = numbers_under(items, at)[0]
   while items[end - 1].kind is :gap(_) | :opening(_) { end -= 1 }
+  start = items[..at].find_last_where(ends_line) else 0
+  var has_entry = false
+  for place in start..end {
+    if has_entry and ends_line(items[place]) { return place }
+    if items[place].kind is :entry(_) { has_entry = true }
+  }
+
   end
 }
 

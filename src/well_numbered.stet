@@ -1,6 +1,6 @@
 // What's true of the numbers and references of every master that has been read. Only claims use
 // these.
-import ./master { Bracket, BracketId, CrossReferenceId, Master, Number, NumberId }
+import ./master { Bracket, BracketId, CrossReferenceId, Master, Number, NumberId, Piece }
 
 pub spec fn is_well_numbered(master: Master) -> Bool {
   numbers_agree(master)
@@ -15,6 +15,7 @@ pub spec fn numbers_agree(master: Master) -> Bool {
     and names_lead_to_numbers(master)
     and follow_the_text(master)
     and headings_have_their_own_text(master)
+    and text_after_entries_is_free(master.pieces)
 }
 
 // A parent is one level up, and only deeper numbers stand between it and its child.
@@ -83,4 +84,27 @@ spec fn headings_have_their_own_text(master: Master) -> Bool {
       }
     }
   }
+}
+
+// From the end of an entry's line to the next number, nothing but an entry can go with a heading.
+pub spec fn text_after_entries_is_free(pieces: [Piece]) -> Bool {
+  every at, piece in pieces {
+    if piece.heading is not none and piece.content is not :entry(_) {
+      every end in 0..at + 1 {
+        if is_end_of_entry_line(pieces, end) {
+          any between in end..at { pieces[between].content is :number(_) }
+        }
+      }
+    }
+  }
+}
+
+pub spec fn is_end_of_entry_line(pieces: [Piece], end: Int) -> Bool {
+  is_line_break(pieces, end) and any at in 0..end {
+    pieces[at].content is :entry(_) and every later in at..end { not is_line_break(pieces, later) }
+  }
+}
+
+spec fn is_line_break(pieces: [Piece], at: Int) -> Bool {
+  0 <= at < pieces.size and pieces[at].content is :gap(gap) and gap.line_breaks > 0
 }
