@@ -27,6 +27,7 @@
 13. A heading never goes while a number under it is printed.
 14. A master with no numbered entries loses no heading.
 15. Emptying a table's cell never moves another value to a different column.
+16. Unnumbered text after an entry's line never goes with a heading.
 
 ## Other rules
 - A master is in the format of README.md, so a publisher's master has to be marked up first.
@@ -72,6 +73,7 @@
   entry stay.
 - A heading's text ends at the next number even if that one is removed. Empty lines within the text
   go with it, and the widest of the gaps around it is left. No name runs across its place.
+- An entry ends a heading's text with its line even if it stands before the heading's number there.
 - The marks, notes, conflicts and warnings of a heading's text count even when it goes.
 - A bare name has to match an entry's designation as whole words, in the same case and within one
   paragraph. Of two that overlap, the one that starts first wins, and then the longer.

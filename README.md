@@ -75,8 +75,9 @@ These are mistakes in the master, whatever the decisions are:
 - A number that could go with its entry, if it has a name or is a parent.
 
 ### Headings go with their entries
-A *heading* is a number of level 2 to 4, with its text up to the next number in the master, however
-many lines that takes. It goes when no number under it is left in the copy, and at least one number
+A *heading* is a number of level 2 to 4, with its text, however many lines that takes. The text stops
+at the end of the first line that holds an entry, numbered or not, or at the next number in the master
+if that's sooner. A heading goes when no number under it is left in the copy, and at least one number
 under it, at any depth, went with an uncited entry. If a job cites only SP 10:
 
     {#2} REFERENCES                                1.1 REFERENCES
@@ -93,7 +94,8 @@ entry among them.
 A heading that would go stays, even with nothing under it, while:
 - Kept text in the copy refers to it. A reference in undecided text doesn't keep it, and prints
   `(removed: name)` until you keep that text.
-- Its own text has an undecided option, an empty blank, or the entry of a cited document.
+- Its own text has an undecided option or an empty blank.
+- The entry of a cited document stands anywhere between it and the next number.
 
 ### Spacing
 Spaces after the colon of a chosen bracket are kept, as one space, if the copy just before ends with
@@ -209,6 +211,8 @@ the page, and that a master's numbers are refused just for the mistakes above, w
   with no numbered entries loses no heading.
 - The text that goes with it stands between its number and the next, and has no undecided option,
   empty blank or cited entry.
+- Once a line that holds an entry has ended, nothing before the next number goes with it, apart from
+  uncited entries.
 
 Only tested: that every heading that should go does, with all of its text, and that a master with
 no numbered entries otherwise gives the answers that it used to.

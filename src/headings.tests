@@ -240,3 +240,21 @@ test "text after the line of an entry with no number stays" {
     A. Paint the tank to C 3.
     """
 }
+
+test "text after an entry's line is treated alike, whether or not the entry has a number" {
+  text = each("Ask.", "D-b", `{cite D-b}`, `{ref b}`, "[x: Ask.]", "[x: ____]", "\n  Ask.\n")
+  before = "\{#1}\n\{#2} Head\n"
+  after = "\{document A: T}\n{text}\n\{#3} \{document B: T}\n{article("b", "Other")}"
+  expect copy_of(before + after) == copy_of(before + `{#3} ` + after)
+}
+
+test "the rest of an entry's line goes with the heading, and no more" {
+  line = each(
+    "\{#2} Head\n1. \{document A: T} (withdrawn)",
+    `{#2} Head {document A: T} tail`,
+    `{document A: T} {#2} Head`,
+  )
+  expect copy_of("\{#1}\n{line}\nAsk.\n\{#3} \{document B: T}") == "PART 1\nAsk."
+  expect copy_of("\{#1}\n{line} [x: more\nAsk.]\n\{#3} \{document B: T}", "x = yes")
+    == "PART 1\nAsk."
+}

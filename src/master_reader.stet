@@ -10,7 +10,10 @@ import ./master {
   Master, Mistake, Note, Number, NumberId, Option, OptionId, Piece, Question, QuestionId,
 }
 import ./well_formed { is_consistent, is_well_formed, open_at }
-import ./well_numbered { is_parent_at, is_well_numbered, numbers_agree, parents_are_nearest }
+import ./well_numbered {
+  is_end_of_entry_line, is_parent_at, is_well_numbered, numbers_agree, parents_are_nearest,
+  text_after_entries_is_free,
+}
 
 const name_characters = ascii_set_where(c => c.is_letter() or c.is_digit() or c is '_' | '-' | '.')
 const spaces = ascii_set(" \t")

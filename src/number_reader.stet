@@ -22,7 +22,8 @@ fn Reader.read_number(edit self, line: Int) {
 }
 
 // Marks the text since the last number as its own. The white space and the openings at the end of
-// that text lead up to the next number, and are left out.
+// that text lead up to the next number, and are left out. So is all that follows an entry's line,
+// apart from other entries, since a cited one keeps the heading.
 fn mark_heading(edit pieces: List<Piece>, id: NumberId) {
   claim pieces.size == old pieces.size
   claim every at, piece in pieces {
@@ -32,13 +33,32 @@ fn mark_heading(edit pieces: List<Piece>, id: NumberId) {
         and every later in pieces[at..] { later.content is not :number(_) })
   }
 
-  var is_in_text = false
-  for edit piece in reverse pieces {
-    if piece.content is :number(_) { break }
-    if piece.content is not :gap(_) | :opening(_) { is_in_text = true }
-    if is_in_text { piece.heading = id }
+  claim if text_after_entries_is_free(old pieces) { text_after_entries_is_free(pieces) }
+
+  number = pieces.find_last_where(piece => piece.content is :number(_))
+    else panic("a heading starts with its number")
+  var end = pieces.size
+  while pieces[end - 1].content is :gap(_) | :opening(_) { end -= 1 }
+  line_end = end_of_entry_line(pieces, number)
+  for at in number + 1..end {
+    if at < line_end or pieces[at].content is :entry(_) { pieces[at].heading = id }
   }
 }
+
+// The first place from `start` on where a line that holds an entry ends, or else the pieces do.
+fn end_of_entry_line(pieces: [Piece], start: Size) -> Int {
+  claim every at in start..result { not is_end_of_entry_line(pieces, at) }
+
+  for at in start..pieces.size {
+    if not breaks_line(pieces[at]) { continue }
+    last = pieces[..at].last_where(piece => breaks_line(piece) or piece.content is :entry(_))
+    if last?.content is some(:entry(_)) { return at }
+  }
+
+  pieces.size
+}
+
+fn breaks_line(piece: Piece) -> Bool { piece.content is :gap(gap) and gap.line_breaks > 0 }
 
 fn Reader.read_cross_reference(edit self, line: Int) {
   name = @read_body(line)
