@@ -264,3 +264,15 @@ test "a quote doesn't close up to an undecided bracket" {
   master = each("“[u: a ]”", "“a[u: ”]", `"a [u: "] b`)
   expect copy_of(master) == master
 }
+
+test "a full-width or a small hyphen is a hyphen, and an em dash isn't" {
+  entries = [
+    `{document ISO 12944: Paints}`,
+    `{document ISO 12944-5: Systems}`,
+    "\{document GB 50205\u{fe63}2020: Steel}",
+    `{document SSPC-PA 2: Thickness}`,
+  ].join("\n")
+  text = "Coat to ISO 12944\u{ff0d}5, GB 50205-2020 and SSPC\u{2014}PA 2."
+  expect copy_of("{entries}\n\n{text}")
+    == "ISO 12944-5  Systems\nGB 50205\u{fe63}2020  Steel\n\n{text}"
+}
