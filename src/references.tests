@@ -1,3 +1,4 @@
+import unicode
 import ./helpers { spaces_within_a_line }
 
 fn named_in(text: Str) -> Text {
@@ -22,11 +23,30 @@ test "an accented letter continues a word, but a script without spaces doesn't h
   expect named_in("é—SP 1—é 按照ACI 301执行") == "SP 1; ACI 301"
 }
 
+// The minus sign, and all that Unicode calls a dash.
+const dashes: List<Char> = List
+  .filled_by(0x11000, code => Char.of(u32(code)))
+  .filter_map(character => character)
+  .filter(character => character == '\u{2212}' or unicode.category(character) is :dash_punctuation)
+
+// Those that Unicode calls a form of "-", and those that a word processor puts in its place.
+fn is_hyphen(dash: Char) -> Bool {
+  unicode.nfkc("{dash}") == "-" or dash is '\u{2010}'..='\u{2013}' | '\u{2212}'
+}
+
+test "a dash matches a hyphen just if it is one, in the text or in a designation" {
+  dash = each(dashes)
+  (in_text, in_entry) = each(("ISO 1{dash}5", Text("ISO 1-5")), (Text("ISO 1-5"), "ISO 1{dash}5"))
+  entries: List<Text> = ["ISO 1", in_entry]
+  expect designations_in(in_text, Set.of(entries)).keys()
+    == if is_hyphen(dash) { entries[1..] } else { entries[..1] }
+}
+
 // Pairs of a plain spelling, and another that a reader would take for the same.
 fn lookalikes() -> List<(Text, Text)> {
   var pairs: List<(Text, Text)> = [("Ö", "O\u{308}"), ("é", "e\u{301}")]
   for space in spaces_within_a_line { pairs.push((" ", "{space}")) }
-  for hyphen in "-\u{2010}\u{2011}\u{2012}\u{2013}\u{2212}".chars {
+  for hyphen in dashes.filter(is_hyphen) {
     for line_end in ["", "\n", "\n  "] { pairs.push(("-", "{hyphen}{line_end}")) }
   }
 
