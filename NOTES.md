@@ -77,8 +77,10 @@
 - The marks, notes, conflicts and warnings of a heading's text count even when it goes.
 - A bare name has to match an entry's designation as whole words, in the same case and within one
   paragraph. Of two that overlap, the one that starts first wins, and then the longer.
-- A bare name is matched as it looks. Any space or hyphen will do, even an en dash, a line can end
-  at either, and invisible characters don't count. A paragraph ends at a line that looks empty.
+- A bare name is matched as it looks. Any space or hyphen will do, a line can end at either, and
+  invisible characters don't count. A paragraph ends at a line that looks empty.
+- An en dash, a minus sign and the full-width and small hyphens are hyphens, in the text or in a
+  designation. An em dash isn't. A `{cite}` has to have the same hyphens as its entry.
 - The digits 0 to 9 and letters that have a case continue a word, so `ÖNORM 1` doesn't cite
   `NORM 1`. So does a stop before a digit, after a name. Chinese characters don't, since they're
   written without spaces.

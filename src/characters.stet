@@ -28,7 +28,7 @@ pub fn last_seen(text: Str) -> Char? {
 pub fn plainly_spelled(line: Str) -> Text {
   var plain = ""
   for character in line.chars {
-    if character is '\u{2010}'..='\u{2013}' | '\u{2212}' {
+    if character is '\u{2010}'..='\u{2013}' | '\u{2212}' | '\u{fe63}' | '\u{ff0d}' {
       plain.push('-')
     } else if not unicode.is_default_ignorable(character) {
       plain.push_char(character)
