@@ -276,3 +276,25 @@ test "a full-width or a small hyphen is a hyphen, and an em dash isn't" {
   expect copy_of("{entries}\n\n{text}")
     == "ISO 12944-5  Systems\nGB 50205\u{fe63}2020  Steel\n\n{text}"
 }
+
+test "a Chinese or Japanese name is cited even if a letter or a digit touches it" {
+  entries = [
+    `{document 《钢结构设计标准》: Steel}`,
+    `{document 《验收标准》: Acceptance}`,
+    `{document GB 5001: Other}`,
+    `{document GB 50017: Code}`,
+    `{document 建築基準法: Law}`,
+  ]
+  listed = [
+    "《钢结构设计标准》  Steel",
+    "《验收标准》  Acceptance",
+    "GB 50017  Code",
+    "建築基準法  Law",
+  ]
+  text = """
+    按《钢结构设计标准》GB 50017执行。
+    按GB 50205《验收标准》执行。
+    建築基準法20条による。
+    """
+  expect copy_of("{entries.join("\n")}\n\n{text}") == "{listed.join("\n")}\n\n{text}"
+}
