@@ -51,13 +51,14 @@ pub data Item { kind: Kind, path: List<Pick> }
 pub type Line = pick(Pick) | fill(Blank, Text)
 
 // Some of these begin, end or overlap others.
-pub const documents: List<Text> = ["N1", "SP 1", "SP 10", "SP 10/NACE 2", "NACE 2", "2 CFR 9"]
+pub const documents: List<Text> = ["N1", "SP 1", "SP 10", "SP 10/NACE 2", "NACE 2", "2 CFR 9", "《钢》"]
 
 // What the text says when it names a document, or nearly does. A | is a place inside a word where a
 // bracket or a mark may stand.
 const mentions = """
   N1; N|1; (N1),; n1; XN1; SP; 1; SP 1; SP 1|0; SP 1|.5; SP 1-20; SP 11; “SP 10”
   SP 10|/NACE 2; SP 10/NACE 20; NACE\u{a0}2; NACE 2 CFR 9; 2 CFR 9; Ö|N1; N1|Ö
+  《钢》|N1; SP 1|《钢》; 《钢》|.5
   """
 
 const odd_words: List<Text> = [

@@ -198,6 +198,8 @@ fn Model.cited(self) -> List<Text> {
   documents.filter(name => named.has(name) or citations.has(name))
 }
 
+fn joins(byte: u8) -> Bool { byte.is_letter() or byte.is_digit() }
+
 // Lists every place where a name stands as whole words, and then drops those that overlap an
 // earlier or a longer one.
 fn names_in(paragraph: Str) -> List<Text> {
@@ -207,8 +209,8 @@ fn names_in(paragraph: Str) -> List<Text> {
     for start in 1..text.size {
       if not text[start..].starts_with(name) { continue }
       end = start + name.size
-      is_in_number = text[end] == '.' and text[end + 1].is_digit()
-      is_in_word = [text[start - 1], text[end]].any(byte => byte.is_letter() or byte.is_digit())
+      is_in_number = joins(text[end - 1]) and text[end] == '.' and text[end + 1].is_digit()
+      is_in_word = [start, end].any(edge => joins(text[edge - 1]) and joins(text[edge]))
       if not is_in_number and not is_in_word { places.push((start, name)) }
     }
   }

@@ -126,12 +126,13 @@ spec fn is_longest_at(text: Str, at: Int, designations: Set<Text>, name: Text) -
     and every other in designations { other.size <= name.size or not stands_at(text, at, other) }
 }
 
-// Whether a name stands at `at` as whole words.
+// Whether a name stands at `at` as whole words. What touches either end only matters if the name's
+// own character there could be part of a longer word.
 spec fn stands_at(text: Str, at: Int, name: Text) -> Bool {
   0 <= at <= text.size - name.size
     and text.slice(at, at + name.size) == name
-    and not is_in_word(text, at - 1)
-    and can_end_at(text, at + name.size)
+    and (not is_in_word(text, at) or not is_in_word(text, at - 1))
+    and (not is_in_word(text, at + name.size - 1) or can_end_at(text, at + name.size))
 }
 
 // Whether the list has the size of each designation, longest first.

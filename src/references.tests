@@ -23,6 +23,19 @@ test "an accented letter continues a word, but a script without spaces doesn't h
   expect named_in("é—SP 1—é 按照ACI 301执行") == "SP 1; ACI 301"
 }
 
+test "what touches a name only hides it if the characters on both sides continue a word" {
+  joining = "a Z 0 9 é Ж Ａ 𐐀".words().list()
+  characters = joining + "钢 の カ 한 𠮷 ２ 《 》 ( ) § /".words().list()
+  own = each(characters)
+  other = each(characters)
+  (name, text, is_hidden) = each(
+    ("{own}Q", "{other}{own}Q", joining.has(own) and joining.has(other)),
+    ("Q{own}", "Q{own}{other}", joining.has(own) and joining.has(other)),
+    ("Q{own}", "Q{own}.5", joining.has(own)),
+  )
+  expect designations_in(text, Set.of([name])).is_empty() == is_hidden
+}
+
 // The minus sign, and all that Unicode calls a dash.
 const dashes: List<Char> = List
   .filled_by(0x11000, code => Char.of(u32(code)))
