@@ -83,7 +83,8 @@
   designation. An em dash isn't. A `{cite}` has to have the same hyphens as its entry.
 - The digits 0 to 9 and letters that have a case continue a word, so `ÖNORM 1` doesn't cite
   `NORM 1`. So does a stop before a digit, after a name. Chinese characters don't, since they're
-  written without spaces.
+  written without spaces. What touches either end of a name only matters if the name's own character
+  there is such a digit or letter, so `建築基準法20条` cites `建築基準法`.
 - An escaped bracket, or one in an answer, is printed like an undecided one, but asks nothing.
 - A document with no entry can't be listed, and only `{cite}` reports that.
 - A blank is two or more underscores, with any kind of white space around them. Underscores outside

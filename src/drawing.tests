@@ -51,7 +51,9 @@ pub data Item { kind: Kind, path: List<Pick> }
 pub type Line = pick(Pick) | fill(Blank, Text)
 
 // Some of these begin, end or overlap others.
-pub const documents: List<Text> = ["N1", "SP 1", "SP 10", "SP 10/NACE 2", "NACE 2", "2 CFR 9", "《钢》"]
+pub const documents: List<Text> = [
+  "N1", "SP 1", "SP 10", "SP 10/NACE 2", "NACE 2", "2 CFR 9", "《钢》",
+]
 
 // What the text says when it names a document, or nearly does. A | is a place inside a word where a
 // bracket or a mark may stand.

@@ -98,9 +98,9 @@ fn designation_at(text: Str, at: Int, designations: Set<Text>, sizes: [Int]) -> 
     every name in designations { not stands_at(text, at, name) }
   }
 
-  if is_in_word(text, at - 1) { return none }
+  if is_in_word(text, at - 1) and is_in_word(text, at) { return none }
   for size in sizes {
-    if can_end_at(text, at + size)
+    if (can_end_at(text, at + size) or not is_in_word(text, at + size - 1))
         and text.slice(at, at + size) is some(part)
         and designations.has(part) {
       return part
