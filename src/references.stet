@@ -52,24 +52,33 @@ pub fn designations_in(wording: Str, designations: Set<Text>) -> Set<Text> {
 }
 
 fn keys_in(paragraphs: [Text], keys: Set<Text>) -> Set<Text> {
+  proved require every key in keys { key.size > 0 }
   claim every key: Text {
     result.has(key) == any paragraph in paragraphs { is_named_from(paragraph, 0, keys, key) }
   }
 
-  sizes = sizes_of(keys)
+  outline = outline_of(keys)
   var named = Set<Text>()
-  for paragraph in paragraphs { add_designations(edit named, paragraph, keys, sizes) }
+  for paragraph in paragraphs { add_designations(edit named, paragraph, keys, outline) }
   named
 }
 
-fn sizes_of(designations: Set<Text>) -> List<Int> {
-  claim are_sizes_of(designations, result)
+// Enough about the designations to pass over most of a text without looking any up.
+data Outline { first_bytes: Set<u8>, sizes: List<Int> }
 
-  Set.of(designations.keys().map(designation => Int(designation.size))).keys().sorted().reversed()
+fn outline_of(designations: Set<Text>) -> Outline {
+  proved require every name in designations { name.size > 0 }
+  claim is_outline_of(designations, result)
+
+  names = designations.keys()
+  Outline {
+    first_bytes: Set.of(names.map(name => name[0])),
+    sizes: Set.of(names.map(name => Int(name.size))).keys().sorted().reversed(),
+  }
 }
 
-fn add_designations(edit named: Set<Text>, text: Str, designations: Set<Text>, sizes: [Int]) {
-  proved require are_sizes_of(designations, sizes)
+fn add_designations(edit named: Set<Text>, text: Str, designations: Set<Text>, outline: Outline) {
+  proved require is_outline_of(designations, outline)
   claim every name: Text {
     named.has(name) == ((old named).has(name) or is_named_from(text, 0, designations, name))
   }
@@ -81,7 +90,7 @@ fn add_designations(edit named: Set<Text>, text: Str, designations: Set<Text>, s
         == ((old named).has(name) or is_named_from(text, 0, designations, name))
     }
 
-    if designation_at(text, at, designations, sizes) is some(designation) {
+    if designation_at(text, at, designations, outline) is some(designation) {
       named.add(designation)
       at += designation.size
     } else {
@@ -90,8 +99,8 @@ fn add_designations(edit named: Set<Text>, text: Str, designations: Set<Text>, s
   }
 }
 
-fn designation_at(text: Str, at: Int, designations: Set<Text>, sizes: [Int]) -> Text? {
-  proved require are_sizes_of(designations, sizes) and 0 <= at < text.size
+fn designation_at(text: Str, at: Int, designations: Set<Text>, outline: Outline) -> Text? {
+  proved require is_outline_of(designations, outline) and 0 <= at < text.size
   claim if result is some(name) {
     designations.has(name) and is_longest_at(text, at, designations, name)
   } else {
@@ -99,7 +108,8 @@ fn designation_at(text: Str, at: Int, designations: Set<Text>, sizes: [Int]) -> 
   }
 
   if is_in_word(text, at - 1) and is_in_word(text, at) { return none }
-  for size in sizes {
+  if not outline.first_bytes.has(text[at]) { return none }
+  for size in outline.sizes {
     if (can_end_at(text, at + size) or not is_in_word(text, at + size - 1))
         and text.slice(at, at + size) is some(part)
         and designations.has(part) {
@@ -133,6 +143,11 @@ spec fn stands_at(text: Str, at: Int, name: Text) -> Bool {
     and text.slice(at, at + name.size) == name
     and (not is_in_word(text, at) or not is_in_word(text, at - 1))
     and (not is_in_word(text, at + name.size - 1) or can_end_at(text, at + name.size))
+}
+
+spec fn is_outline_of(designations: Set<Text>, outline: Outline) -> Bool {
+  are_sizes_of(designations, outline.sizes)
+    and every name in designations { name.size > 0 and outline.first_bytes.has(name[0]) }
 }
 
 // Whether the list has the size of each designation, longest first.
