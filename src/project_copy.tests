@@ -298,3 +298,17 @@ test "a Chinese or Japanese name is cited even if a letter or a digit touches it
     """
   expect copy_of("{entries.join("\n")}\n\n{text}") == "{listed.join("\n")}\n\n{text}"
 }
+
+test "a publisher's name and the typed number after its entries don't make a citation" {
+  master = [
+    "1. NACE",
+    `   {document NACE SP0188: Holiday Testing}`,
+    `   {document NACE 2: Near-White}`,
+    "2. SSPC",
+    "",
+    "Test[h: to NACE SP0188].",
+  ].join("\n")
+  expect copy_of(master, "h = yes")
+    == "1. NACE\n   NACE SP0188  Holiday Testing\n2. SSPC\n\nTest to NACE SP0188."
+  expect copy_of(master, "h = no") == "1. NACE\n2. SSPC\n\nTest."
+}
