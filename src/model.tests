@@ -154,9 +154,9 @@ fn Model.project_copy(edit self) -> Text {
 }
 
 // The surviving text, with the entries of the `listed` documents. Of the gaps between two things
-// that are printed, the widest is left. If numbers are hidden, a # stands for each, and for a
-// reference.
-fn Model.text(self, listed: [Text], hides_numbers: Bool = false) -> Text {
+// that are printed, the widest is left. In the text that's searched for names, a # stands for each
+// number, reference and entry.
+fn Model.text(self, listed: [Text], is_searched: Bool = false) -> Text {
   var text = "", width = 0
   for at, item in @items {
     if not @survives(item) or @is_in_gone_heading(at) { continue }
@@ -170,8 +170,8 @@ fn Model.text(self, listed: [Text], hides_numbers: Bool = false) -> Text {
       :opening(pick) if @is_open(pick) => "[{pick.label()}:"
       :closing(pick) if @is_open(pick) => "]"
       :blank(blank) => @answers(blank).first() else "[{blank.name}: ____]"
+      :number(_, _) | :reference(_) | :entry(_) if is_searched => "#"
       :entry(name) if listed.has(name) => "{name} not N1"
-      :number(_, _) | :reference(_) if hides_numbers => "#"
       :number(_, _) if @is_counted(at, listed) => spelled(@levels_to(at, listed)).0
       :reference(name) if not @is_counted(@paragraph(name), listed) => "(removed: {name})"
       :reference(name) => spelled(@levels_to(@paragraph(name), listed)).1
@@ -187,7 +187,7 @@ fn Model.text(self, listed: [Text], hides_numbers: Bool = false) -> Text {
 }
 
 fn Model.cited(self) -> List<Text> {
-  named = plainly_spaced(@text([], hides_numbers: true)).split_text("\n\n").flat_map(names_in)
+  named = plainly_spaced(@text([], is_searched: true)).split_text("\n\n").flat_map(names_in)
   var citations = List<Text>()
   for at, item in @items {
     if item.kind is :citation(name) and @survives(item) and not @is_in_gone_heading(at) {

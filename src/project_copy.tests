@@ -312,3 +312,22 @@ test "a publisher's name and the typed number after its entries don't make a cit
     == "1. NACE\n   NACE SP0188  Holiday Testing\n2. SSPC\n\nTest to NACE SP0188."
   expect copy_of(master, "h = no") == "1. NACE\n2. SSPC\n\nTest."
 }
+
+test "no name runs across an entry, printed or not, and a name that touches one is cited" {
+  // The second of these is a heading that goes, unless the entry is cited.
+  (start, end) =
+    each(("", ""), ("\{#1} \{#2} Head\n\{document A: T}\n", "\n\{#3} \{document B: T}"))
+  entry = "{each("", " ", "\t", "\n")}\{document E: T}{each("", " ", "\n", "[x: gone] ")}"
+  (left, right, cited) = each(
+    ("SP", "1", ""),
+    ("S", "P 1", ""),
+    ("N-", "1", ""),
+    ("SP 1", "0", "SP 1"),
+    ("SP 1", ".5", "SP 1"),
+    ("X", "N-1", "N-1"),
+  )
+  names = ["SP 1", "SP 10", "N-1"]
+  list = names.map(name => "\{document {name}: Listed}").join("\n")
+  text = copy_with_fillers("{start}{left}{entry}{right}{end}\n\n{each("", "E")}\n\n{list}")
+  expect names.filter(name => text.contains("{name}  Listed")).join("; ") == cited
+}
