@@ -65,7 +65,9 @@
   of white space around them, and a line break inside their braces doesn't end the line.
 - A number that's alone with an entry can't have a name or be a parent, even if the document is
   always cited. No document's name runs across it, even when it goes.
-- A name that touches a number or a reference cites its document, so `SP 1{ref dust}` cites SP 1.
+- No name runs across an entry, whether or not that entry is printed.
+- A name that touches a number, a reference or an entry cites its document, so `SP 1{ref dust}` cites
+  SP 1.
 - A paragraph is removed when its number is, whatever happens to the words after the number.
 - Other entries and headings may follow a heading that goes, if only it cited them. But one that
   cites an entry under itself stays, and so do headings that cite each other's.

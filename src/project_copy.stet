@@ -88,8 +88,7 @@ fn content_left(dropped: Set<NumberId>, piece: Piece) -> Content {
 fn named_documents(master: Master, outcome: Outcome, dropped: Set<NumberId>) -> Set<Text> {
   proved require is_well_formed(master)
 
-  text = wording(master, outcome, surviving_content(master, outcome, dropped))
-  designations_in(text, Set.of(master.documents.keys()))
+  designations_in(wording(master, outcome, dropped), Set.of(master.documents.keys()))
 }
 
 fn tokens_of(master: Master, outcome: Outcome, contents: [Content]) -> List<Token> {
@@ -103,23 +102,22 @@ fn tokens_of(master: Master, outcome: Outcome, contents: [Content]) -> List<Toke
 }
 
 // The surviving text without the list of references or the labels of brackets, which cite nothing.
-fn wording(master: Master, outcome: Outcome, surviving: [Content]) -> Text {
-  proved require every content in surviving {
-    if content is :gap(gap) { is_white(gap.spaces) }
-  }
+fn wording(master: Master, outcome: Outcome, dropped: Set<NumberId>) -> Text {
+  proved require is_well_formed(master)
 
-  prose = surviving.map(content => as_prose(content))
+  prose = master.pieces
+    .filter(piece => outcome.survives(piece.inside))
+    .map(piece => as_prose(dropped, piece))
   tokens = tokens_of(master, outcome, prose)
   lay_out(tokens.map(token => if token is :opening(_) { Token.opening("") } else { token }))
 }
 
-// An entry leaves a cut, as it does in the copy, so that a paragraph's end beside it isn't lost. A
-// number or a reference leaves an empty line that nothing closes up, so no name runs across it.
-fn as_prose(content: Content) -> Content {
-  match content {
-    :entry(_) => :unprinted
-    :number(_) | :cross_reference(_) => :words("\n\n")
-    else => content
+// An entry, a number or a reference leaves an empty line that nothing closes up, so no name runs
+// across it, even if it isn't printed.
+fn as_prose(dropped: Set<NumberId>, piece: Piece) -> Content {
+  match piece.content {
+    :entry(_) | :number(_) | :cross_reference(_) => :words("\n\n")
+    else => content_left(dropped, piece)
   }
 }
 
