@@ -1,11 +1,9 @@
 # Notes
 
 ## Open questions
-- Should a heading whose references have all gone stay while kept text refers to it? Today it does,
-  with nothing under it, since rule 12 outranks the ticket. It could be a conflict instead. A
-  reference in undecided text doesn't keep it, and prints `(removed: name)` until that text is kept.
-- Should such a heading stay while its own text has an undecided option or an empty blank? Today it
-  does, since dropping it would settle that text for you (rule 1). It goes once you've answered.
+- Should a stop that a removal leaves at the start of a table's row close up to the row above? Today
+  it doesn't: `Coat⇥Min` and then `[x: Logo].⇥2` stay two lines with `x = no`, since the 2 would
+  change its column (rule 15). With no later cell on its line, the stop does close up.
 
 ## Rules that must always hold
 1. Nothing is chosen for me. An option loses its brackets only if I chose it, or a mark in text

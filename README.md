@@ -87,9 +87,10 @@ under it, at any depth, went with an uncited entry. If a job cites only SP 10:
         {#4} {document SP 10: Near-White}
 
 So a whole article can go, but a part always stays. A heading that goes isn't counted, cites nothing
-and refers to nothing, and the white space closes up as it does for an entry. Unnumbered text after
-an entry's line stays. So does a heading whose paragraphs were all removed by decisions, with no
-entry among them.
+and refers to nothing, though a kept reference to a removed paragraph still conflicts in a heading
+that would go. The white space closes up as it does for an entry. Unnumbered text after an entry's
+line stays. So does a heading whose paragraphs were all removed by decisions, with no entry among
+them.
 
 A heading that would go stays, even with nothing under it, while:
 - Kept text in the copy refers to it. A reference in undecided text doesn't keep it, and prints
@@ -191,7 +192,8 @@ stand, and that marks with no part in a conflict are left out.
 - Without `--questions` or `--consequences`, a run that succeeds prints exactly that copy. It
   doesn't succeed if the list of questions couldn't be written.
 
-Where white space goes is only tested, and so is that two words don't run together.
+Where white space goes is only tested. That includes that two words don't run together, and that a
+table's values keep their columns, which is tried on 3,000 random tables.
 
 **The numbers.** Proved:
 - Every number in surviving text is printed, unless it goes with an uncited entry or as a heading.
@@ -221,9 +223,9 @@ no numbered entries otherwise gives the answers that it used to.
 text that's left in the copy, or was found by name. The search for names is proved to read each
 paragraph from the left, and to take the longest designation wherever one stands. That it's given
 the right wording and designations, which spellings count as the same, and where a word or a
-paragraph begins and ends, are only tested. A name isn't found if it's shortened, as in
-`SP 6 or 10`, or broken by an undecided bracket, or by a line that ends at its slash. Its entry then
-goes with no warning, so use `{cite}` to be sure.
+paragraph begins and ends, are only tested. So is that no name runs across an entry. A name isn't
+found if it's shortened, as in `SP 6 or 10`, or broken by an undecided bracket, or by a line that
+ends at its slash. Its entry then goes with no warning, so use `{cite}` to be sure.
 
 **The questions.** Proved:
 - A question is listed exactly when the copy has a bracket or a blank of it, and is listed once.

@@ -1,3 +1,4 @@
+import ./conflicts { Conflicts }
 import ./helpers { copy_of }
 
 const by_publisher = [
@@ -162,6 +163,12 @@ test "references in headings that go keep nothing, even in a circle" {
   master = "\{#1}\n{article("a", `{ref a} {ref b.head}`)}{article("b", `{ref a.head}`)}"
   expect copy_of(master) == "PART 1"
   expect copy_of(master + `{ref b.head}`) == "PART 1\n1.1 a\nA. 1.1 1.2.A\n1.2 b\nA. 1.1.A\n1.2.A"
+}
+
+test "a kept reference to a removed paragraph conflicts even in a heading that would go" {
+  master = "\{#1}\n{article("a", `For {ref lining}:`)}[x: \{#2 lining} Line it.]"
+  expect copy_of(master, "x = yes") == "PART 1\n1.1 Line it."
+  expect copy_of(master, "x = no") fails Conflicts { .. }
 }
 
 test "a heading stays until the questions in its text are answered" {
