@@ -123,3 +123,23 @@ awk 'BEGIN {
   for (i = 0; i < 500; i++) print "{#2} See D" i + 1 "\n{#3} {document D" i ": Title}"
 }' > master
 test "$("$PROGRAM" master 2> err)" = 'PART 1'
+
+# One row of 200,000 emptied cells, and then 100,000 rows that each start with a stranded stop.
+awk 'BEGIN {
+  for (i = 0; i < 200000; i++) printf "[x: 1] {note: n}\t"
+  print "last"
+  for (i = 0; i < 100000; i++) print "[x: 1].\t[x: 2]\t3"
+}' > master
+echo 'x = no' > decisions
+"$PROGRAM" master decisions > out 2> err
+test "$(head -n 1 out | cut -f 200001)" = last
+test "$(cut -f 3 out | grep -c '^3$')" = 100000
+
+# 30,000 headings that go, and leave the sentence after an unnumbered entry.
+awk 'BEGIN {
+  print "{#1}"
+  for (i = 0; i < 30000; i++) print "{#2} Head\n{document A" i ": T}\nAsk.\n{#3} {document B" i ": T}"
+}' > master
+"$PROGRAM" master > out 2> err
+test "$(grep -c '^Ask\.$' out)" = 30000
+test "$(wc -l < out)" -eq 30001
