@@ -1,10 +1,5 @@
 # Notes
 
-## Open questions
-- Should a stop that a removal leaves at the start of a table's row close up to the row above? Today
-  it doesn't: `Coat⇥Min` and then `[x: Logo].⇥2` stay two lines with `x = no`, since the 2 would
-  change its column (rule 15). With no later cell on its line, the stop does close up.
-
 ## Rules that must always hold
 1. Nothing is chosen for me. An option loses its brackets only if I chose it, or a mark in text
    that's kept requires it.
