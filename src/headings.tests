@@ -179,6 +179,29 @@ test "a heading stays until the questions in its text are answered" {
   expect copy_of("\{#1}\n{article("a", "[x: Of [year: ____]]")}", "x = no") == "PART 1"
 }
 
+test "of three emptied headings, one goes, a reference keeps one and a blank keeps one" {
+  master = [
+    `{#1} GENERAL`,
+    `{#2} REFERENCES`,
+    `  {#3} Water works:`,
+    `    {#4} {document AWWA D102: Coating}`,
+    `  {#3 health} Public health:`,
+    `    {#4} {document NSF 61: Health Effects}`,
+    `  {#3} Cleaning, as of [year: ____]:`,
+    `    {#4} {document SP 10: Near-White}`,
+    `{#2} WORK`,
+    `  {#3} See {ref health}.`,
+  ].join("\n")
+  expect copy_of(master) == """
+    PART 1 GENERAL
+    1.1 REFERENCES
+      A. Public health:
+      B. Cleaning, as of [year: ____]:
+    1.2 WORK
+      A. See 1.1.A.
+    """
+}
+
 test "an undecided bracket that only leads up to a removed number is left whole" {
   master = "\{#1} \{#2} A\n[x: [y: \{#3} B]]\n\{#3} \{document N1: T}"
   expect copy_of(master, "y = no") == "PART 1\n[x:]"

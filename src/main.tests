@@ -21,6 +21,56 @@ test "the project copy is printed" with scenarios {
   })
 }
 
+test "escaped markup and bare underscores are printed as plain text" with scenarios {
+  master = [
+    `Apply 3 mils \[75 microns\] to \{all\} steel.`,
+    `Save it in C:\jobs\\[job:__].`,
+    "Signed: ________\n",
+  ].join("\n")
+  with_files(master, "", () => {
+    run = run_command("master")
+    expect run.exit_code == 0
+    expect run.stdout == """
+      Apply 3 mils [75 microns] to \{all} steel.
+      Save it in C:\\jobs\\[job: ____].
+      Signed: ________
+
+      """
+  })
+}
+
+test "files from Windows are read, with comments, repeats and missing answers" with scenarios {
+  master = """
+    \u{feff}\{document SP 6: Commercial}
+    \{document SP 10: Near-White}
+
+    Blast to [grade: ____].
+    Paint it [color: ____] [logo: with a logo] by [date: ____].
+
+    """
+  decisions = """
+    \u{feff}# From the meeting.
+    grade = SP 10
+    color = Blue #2 [gloss]
+
+    logo =
+    date = ____
+    grade = SP 10
+
+    """
+  with_files(master.replace("\n", "\r\n"), decisions.replace("\n", "\r\n"), () => {
+    run = run_command("master decisions")
+    expect run.exit_code == 0
+    expect run.stdout == """
+      SP 10  Near-White
+
+      Blast to SP 10.
+      Paint it Blue #2 [gloss] [logo: with a logo] by [date: ____].
+
+      """
+  })
+}
+
 test "open questions are listed beside the copy, or in its place" with scenarios {
   questions = """
     Open questions, starting with those that control the most text:
@@ -33,6 +83,36 @@ test "open questions are listed beside the copy, or in its place" with scenarios
     expect run_command("master")
       == CommandResult { stdout: "Paint it [color: ____].\n", stderr: questions }
     expect run_command("--questions master decisions") == CommandResult { stdout: questions }
+  })
+}
+
+test "a job with no decisions lists every question, with the notes that name it" with scenarios {
+  master = """
+    Paint the tank [color: ____], and the legs [color: ____].
+    \{note lead: Ask the
+    laboratory.}
+    [tent: Enclose the tower.]
+    [lead: Abate it. \{requires tent}] \{note: Not shown.}
+
+    """
+  questions = """
+    Open questions, starting with those that control the most text:
+
+    1. lead (line 5) controls 5 words
+       Note: Ask the laboratory.
+       lead = yes
+       lead = no
+
+    2. tent (line 4) controls 3 words
+       tent = yes
+       tent = no
+
+    3. color (line 1) controls 2 words
+       color = ____
+
+    """
+  with_files(master, "", () => {
+    expect run_command("--questions master") == CommandResult { stdout: questions }
   })
 }
 
@@ -61,6 +141,25 @@ test "the consequences are listed in the order that they were followed" with sce
   })
 }
 
+test "the consequences leave out the marks in removed and undecided text" with scenarios {
+  master = """
+    [blast: Blast. \{requires tent}]
+    [coat=zinc: Zinc. \{requires blast}][coat=epoxy: Epoxy. \{removes blast}]
+    [tent: Enclose. \{removes rinse}]
+    [rinse: Rinse.] [lead: Abate. \{requires signs}] [signs: Post signs.]
+
+    """
+  consequences = """
+    master:2: coat=zinc requires blast
+    master:1: blast requires tent
+    master:3: tent removes rinse
+
+    """
+  with_files(master, "coat = zinc\n", () => {
+    expect run_command("--consequences master decisions") == CommandResult { stdout: consequences }
+  })
+}
+
 test "conflicting decisions give no copy" with scenarios {
   with_files("[zinc: Prime. \{requires blast}]\n[blast: Blast.]", "zinc = yes\nblast = no", () => {
     report = """
@@ -71,6 +170,26 @@ test "conflicting decisions give no copy" with scenarios {
 
       """
     expect run_command("master decisions") == CommandResult { exit_code: 1, stderr: report }
+  })
+}
+
+test "two answers for one blank give no copy" with scenarios {
+  with_files("Paint it [color: ____].\n", "color = red\ncolor = blue\n", () => {
+    report = """
+      Conflict: color has two answers.
+        decisions:1: color = red
+        decisions:2: color = blue
+
+      """
+    expect run_command("master decisions") == CommandResult { exit_code: 1, stderr: report }
+  })
+}
+
+test "an answer in another case than its option is refused" with scenarios {
+  master = "Prime with [coat=zinc: zinc][coat=epoxy: epoxy].\n"
+  with_files(master, "# The tank.\ncoat = Zinc\n", () => {
+    expect run_command("master decisions")
+      == refused(`decisions:2: coat has no option "Zinc" (it has zinc, epoxy)`)
   })
 }
 

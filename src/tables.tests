@@ -45,6 +45,19 @@ test "a tab inside a bracket goes with it, so a whole column can be optional" {
   expect copy_of("Coat\t[x: Min\t]Max\nPrimer\t[x: 3\t]5", "x = no") == "Coat\tMax\nPrimer\t5"
 }
 
+test "a stop stays on its own row of a table, and closes up in the sentence below" {
+  master = """
+    Coat\t[x: Min\t]Max
+    Primer\t[x: 3\t]5
+    [x: Logo].\t2
+
+    Apply each coat
+    [x: twice].
+
+    """
+  expect copy_of(master, "x = no") == "Coat\tMax\nPrimer\t5\n.\t2\n\nApply each coat."
+}
+
 // What a cell can hold, and what that prints apart from spaces, if s is chosen and x is removed.
 table Part      | written: Str           | printed: Str {
   value         | "5"                    | "5"
