@@ -67,7 +67,8 @@ pub spec fn has_problem(master: Master, facts: Map<Fact, Reason>, problem: Probl
       and is_cut_off(master, facts, id)
       and (is_moot(master, facts, master.options[id].question)
         or is_marked(master, facts, :requires, id))
-    :no_option_left(id) => is_exhausted(master, facts, id) and is_needed(master, facts, id)
+    :no_option_left(id) =>
+      is_exhausted(master, facts, id) and has_bracket_in_kept_text(master, facts, id)
     :refers_to_removed(id) => dangles(master, facts, id)
   }
 }
@@ -98,7 +99,7 @@ pub spec fn is_exhausted(master: Master, facts: Map<Fact, Reason>, id: QuestionI
 }
 
 // Whether a question has a bracket in kept text.
-spec fn is_needed(master: Master, facts: Map<Fact, Reason>, id: QuestionId) -> Bool {
+spec fn has_bracket_in_kept_text(master: Master, facts: Map<Fact, Reason>, id: QuestionId) -> Bool {
   any bracket in master.brackets {
     master.options.get(Int(bracket.option))?.question == id
       and if bracket.parent is some(parent) { facts.has(:kept(parent)) } else { true }

@@ -1,5 +1,5 @@
 // Reads the markup of a master, which README.md describes.
-part mark_reader, number_reader
+part brace_reader, number_reader
 
 import scan
 import unicode

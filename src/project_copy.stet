@@ -6,7 +6,7 @@ import ./layout { Token, ink, ink_of, is_white, lay_out }
 import ./master { Content, Master, NumberId, Piece }
 import ./numbering { Numeral, number_paragraphs }
 import ./outcome { Outcome }
-import ./references { designations_in }
+import ./document_names { designations_in }
 import ./well_formed { is_well_formed }
 import ./well_numbered { is_well_numbered }
 

@@ -58,7 +58,7 @@ pub fn open_questions(master: Master, outcome: Outcome) -> List<OpenQuestion> {
 
     if blank_counts.get(id) is some(words) {
       open.push(OpenQuestion { id, words, offers: [] })
-    } else if is_undecided(master, outcome, id) {
+    } else if has_undecided_bracket(master, outcome, id) {
       open.push(try_each_option(master, outcome, extents, trials, id))
     }
   }
@@ -91,7 +91,7 @@ fn count_empty_blanks(master: Master, outcome: Outcome) -> Map<QuestionId, Int> 
   counts
 }
 
-fn is_undecided(master: Master, outcome: Outcome, id: QuestionId) -> Bool {
+fn has_undecided_bracket(master: Master, outcome: Outcome, id: QuestionId) -> Bool {
   proved require is_well_formed(master) and removes_as_told(master, outcome.facts)
   claim result == any piece in master.pieces {
     piece.content is :opening(_) and asks(master, outcome, piece, id)

@@ -1,4 +1,5 @@
-// Reads what a master has in braces.
+// Reads what a master has in braces: marks, notes, citations and entries. It hands numbers and
+// references on to number_reader.stet.
 part of master_reader
 
 // Marks, notes and citations may name what comes later in the master, so they're looked up at its
