@@ -1,5 +1,5 @@
 import unicode
-import ./helpers { spaces_within_a_line }
+import ./helpers { copy_of, copy_with_s_not_x, spaces_within_a_line }
 
 fn named_in(text: Str) -> Text {
   designations: List<Text> = ["SP 1", "SP 10", "SP 10/NACE 2", "NACE 2", "ACI 301"]
@@ -16,7 +16,7 @@ test "part of a longer name isn't a citation" {
   expect named_in("SP 10/NACE 2") == "SP 10/NACE 2"
 }
 
-expect named_in("as in SP\n\n1 General") == ""
+test "a name isn't found across an empty line" { expect named_in("as in SP\n\n1 General") == "" }
 
 test "an accented letter continues a word, but a script without spaces doesn't hide a name" {
   expect named_in("ÖSP 1, SP 10é, ḂACI 301") == ""
@@ -95,4 +95,96 @@ test "a text cites what it appears to, however it or the entries are spelled" {
 test "entries that look alike are both cited, and one that can't be seen never is" {
   entries: List<Text> = ["A-1", "A\u{2011}1", "\u{200b}"]
   expect designations_in("(A-1), \u{200b}.", Set.of(entries)).keys() == entries[..2]
+}
+
+test "a name doesn't run on from one paragraph to the next, even past an entry" {
+  expect copy_of("See SP\n\n\{document SP 1: Solvent}\n1 General") == "See SP\n\n1 General"
+}
+
+test "a name that a word processor has set is still cited" {
+  text = each("SSPC\u{2011}SP 10", "SSPC-SP\u{202f}10", "SSPC-\nSP 10")
+  expect copy_of("\{document SSPC-SP 10: White}\n{text}") == "SSPC-SP 10  White\n{text}"
+}
+
+test "what can't be seen doesn't make a citation" {
+  text = each("O\u{308}NORM 1", "NORM\n\u{a0}\n1 General")
+  expect copy_of("\{document NORM 1: Steel}\n{text}") == text
+}
+
+test "the space after a chosen bracket's colon parts two words, so both documents are cited" {
+  master = """
+    \{document SP 6: Commercial}
+    \{document SP 10: Near-White}
+
+    Blast to SP 6[w: or SP 10].
+    """
+  expect copy_of(master, "w = yes")
+    == "SP 6  Commercial\nSP 10  Near-White\n\nBlast to SP 6 or SP 10."
+}
+
+test "a full-width or a small hyphen is a hyphen, and an em dash isn't" {
+  entries = [
+    `{document ISO 12944: Paints}`,
+    `{document ISO 12944-5: Systems}`,
+    "\{document GB 50205\u{fe63}2020: Steel}",
+    `{document SSPC-PA 2: Thickness}`,
+  ].join("\n")
+  text = "Coat to ISO 12944\u{ff0d}5, GB 50205-2020 and SSPC\u{2014}PA 2."
+  expect copy_of("{entries}\n\n{text}")
+    == "ISO 12944-5  Systems\nGB 50205\u{fe63}2020  Steel\n\n{text}"
+}
+
+test "a Chinese or Japanese name is cited even if a letter or a digit touches it" {
+  entries = [
+    `{document 《钢结构设计标准》: Steel}`,
+    `{document 《验收标准》: Acceptance}`,
+    `{document GB 5001: Other}`,
+    `{document GB 50017: Code}`,
+    `{document 建築基準法: Law}`,
+  ]
+  listed = [
+    "《钢结构设计标准》  Steel",
+    "《验收标准》  Acceptance",
+    "GB 50017  Code",
+    "建築基準法  Law",
+  ]
+  text = """
+    按《钢结构设计标准》GB 50017执行。
+    按GB 50205《验收标准》执行。
+    建築基準法20条による。
+    """
+  expect copy_of("{entries.join("\n")}\n\n{text}") == "{listed.join("\n")}\n\n{text}"
+}
+
+test "a publisher's name and the typed number after its entries don't make a citation" {
+  master = [
+    "1. NACE",
+    `   {document NACE SP0188: Holiday Testing}`,
+    `   {document NACE 2: Near-White}`,
+    "2. SSPC",
+    "",
+    "Test[h: to NACE SP0188].",
+  ].join("\n")
+  expect copy_of(master, "h = yes")
+    == "1. NACE\n   NACE SP0188  Holiday Testing\n2. SSPC\n\nTest to NACE SP0188."
+  expect copy_of(master, "h = no") == "1. NACE\n2. SSPC\n\nTest."
+}
+
+test "no name runs across an entry, printed or not, and a name that touches one is cited" {
+  // The second of these is a heading that goes, unless the entry is cited.
+  (start, end) =
+    each(("", ""), ("\{#1} \{#2} Head\n\{document A: T}\n", "\n\{#3} \{document B: T}"))
+  entry = "{each("", " ", "\t", "\n")}\{document E: T}{each("", " ", "\n", "[x: gone] ")}"
+  (left, right, cited) = each(
+    ("SP", "1", ""),
+    ("S", "P 1", ""),
+    ("N-", "1", ""),
+    ("SP 1", "0", "SP 1"),
+    ("SP 1", ".5", "SP 1"),
+    ("X", "N-1", "N-1"),
+  )
+  names = ["SP 1", "SP 10", "N-1"]
+  list = names.map(name => "\{document {name}: Listed}").join("\n")
+  text = copy_with_s_not_x("{start}{left}{entry}{right}{end}\n\n{each("", "E")}\n\n{list}")
+  expect names.filter(name => text.contains("{name}  Listed")).join("; ") == cited
 }

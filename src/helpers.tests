@@ -16,6 +16,9 @@ pub fn copy_of(master_text: Str, decisions: Str = "") -> Text {
   project_copy(master, outcome).trim_suffix("\n")
 }
 
+// The copy of a text in which s is chosen and x is removed. It needn't have a bracket of either.
+pub fn copy_with_s_not_x(text: Str) -> Text { copy_of("{text}\n\n[s:][x:]", "s = yes; x = no") }
+
 pub fn mistake_in(text: Str) -> Text {
   _ = read_master(text) catch e { return "{e.line}: {e.message}" }
   "no mistake"

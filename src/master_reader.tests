@@ -41,7 +41,9 @@ test "a bracket needs a name" {
   expect mistake_in("[x=y: ____]") == "1: a blank needs its own name, as in [x=y: [other: ____]]"
 }
 
-expect mistake_in("[mils: ____ mils]") == "1: a blank holds only underscores, as in [name: ____]"
+test "a blank can't have text after its underscores" {
+  expect mistake_in("[mils: ____ mils]") == "1: a blank holds only underscores, as in [name: ____]"
+}
 
 test "a name has one meaning" {
   expect mistake_in("[x: ____]\n[x: a]") == "2: x is already a blank, on line 1"

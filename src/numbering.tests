@@ -45,7 +45,9 @@ test "a number has to be inside every bracket that its parent is" {
     == "3: this number is outside a bracket that its parent, on line 2, is inside"
 }
 
-expect mistake_in(`{#1} [c: {#2} [d: [e: {#3}]] {#3}] {#2}`) == "no mistake"
+test "a number can be inside more brackets than its parent" {
+  expect mistake_in(`{#1} [c: {#2} [d: [e: {#3}]] {#3}] {#2}`) == "no mistake"
+}
 
 test "a number goes with its entry, and isn't counted" {
   master = [
