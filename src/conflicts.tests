@@ -1,24 +1,13 @@
-import ./helpers { resolved }
-
-// The master's lines are given one by one.
-fn report(lines: [Str], decisions: Str) -> Text {
-  text = lines.join("\n")
-  _ = resolved(text, decisions) catch Conflicts(e) {
-    (master, _) = resolved(text, "")
-    return e.describe(master, FileNames { master: "m", decisions: "d" })
-  }
-
-  "no conflict"
-}
+import ./helpers { conflicts_of }
 
 test "a conflict shows its chain of marks, and nothing else" {
   master = [
     `[coat=zinc: Z {requires blast} {requires cure}][coat=epoxy: E]`,
     `[blast: B {removes rinse}]`,
     `[cure: C] [logo: L] [rinse: R]`,
-  ]
+  ].join("\n")
 
-  expect report(master, "logo = yes; rinse = yes; coat = zinc") == """
+  expect conflicts_of(master, "logo = yes; rinse = yes; coat = zinc") == """
     Conflict: rinse is both chosen and ruled out.
       d:2: rinse = yes
       d:3: coat = zinc
@@ -28,9 +17,9 @@ test "a conflict shows its chain of marks, and nothing else" {
 }
 
 test "a question can't be answered two ways, but an answer can be repeated" {
-  master = [`[a=x: X][a=y: Y] [color: ____]`]
-  expect report(master, "a = x; a = x; color = red; color = red") == "no conflict"
-  expect report(master, "a = x; color = red; a = y; color = blue") == """
+  master = `[a=x: X][a=y: Y] [color: ____]`
+  expect conflicts_of(master, "a = x; a = x; color = red; color = red") == "no conflict"
+  expect conflicts_of(master, "a = x; color = red; a = y; color = blue") == """
     Conflict: a=y is both chosen and ruled out.
       d:3: a = y
       d:1: a = x
@@ -42,9 +31,9 @@ test "a question can't be answered two ways, but an answer can be repeated" {
 }
 
 test "chosen text can't be lost along with the text around it" {
-  master = [`[bare: B {removes top}]`, `[top: T [logo: L] [color: ____]]`]
-  expect report(master, "bare = yes; logo = no; color = red") == "no conflict"
-  expect report(master, "bare = yes; logo = yes") == """
+  master = [`[bare: B {removes top}]`, `[top: T [logo: L] [color: ____]]`].join("\n")
+  expect conflicts_of(master, "bare = yes; logo = no; color = red") == "no conflict"
+  expect conflicts_of(master, "bare = yes; logo = yes") == """
     Conflict: logo is chosen, but the text around it is removed.
       d:2: logo = yes
       d:1: bare = yes
@@ -54,9 +43,9 @@ test "chosen text can't be lost along with the text around it" {
 }
 
 test "an option whose text has gone can be an answer, but can't be required" {
-  master = [`[lead: L] [inside: [lead=no: N]]`, `[new: {requires lead=no}]`]
-  expect report(master, "inside = no; lead = no") == "no conflict"
-  expect report(master, "inside = no; new = yes") == """
+  master = [`[lead: L] [inside: [lead=no: N]]`, `[new: {requires lead=no}]`].join("\n")
+  expect conflicts_of(master, "inside = no; lead = no") == "no conflict"
+  expect conflicts_of(master, "inside = no; new = yes") == """
     Conflict: lead=no is chosen, but the text around it is removed.
       d:2: new = yes
       d:1: inside = no
@@ -66,9 +55,9 @@ test "an option whose text has gone can be an answer, but can't be required" {
 }
 
 test "kept text can't be left with no option" {
-  master = [`[cold: {removes a=x}]`, `[wet: {removes a=y}]`, `[top: [a=x: X][a=y: Y]]`]
-  expect report(master, "cold = yes; wet = yes") == "no conflict"
-  expect report(master, "cold = yes; wet = yes; top = yes") == """
+  master = [`[cold: {removes a=x}]`, `[wet: {removes a=y}]`, `[top: [a=x: X][a=y: Y]]`].join("\n")
+  expect conflicts_of(master, "cold = yes; wet = yes") == "no conflict"
+  expect conflicts_of(master, "cold = yes; wet = yes; top = yes") == """
     Conflict: every option of a is removed.
       d:3: top = yes
       d:1: cold = yes
@@ -80,7 +69,8 @@ test "kept text can't be left with no option" {
 }
 
 test "one decision can conflict with itself" {
-  expect report([`[a: {requires b}]`, `[b: {removes a}]`], "a = yes") == """
+  master = [`[a: {requires b}]`, `[b: {removes a}]`].join("\n")
+  expect conflicts_of(master, "a = yes") == """
     Conflict: a is both chosen and ruled out.
       d:1: a = yes
       m:1: a requires b
@@ -89,8 +79,8 @@ test "one decision can conflict with itself" {
 }
 
 test "a conflict is only left out if it involves all the decisions of another" {
-  master = [`[a: {requires b} {requires c}] [b: B] [c: C]`]
-  expect report(master, "a = yes; b = no; c = no") == """
+  master = `[a: {requires b} {requires c}] [b: B] [c: C]`
+  expect conflicts_of(master, "a = yes; b = no; c = no") == """
     Conflict: b is both chosen and ruled out.
       d:1: a = yes
       m:1: a requires b
@@ -104,8 +94,9 @@ test "a conflict is only left out if it involves all the decisions of another" {
 }
 
 test "the conflict with fewer decisions is shown, even if it's found later" {
-  master = [`[a: {requires b} {requires c}]`, `[b: B] [c: {requires d}]`, `[d: {removes a}]`]
-  expect report(master, "b = no; a = yes") == """
+  master =
+    [`[a: {requires b} {requires c}]`, `[b: B] [c: {requires d}]`, `[d: {removes a}]`].join("\n")
+  expect conflicts_of(master, "b = no; a = yes") == """
     Conflict: a is both chosen and ruled out.
       d:2: a = yes
       m:1: a requires c
@@ -115,7 +106,8 @@ test "the conflict with fewer decisions is shown, even if it's found later" {
 }
 
 test "a report gives a repeated decision's first line, and an inner bracket's own line" {
-  expect report(["[top:", "[logo: L]]"], "logo = yes; logo = yes; top = no") == """
+  master = ["[top:", "[logo: L]]"].join("\n")
+  expect conflicts_of(master, "logo = yes; logo = yes; top = no") == """
     Conflict: logo is chosen, but the text around it is removed.
       d:1: logo = yes
       d:3: top = no
@@ -131,12 +123,12 @@ test "kept text can't refer to a removed paragraph" {
     `[tool: {removes tent}]`,
     `[tent: [fan:`,
     `{#1 dust} Dust.]]`,
-  ]
+  ].join("\n")
 
-  expect report(master, "old = yes; tool = yes") == "no conflict"
-  expect report(master, "tank = no; tool = yes") == "no conflict"
-  expect report(master, "tank = yes; old = yes") == "no conflict"
-  expect report(master, "tank = yes; old = yes; logo = no; tool = yes") == """
+  expect conflicts_of(master, "old = yes; tool = yes") == "no conflict"
+  expect conflicts_of(master, "tank = no; tool = yes") == "no conflict"
+  expect conflicts_of(master, "tank = yes; old = yes") == "no conflict"
+  expect conflicts_of(master, "tank = yes; old = yes; logo = no; tool = yes") == """
     Conflict: dust is referred to, but its paragraph is removed.
       d:1: tank = yes
       d:2: old = yes
@@ -151,7 +143,8 @@ test "kept text can't refer to a removed paragraph" {
 }
 
 test "a reference outside every bracket is always kept" {
-  expect report([`[a=x: {#1 dust}][a=y: Y]`, `See {ref dust}.`], "a = y") == """
+  master = [`[a=x: {#1 dust}][a=y: Y]`, `See {ref dust}.`].join("\n")
+  expect conflicts_of(master, "a = y") == """
     Conflict: dust is referred to, but its paragraph is removed.
       d:1: a = y
       m:2: the reference stands outside every bracket

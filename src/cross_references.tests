@@ -1,7 +1,5 @@
-import ./conflicts { Conflicts }
-import ./explanation { FileNames }
-import ./helpers { copy_of, mistake_in, resolved }
-import ./questions { describe_questions }
+// Tests {ref} from end to end: in the copy, the conflicts, the questions and the mistakes.
+import ./helpers { conflicts_of, copy_of, mistake_in, questions_of }
 
 const section = [
   `{#1}  GENERAL`,
@@ -24,11 +22,6 @@ const section = [
   `      {#5}  Remove oil.`,
   `      {#5 dust}  Remove dust.`,
 ].join("\n")
-
-fn questions_of(master_text: Str, decisions: Str = "") -> Text {
-  (master, outcome) = resolved(master_text, decisions)
-  describe_questions(master, outcome)
-}
 
 test "a reference follows its paragraph when others are removed" {
   expect copy_of(section, "lead = no; p = tool") == """
@@ -94,12 +87,7 @@ test "undecided text says that the paragraph is removed" {
 }
 
 test "kept text conflicts with the removal" {
-  (master, _) = resolved(section, "")
-  report = copy_of(section, "lead = yes; p = tool") catch Conflicts(conflicts) {
-    conflicts.describe(master, FileNames { master: "m", decisions: "d" })
-  }
-
-  expect report == """
+  expect conflicts_of(section, "lead = yes; p = tool") == """
     Conflict: enclosure is referred to, but its paragraph is removed.
       d:1: lead = yes
       d:2: p = tool

@@ -1,8 +1,11 @@
+import ./conflicts { Conflicts }
 import ./decisions { read_decisions }
+import ./explanation { FileNames }
 import ./master { Master }
 import ./master_reader { read_master }
 import ./outcome { Outcome, resolve }
 import ./project_copy { project_copy }
+import ./questions { describe_questions }
 
 // Resolves a master, with decisions that are separated by semicolons.
 pub fn resolved(master_text: Str, decisions: Str) -> (Master, Outcome) {
@@ -18,6 +21,21 @@ pub fn copy_of(master_text: Str, decisions: Str = "") -> Text {
 
 // The copy of a text in which s is chosen and x is removed. It needn't have a bracket of either.
 pub fn copy_with_s_not_x(text: Str) -> Text { copy_of("{text}\n\n[s:][x:]", "s = yes; x = no") }
+
+pub fn questions_of(master_text: Str, decisions: Str = "") -> Text {
+  (master, outcome) = resolved(master_text, decisions)
+  describe_questions(master, outcome)
+}
+
+// The report of the conflicts, in which the master's file is m and the decisions' is d.
+pub fn conflicts_of(master_text: Str, decisions: Str) -> Text {
+  _ = resolved(master_text, decisions) catch Conflicts(conflicts) {
+    (master, _) = resolved(master_text, "")
+    return conflicts.describe(master, FileNames { master: "m", decisions: "d" })
+  }
+
+  "no conflict"
+}
 
 pub fn mistake_in(text: Str) -> Text {
   _ = read_master(text) catch e { return "{e.line}: {e.message}" }

@@ -1,4 +1,4 @@
-import ./helpers { resolved }
+import ./helpers { questions_of, resolved }
 
 fn ranking(master_text: Str, decisions: Str = "") -> Text {
   (master, outcome) = resolved(master_text, decisions)
@@ -35,8 +35,7 @@ test "each question is shown with its notes and the answers that are left" {
     `[coat=a: A][coat=b: B b b] [lead: L l {requires tent}] [tent: T]`,
     `[odd: {removes odd}] [color: ____]`,
   ].join("\n")
-  (master, outcome) = resolved(master_text, "cold = yes; warm = no; tent = no")
-  expect describe_questions(master, outcome) == """
+  expect questions_of(master_text, "cold = yes; warm = no; tent = no") == """
     Open questions, starting with those that control the most text:
 
     1. coat (line 2) controls 3 words
@@ -58,8 +57,7 @@ test "each question is shown with its notes and the answers that are left" {
 
 test "an answer that would conflict names each decision involved, in the order of their lines" {
   master_text = `[a: [b: [c: {requires d}]]] [d: D]`
-  (master, outcome) = resolved(master_text, "d = no; b = yes; a = yes")
-  expect describe_questions(master, outcome)
+  expect questions_of(master_text, "d = no; b = yes; a = yes")
     .contains("\n   c = yes  (would conflict with d = no and b = yes and a = yes)\n")
 }
 
@@ -81,8 +79,7 @@ test "the warnings of emptied runs follow the list" {
 
     [l=b: Submit samples.]
     """
-  (master, outcome) = resolved(master_text, "cold = yes; spare = no")
-  expect describe_questions(master, outcome) == """
+  expect questions_of(master_text, "cold = yes; spare = no") == """
     Open questions, starting with those that control the most text:
 
     1. tests (line 5) controls 2 words
