@@ -1,5 +1,7 @@
 // Joins the surviving parts of a master into text, and closes up the holes that removals leave.
 // It only ever changes white space.
+part tables
+
 import unicode
 import ./characters { has_letter_or_number, is_letter_or_number, last_seen }
 
@@ -33,50 +35,158 @@ pub spec fn ink_of(token: Token) -> [u8] {
 
 const closing_punctuation = ascii_set(".,;:!?)")
 
-// A tab within a line parts two cells of a table.
-fn Gap.parts_cells(self) -> Bool { @line_breaks == 0 and @spaces.has('\t') }
+fn Token.is_visible(self) -> Bool { self is :words(_) | :opening(_) | :closing }
 
-// Leaves one gap, when the text between this and a later one is cut.
-fn Gap.merge(edit self, later: Gap) {
-  if later.line_breaks > 0 {
-    self = Gap { ..later, line_breaks: max(@line_breaks, later.line_breaks) }
-  } else if later.parts_cells() or self == Gap {} {
-    @spaces.add(later.spaces)
+pub fn lay_out(tokens: [Token]) -> Text {
+  proved require every token in tokens {
+    if token is :gap(gap) { is_white(gap.spaces) }
+  }
+
+  claim ink(result) == tokens.flat_map(token => ink_of(token))
+
+  var text = "", written = 0
+  for at, token in tokens {
+    invariant ink(text) == tokens[..at].flat_map(done => ink_of(done))
+
+    if not token.is_visible() { continue }
+    seam = Seam {
+      text,
+      before: tokens[..written],
+      between: tokens[written..at],
+      after: tokens[at..],
+    }
+
+    gap = seam.white_space()
+    write_gap(edit text, gap)
+    write_token(edit text, token)
+    written = at + 1
+  }
+
+  if text.is_empty() { "" } else { "{text}\n" }
+}
+
+// A text never starts with an empty line.
+fn write_gap(edit text: Text, gap: Gap) {
+  proved require is_white(gap.spaces)
+  claim ink(text) == ink(old text)
+
+  if not text.is_empty() { text.add("\n".repeat(gap.line_breaks)) }
+  text.add(gap.spaces)
+}
+
+fn write_token(edit text: Text, token: Token) {
+  claim ink(text) == ink(old text) + ink_of(token)
+
+  match token {
+    :words(words) => text.add(words)
+    :opening(label) => text.add("[{label}:")
+    :closing => text.add("]")
+    :gap(_) | :removal | :chosen(_) | :cut => {}
   }
 }
 
-fn Token.is_visible(self) -> Bool { self is :words(_) | :opening(_) | :closing }
+// The place where a visible token is joined to the text before it.
+type Seam {
+  text: Str,         // All that has been written.
+  before: [Token],   // The tokens of that text, ending with the last visible one.
+  between: [Token],  // The gaps and cuts since then.
+  after: [Token],    // The rest, starting with the token that's being joined.
+}
+
+fn Seam.white_space(self) -> Gap {
+  gap = @merged_gap()
+
+  // Without a gap there's nothing to close, so a word in many parts is only read once.
+  if gap != Gap {} and @closes_up(gap) { Gap {} } else { gap }
+}
+
+// What's left of the gaps that cuts have brought together. The widest line break stays, with the
+// last indent. Within a line the first gap stays, and so does any that parts two cells.
+fn Seam.merged_gap(self) -> Gap {
+  claim if every token in @between {
+    if token is :gap(gap) { is_white(gap.spaces) }
+  } {
+    is_white(result.spaces)
+  }
+
+  var merged = @implied_gap()
+  is_after_opener = @is_after_opener()
+  for at, token in @between {
+    match token {
+      :gap(gap) if at == 0 => merged = gap
+      :gap(gap) if gap.line_breaks > 0 => merged = Gap {
+        ..gap,
+        line_breaks: max(merged.line_breaks, gap.line_breaks),
+      }
+      :gap(gap) if gap.parts_cells() => merged.spaces.add(gap.spaces)
+      :gap(gap) if merged == Gap {} and not is_after_opener => merged = gap
+      :chosen(true) if merged == Gap {} and keeps_space_after_colon(@text) => merged.spaces = " "
+      else => {}
+    }
+  }
+
+  merged
+}
+
+// The text starts as if after a line break, so that a cut at the start of its first line leaves no
+// space, as on any other. An undecided option's label has a space after it.
+fn Seam.implied_gap(self) -> Gap {
+  match @before.last() {
+    none => Gap { line_breaks: 1 }
+    some(:opening(_)) => Gap { spaces: " " }
+    else => Gap {}
+  }
+}
+
+// After anything else, such as "$" or "(", the option's text belongs to the same word.
+fn keeps_space_after_colon(text_before: Str) -> Bool {
+  last = last_seen(text_before) else return false
+  is_letter_or_number(last) or last is '.' | ',' | ';' | ':' | '!' | '?' | ')' | '%'
+}
+
+// Whether the text ends with punctuation that what follows a cut closes up to. For a quote, that's
+// only over a removed bracket.
+fn Seam.is_after_opener(self) -> Bool {
+  @text.ends_with("(") or (@between.has(:removal) and @is_after_opening_quote())
+}
+
+// A straight quote opens if it has at most parentheses before it in its word, unless it comes right
+// after a removed bracket.
+fn Seam.is_after_opening_quote(self) -> Bool {
+  if @text.ends_with("“") { return true }
+  unquoted = @text.strip_suffix(`"`) else return false
+  last = @before.size - 1
+  if @before[last] is :words(`"`) and is_right_after_removal(@before[..last]) { return false }
+  previous = last_seen(unquoted.trim_end_chars("(")) else return true
+  previous.is_space()
+}
 
 fn is_right_after_removal(before: [Token]) -> Bool {
   before.last_where(token => token is not :cut) is some(:removal)
 }
 
-// Whether words start with punctuation that closes up to the text before a cut. A quote only does
-// that over a removed bracket, or if it's curly, over the space after a colon.
-fn starts_with_closer(words: Str, before: [Token]) -> Bool {
-  if words.starts_with(`"`) { return is_right_after_removal(before) }
+// Closing punctuation that comes straight after a cut joins the last word of its paragraph.
+fn Seam.closes_up(self, gap: Gap) -> Bool {
+  @between.last() is not some(:gap(_))
+    and gap.line_breaks < 2
+    and @is_before_closer()
+    and not @holds_cells_in_place(gap)
+}
+
+fn Seam.is_before_closer(self) -> Bool {
+  :words(words) = @after[0] else return @after[0] is :closing
+  @starts_with_closer(words) and first_word_is_punctuation(@after)
+}
+
+// A quote only closes up over a removed bracket, or if it's curly, over the space after a colon.
+fn Seam.starts_with_closer(self, words: Str) -> Bool {
+  if words.starts_with(`"`) { return is_right_after_removal(@between) }
   if words.starts_with("”") {
-    return before.last_where(token => token.is_visible() or token is :removal) is some(:removal)
-      or before.last_where(token => token.is_visible() or token is :gap(_)) is some(:words(_))
+    return @between.has(:removal)
+      or (@before.last() is some(:words(_)) and not @between.any(token => token is :gap(_)))
   }
 
   words.skip(0, closing_punctuation) > 0
-}
-
-// Whether a text, which has just had `words` added, ends with punctuation that the text after a cut
-// closes up to. For a quote, that's only over a removed bracket.
-fn ends_with_opener(text: Str, words: Str, before: [Token], after: [Token]) -> Bool {
-  if text.ends_with("(") { return true }
-  is_closing_quote = words == `"` and is_right_after_removal(before)
-  (text.ends_with("“") or (last_quote_starts_word(text) and not is_closing_quote))
-    and after.first_where(token => token.is_visible() or token is :removal) is some(:removal)
-}
-
-// Whether a text ends with a straight quote, which has at most parentheses before it in its word.
-fn last_quote_starts_word(text: Str) -> Bool {
-  unquoted = text.strip_suffix(`"`) else return false
-  previous = last_seen(unquoted.trim_end_chars("(")) else return true
-  previous.is_space()
 }
 
 // Punctuation only closes up as a word by itself, so that ".5 mils" isn't joined to the word
@@ -91,122 +201,4 @@ fn first_word_is_punctuation(tokens: [Token]) -> Bool {
   }
 
   true
-}
-
-// Whether anything is printed after a tab, before the line ends.
-fn has_later_cell(tokens: [Token]) -> Bool {
-  var is_after_tab = false
-  for token in tokens {
-    match token {
-      :gap(gap) if gap.line_breaks > 0 => break
-      :gap(gap) if gap.parts_cells() => is_after_tab = true
-      :words(words) if words.has('\t') => return true
-      else => if is_after_tab and token.is_visible() { return true }
-    }
-  }
-
-  false
-}
-
-// After anything else, such as "$" or "(", the option's text belongs to the same word.
-fn keeps_space_after_colon(text_before: Str) -> Bool {
-  last = last_seen(text_before) else return false
-  is_letter_or_number(last) or last is '.' | ',' | ';' | ':' | '!' | '?' | ')' | '%'
-}
-
-// A gap is held back until something visible follows it, since a cut may still change it.
-type Page {
-  text: Text = "",
-  pending: Gap = Gap { line_breaks: 1 },
-  is_at_cut: Bool = false,
-  is_after_opener: Bool = false,
-  is_at_new_cell: Bool = false,  // Whether the pending gap has a tab that isn't just an indent.
-}
-  claim is_white(@pending.spaces)
-
-fn Page.add_gap(edit self, gap: Gap) {
-  proved require is_white(gap.spaces)
-
-  is_first_indent = @text.is_empty() and not @is_at_cut
-  if gap.line_breaks > 0 { @is_at_new_cell = false }
-  if gap.parts_cells() and not is_first_indent { @is_at_new_cell = true }
-
-  if not @is_at_cut {
-    @pending = gap
-  } else if gap.line_breaks > 0 or gap.parts_cells() or not @is_after_opener {
-    @pending.merge(gap)
-  }
-
-  @is_at_cut = false
-}
-
-fn Page.start_chosen(edit self, has_space: Bool) {
-  if has_space and @pending == Gap {} and keeps_space_after_colon(@text) {
-    @pending = Gap { spaces: " " }
-  }
-
-  @is_at_cut = true
-}
-
-// Whether punctuation at the start of `rest` joins the last word. It mustn't leave its own cell, or
-// take the later cells of its row into other columns, or into another row of cells.
-fn Page.can_close_up(self, rest: [Token]) -> Bool {
-  if not @is_at_cut or @is_at_new_cell or @pending.line_breaks >= 2 { return false }
-  starts_line = @pending.line_breaks > 0 or @text.is_empty()
-  if not starts_line or not has_later_cell(rest) { return true }
-  (before, after) = @text.cut_last('\n')
-  line_above = after else before
-  line_above.count("\t") == @pending.spaces.count("\t") and not line_above.trim().has('\t')
-}
-
-fn Page.write(edit self, visible: Str, joins_last_word: Bool = false) {
-  claim ink(@text) == ink(old @text) + ink(visible)
-
-  if not joins_last_word {
-    if not @text.is_empty() { @text.add("\n".repeat(@pending.line_breaks)) }
-    @text.add(@pending.spaces)
-  }
-
-  @text.add(visible)
-  @pending = Gap {}
-  @is_at_cut = false
-  @is_after_opener = false
-  @is_at_new_cell = false
-}
-
-pub fn lay_out(tokens: [Token]) -> Text {
-  proved require every token in tokens {
-    if token is :gap(gap) { is_white(gap.spaces) }
-  }
-
-  claim ink(result) == tokens.flat_map(token => ink_of(token))
-
-  var page = Page {}
-  for at, token in tokens {
-    invariant ink(page.text) == tokens[..at].flat_map(done => ink_of(done))
-
-    match token {
-      :words(words) => {
-        // Without a gap there's nothing to close, so a word in many parts is only read once.
-        before = tokens[..at]
-        closes_up = page.pending != Gap {}
-          and starts_with_closer(words, before)
-          and first_word_is_punctuation(tokens[at..])
-          and page.can_close_up(tokens[at..])
-        page.write(words, joins_last_word: closes_up)
-        page.is_after_opener = ends_with_opener(page.text, words, before, tokens[at + 1..])
-      }
-      :gap(gap) => page.add_gap(gap)
-      :removal | :cut => page.is_at_cut = true
-      :chosen(has_space) => page.start_chosen(has_space)
-      :opening(label) => {
-        page.write("[{label}:")
-        page.pending = Gap { spaces: " " }
-        page.is_at_cut = true
-      }
-      :closing => page.write("]", joins_last_word: page.can_close_up(tokens[at..]))
-    }
-  }
-
-  if page.text.is_empty() { "" } else { "{page.text}\n" }
 }
