@@ -86,6 +86,18 @@ pub data Mistake { line: Int, message: Text }
 
 pub fn Question.is_blank(self) -> Bool { @options.is_empty() }
 
+pub fn Piece.line_breaks(self) -> Size {
+  if @content is :gap(gap) { gap.line_breaks } else { 0 }
+}
+
+pub fn Piece.ends_line(self) -> Bool { @line_breaks() > 0 }
+
+// A no-break space and its like are among the words.
+pub fn Piece.is_white_space(self) -> Bool {
+  :words(words) = @content else return @content is :gap(_)
+  words.chars.all(character => character.is_space())
+}
+
 pub fn Master.question_of(self, id: BracketId) -> QuestionId {
   @options[@brackets[id].option].question
 }

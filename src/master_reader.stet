@@ -179,20 +179,11 @@ fn Reader.read_opening(edit self, line: Int) {
   @open_brackets.add(bracket)
 }
 
-// The bracket that the pieces end with, apart from white space that has no empty line. A no-break
-// space and its like are among the words.
+// The bracket that the pieces end with, apart from white space that has no empty line.
 fn bracket_just_ended(pieces: [Piece]) -> BracketId? {
-  var line_breaks = 0
-  for piece in reverse pieces {
-    match piece.content {
-      :closing(id) if line_breaks < 2 => return id
-      :gap(gap) => line_breaks += gap.line_breaks
-      :words(words) if words.chars.all(character => character.is_space()) => {}
-      else => break
-    }
-  }
-
-  none
+  last = try pieces.find_last_where(piece => not piece.is_white_space())
+  :closing(id) = pieces[last].content else return none
+  if pieces[last..].sum(piece => piece.line_breaks()) < 2 { id } else { none }
 }
 
 // Consumes the underscores and the closing bracket of a blank, if they come next. "[mils: ____

@@ -50,15 +50,13 @@ fn end_of_entry_line(pieces: [Piece], start: Size) -> Int {
   claim every at in start..result { not is_end_of_entry_line(pieces, at) }
 
   for at in start..pieces.size {
-    if not breaks_line(pieces[at]) { continue }
-    last = pieces[..at].last_where(piece => breaks_line(piece) or piece.content is :entry(_))
+    if not pieces[at].ends_line() { continue }
+    last = pieces[..at].last_where(piece => piece.ends_line() or piece.content is :entry(_))
     if last?.content is some(:entry(_)) { return at }
   }
 
   pieces.size
 }
-
-fn breaks_line(piece: Piece) -> Bool { piece.content is :gap(gap) and gap.line_breaks > 0 }
 
 fn Reader.read_cross_reference(edit self, line: Int) {
   name = @read_body(line)
@@ -156,11 +154,11 @@ fn Reader.end_line(edit self) {
 fn lone_numbered_entry(pieces: [Piece]) -> Text? {
   var has_number = false, entry: Text? = none
   for piece in reverse pieces {
+    if piece.ends_line() { break }
+    if piece.is_white_space() { continue }
     match piece.content {
       :number(_) if not has_number => has_number = true
       :entry(designation) if entry is none => entry = designation
-      :gap(gap) => if gap.line_breaks > 0 { break }
-      :words(words) if words.chars.all(character => character.is_space()) => {}
       :unprinted => {}
       else => return none
     }
