@@ -76,7 +76,7 @@ pub spec fn is_removed(outcome: Outcome, piece: Piece) -> Bool {
 }
 
 pub spec fn is_dropped(dropped: Set<NumberId>, piece: Piece) -> Bool {
-  piece.heading is some(id) and dropped.has(id)
+  piece.place is :in_heading(id) and dropped.has(id)
 }
 
 pub spec fn is_undecided(master: Master, outcome: Outcome, id: BracketId) -> Bool {

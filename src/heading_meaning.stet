@@ -34,8 +34,8 @@ pub spec fn leads_up_to(numbers: [Number], start: NumberId?, heading: NumberId) 
   number.parent is some(parent) and parent < id and leads_up_to(numbers, parent, heading)
 }
 
-// A heading is needed by a child that's printed, by kept text in the copy that refers to it, or by
-// something in its own text.
+// A heading is needed by a child that's printed, by kept text in the copy that refers to it, by
+// something in its own text, or by a cited entry below that text.
 pub spec fn is_needed(master: Master, outcome: Outcome, listing: Listing, id: NumberId) -> Bool {
   (any at, number in master.numbers {
     number.parent == id and is_in_copy(master, outcome, listing, at)
@@ -50,7 +50,19 @@ pub spec fn holds_on_to(
   id: NumberId,
 ) -> Bool {
   (is_kept_reference(master, outcome, piece, id) and not is_dropped(listing.dropped, piece))
-    or (piece.heading == id and is_open_or_cited(master, outcome, listing.cited, piece))
+    or keeps_heading(master, outcome, listing.cited, piece, id)
+}
+
+pub spec fn keeps_heading(
+  master: Master,
+  outcome: Outcome,
+  cited: Set<Text>,
+  piece: Piece,
+  id: NumberId,
+) -> Bool {
+  is_entry_below = piece.place == :below_heading(id) and piece.content is :entry(_)
+  (piece.place == :in_heading(id) or is_entry_below)
+    and is_open_or_cited(master, outcome, cited, piece)
 }
 
 pub spec fn is_kept_reference(
@@ -65,12 +77,7 @@ pub spec fn is_kept_reference(
     and if piece.inside is some(bracket) { outcome.facts.has(:kept(bracket)) } else { true }
 }
 
-pub spec fn is_open_or_cited(
-  master: Master,
-  outcome: Outcome,
-  cited: Set<Text>,
-  piece: Piece,
-) -> Bool {
+spec fn is_open_or_cited(master: Master, outcome: Outcome, cited: Set<Text>, piece: Piece) -> Bool {
   not is_removed(outcome, piece) and match piece.content {
     :opening(id) | :closing(id) => is_undecided(master, outcome, id)
     :blank(id) => outcome.fillings.get(id)?.answer is not some(:text(_))

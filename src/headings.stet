@@ -2,7 +2,7 @@
 part proofs/headings
 
 import ./heading_meaning {
-  drops_safely, has_lost_entry, holds_on_to, is_kept_reference, is_needed, is_open_or_cited,
+  drops_safely, has_lost_entry, holds_on_to, is_kept_reference, is_needed, keeps_heading,
   leads_up_to,
 }
 import ./inference { Reason, Rule, index_rules }
@@ -93,11 +93,9 @@ fn sure_to_stay(
   }
 
   for piece in master.pieces {
-    if piece.heading is some(id) and has_to_be_shown(master, outcome, cited, piece) {
-      staying.push(id)
-    }
+    if heading_kept_by(master, outcome, cited, piece) is some(id) { staying.push(id) }
 
-    may_go = piece.heading is some(id) and candidates.has(id)
+    may_go = piece.place is :in_heading(id) and candidates.has(id)
     if not may_go and kept_target(master, outcome, piece) is some(target) { staying.push(target) }
   }
 
@@ -114,7 +112,7 @@ fn ties_of(master: Master, outcome: Outcome, cited: Set<Text>) -> List<Tie> {
   }
 
   for piece in master.pieces {
-    if piece.heading is some(from) and kept_target(master, outcome, piece) is some(to) {
+    if piece.place is :in_heading(from) and kept_target(master, outcome, piece) is some(to) {
       ties.push(Tie { from, to })
     }
   }
@@ -166,16 +164,23 @@ fn add_headings(edit headings: Set<NumberId>, master: Master, start: NumberId?) 
   add_headings(edit headings, master, master.numbers[id].parent)
 }
 
-// To drop one of these with its heading would settle a question, or lose a cited document.
-fn has_to_be_shown(master: Master, outcome: Outcome, cited: Set<Text>, piece: Piece) -> Bool {
-  claim result == is_open_or_cited(master, outcome, cited, piece)
+// A question keeps the heading that it's in, whose going would settle it. A cited document's entry
+// keeps the heading that it's in or below.
+fn heading_kept_by(master: Master, outcome: Outcome, cited: Set<Text>, piece: Piece) -> NumberId? {
+  claim every id: NumberId {
+    (result == id) == keeps_heading(master, outcome, cited, piece, id)
+  }
 
-  outcome.survives(piece.inside) and match piece.content {
+  :in_heading(heading) | :below_heading(heading) = piece.place else return none
+  keeps_it = outcome.survives(piece.inside) and match piece.content {
+    :entry(designation) => cited.has(designation)
+    _ if piece.place is :below_heading(_) => false
     :opening(id) | :closing(id) => outcome.is_bracketed(master, id)
     :blank(id) => not outcome.fillings.has(id)
-    :entry(designation) => cited.has(designation)
     else => false
   }
+
+  if keeps_it { heading } else { none }
 }
 
 // The paragraph that a piece refers to, if it's a reference in kept text.

@@ -22,11 +22,13 @@ pub data Master {
 }
 
 // The text is a flat list of pieces, so that brackets can nest to any depth.
-pub data Piece {
-  content: Content,
-  inside: BracketId?,
-  heading: NumberId? = none,  // The number whose text this is, if that has a number under it.
-}
+pub data Piece { content: Content, inside: BracketId?, place: Place = :elsewhere }
+
+// Where a piece stands, as far as headings go. heading_text.stet works it out.
+pub type Place =
+  | in_heading(NumberId)     // In its text, which goes if the heading does.
+  | below_heading(NumberId)  // Between the end of that text and the next number.
+  | elsewhere
 
 // A bracket's own opening and closing are inside its parent.
 pub type Content =

@@ -4,16 +4,14 @@ part brace_reader, number_reader
 import scan
 import unicode
 import ./characters { with_line_feeds }
+import ./heading_text { mark_headings }
 import ./layout { Gap, is_white }
 import ./master {
   Bracket, BracketId, Content, CrossReference, CrossReferenceId, Document, Effect, Level, Mark,
   Master, Mistake, Note, Number, NumberId, Option, OptionId, Piece, Question, QuestionId,
 }
 import ./well_formed { is_consistent, is_well_formed, open_at }
-import ./well_numbered {
-  is_end_of_entry_line, is_parent_at, is_well_numbered, numbers_agree, parents_are_nearest,
-  text_after_entries_is_free,
-}
+import ./well_numbered { is_parent_at, is_well_numbered, numbers_agree, parents_are_nearest }
 
 const name_characters = ascii_set_where(c => c.is_letter() or c.is_digit() or c is '_' | '-' | '.')
 const spaces = ascii_set(" \t")
@@ -73,6 +71,7 @@ pub fn read_master(source: Str) -> Master {
     fail Mistake { line: bracket.line, message: "[{master.label(bracket.option)}: is never closed" }
   }
 
+  mark_headings(edit master.pieces, master.numbers)
   complete_questions(edit master)
   master.marks = reader.marks.map(mark => link_mark(master, mark))
   master.notes = reader.notes.map(note => link_note(master, note))

@@ -1,5 +1,6 @@
 // Reads the numbers of paragraphs and the references to them, and refuses any that some decision
-// could make wrong.
+// could make wrong. At the end of each line, it pairs a number with an entry that's alone with it.
+// The text that belongs to a heading is found afterward, by heading_text.stet.
 part of master_reader
 
 fn Reader.read_number(edit self, line: Int) {
@@ -10,52 +11,12 @@ fn Reader.read_number(edit self, line: Int) {
     else fail Mistake { line, message: `a number needs a level from 1 to 5, as in {#3}` }
   if name is some(given) { check_new_name(@master, given, line) }
   parent = find_parent(@master, level, line)
-  if parent is some(id) {
-    @check_parent(@master.numbers[id], line)
-    if Int(id) == @master.numbers.size - 1 { mark_heading(edit @master.pieces, id) }
-  }
+  if parent is some(id) { @check_parent(@master.numbers[id], line) }
 
   @master.numbers.push(Number { level, name, parent, inside: @inside, line })
   id = NumberId.at(@master.numbers, @master.numbers.size - 1)
   if name is some(given) { @master.number_ids[given] = id }
   @master.pieces.push(Piece { content: :number(id), inside: @inside })
-}
-
-// Marks the text since the last number as its own. The white space and the openings at the end of
-// that text lead up to the next number, and are left out. So is all that follows an entry's line,
-// apart from other entries, since a cited one keeps the heading.
-fn mark_heading(edit pieces: List<Piece>, id: NumberId) {
-  claim pieces.size == old pieces.size
-  claim every at, piece in pieces {
-    before = (old pieces)[at]
-    piece == before
-      or (piece == Piece { ..before, heading: id }
-        and every later in pieces[at..] { later.content is not :number(_) })
-  }
-
-  claim if text_after_entries_is_free(old pieces) { text_after_entries_is_free(pieces) }
-
-  number = pieces.find_last_where(piece => piece.content is :number(_))
-    else panic("a heading starts with its number")
-  var end = pieces.size
-  while pieces[end - 1].content is :gap(_) | :opening(_) { end -= 1 }
-  line_end = end_of_entry_line(pieces, number)
-  for at in number + 1..end {
-    if at < line_end or pieces[at].content is :entry(_) { pieces[at].heading = id }
-  }
-}
-
-// The first place from `start` on where a line that holds an entry ends, or else the pieces do.
-fn end_of_entry_line(pieces: [Piece], start: Size) -> Int {
-  claim every at in start..result { not is_end_of_entry_line(pieces, at) }
-
-  for at in start..pieces.size {
-    if not pieces[at].ends_line() { continue }
-    last = pieces[..at].last_where(piece => piece.ends_line() or piece.content is :entry(_))
-    if last?.content is some(:entry(_)) { return at }
-  }
-
-  pieces.size
 }
 
 fn Reader.read_cross_reference(edit self, line: Int) {
@@ -137,6 +98,7 @@ fn Reader.check_parent(self, parent: Number, line: Int) {
   }
 }
 
+// A number that's alone on its line with an entry will go if that entry does.
 fn Reader.end_line(edit self) {
   designation = lone_numbered_entry(@master.pieces) else return
   id = NumberId.at(@master.numbers, @master.numbers.size - 1)

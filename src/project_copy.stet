@@ -82,7 +82,7 @@ fn surviving_content(master: Master, outcome: Outcome, dropped: Set<NumberId>) -
 
 // A heading's text leaves a cut, as an entry does.
 fn content_left(dropped: Set<NumberId>, piece: Piece) -> Content {
-  if piece.heading is some(id) and dropped.has(id) { :unprinted } else { piece.content }
+  if piece.place is :in_heading(id) and dropped.has(id) { :unprinted } else { piece.content }
 }
 
 fn named_documents(master: Master, outcome: Outcome, dropped: Set<NumberId>) -> Set<Text> {

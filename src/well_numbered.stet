@@ -4,6 +4,8 @@ import ./master { Bracket, BracketId, CrossReferenceId, Master, Number, NumberId
 
 pub spec fn is_well_numbered(master: Master) -> Bool {
   numbers_agree(master)
+    and headings_have_their_own_text(master.pieces, master.numbers)
+    and text_after_entries_is_free(master.pieces)
     and every reference in master.cross_references { master.number_ids.has(reference.name) }
 }
 
@@ -14,8 +16,6 @@ pub spec fn numbers_agree(master: Master) -> Bool {
     and parents_stay(master)
     and names_lead_to_numbers(master)
     and follow_the_text(master)
-    and headings_have_their_own_text(master)
-    and text_after_entries_is_free(master.pieces)
 }
 
 // A parent is one level up, and only deeper numbers stand between it and its child.
@@ -60,11 +60,7 @@ spec fn names_lead_to_numbers(master: Master) -> Bool {
 
 // Each number stands in the text once, in order, and each reference stands there too.
 spec fn follow_the_text(master: Master) -> Bool {
-  (every later, second in master.pieces {
-    every first in master.pieces[..later] {
-      if first.content is :number(one) and second.content is :number(other) { one < other }
-    }
-  })
+  numbers_are_in_order(master.pieces)
     and (every id: NumberId, _ in master.numbers {
       any piece in master.pieces { piece.content == :number(id) }
     })
@@ -73,34 +69,50 @@ spec fn follow_the_text(master: Master) -> Bool {
     }
 }
 
-// A heading's text stands after its number, and before the next.
-spec fn headings_have_their_own_text(master: Master) -> Bool {
-  every at, piece in master.pieces {
-    if piece.heading is some(heading) {
-      Int(heading) < master.numbers.size and every place, other in master.pieces {
-        if other.content is :number(id) {
-          if id <= heading { place < at } else { place > at }
-        }
-      }
+pub spec fn numbers_are_in_order(pieces: [Piece]) -> Bool {
+  every later, second in pieces {
+    every first in pieces[..later] {
+      if first.content is :number(one) and second.content is :number(other) { one < other }
     }
   }
 }
 
-// From the end of an entry's line to the next number, nothing but an entry can go with a heading.
+// A heading's text, and what's below it, stand after its number and before the next.
+pub spec fn headings_have_their_own_text(pieces: [Piece], numbers: [Number]) -> Bool {
+  every at, piece in pieces {
+    if piece.place is :in_heading(heading) | :below_heading(heading) {
+      Int(heading) < numbers.size
+        and piece.content is not :number(_)
+        and stands_under(pieces, at, heading)
+    }
+  }
+}
+
+// Whether `heading` is the last number that stands at `at` or before it.
+pub spec fn stands_under(pieces: [Piece], at: Int, heading: NumberId) -> Bool {
+  every other_at, other in pieces {
+    if other.content is :number(id) { (id <= heading) == (other_at <= at) }
+  }
+}
+
+// From the end of an entry's line to the next number, nothing can go with a heading.
 pub spec fn text_after_entries_is_free(pieces: [Piece]) -> Bool {
   every at, piece in pieces {
-    if piece.heading is not none and piece.content is not :entry(_) {
-      every end in 0..at + 1 {
-        if is_end_of_entry_line(pieces, end) {
-          any between in end..at { pieces[between].content is :number(_) }
-        }
-      }
+    if piece.place is :in_heading(_) { is_before_end_of_entry_line(pieces, at) }
+  }
+}
+
+// Whether no line that holds an entry has ended since the last number.
+pub spec fn is_before_end_of_entry_line(pieces: [Piece], at: Int) -> Bool {
+  at < pieces.size and every end in 0..at + 1 {
+    if is_line_break(pieces, end) and is_after_entry_on_line(pieces, end) {
+      any between in end..at + 1 { pieces[between].content is :number(_) }
     }
   }
 }
 
-pub spec fn is_end_of_entry_line(pieces: [Piece], end: Int) -> Bool {
-  is_line_break(pieces, end) and any at in 0..end {
+pub spec fn is_after_entry_on_line(pieces: [Piece], end: Int) -> Bool {
+  end <= pieces.size and any at in 0..end {
     pieces[at].content is :entry(_) and every later in at..end { not is_line_break(pieces, later) }
   }
 }

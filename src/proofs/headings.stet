@@ -12,7 +12,7 @@ spec fn is_tie(master: Master, outcome: Outcome, cited: Set<Text>, tie: Tie) -> 
       and number.parent == tie.to
       and is_left(outcome, cited, number))
     or any piece in master.pieces {
-      piece.heading == tie.from and is_kept_reference(master, outcome, piece, tie.to)
+      piece.place == :in_heading(tie.from) and is_kept_reference(master, outcome, piece, tie.to)
     }
 }
 
@@ -51,7 +51,7 @@ proof fn what_is_needed_stays(
   prove every piece in master.pieces {
     if holds_on_to(master, outcome, listing, piece, id) {
       is_sure(master, outcome, widest, id)
-        or (piece.heading is some(from)
+        or (piece.place is :in_heading(from)
           and staying.has(from)
           and is_tie(master, outcome, widest.cited, Tie { from, to: id }))
     }
