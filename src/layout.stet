@@ -16,6 +16,8 @@ pub type Token =
   | cut                      // Where anything else was left out.
   | opening(Text)            // The start of an undecided option, with its label.
   | closing
+  | blank(Text)  // An empty blank, with its name.
+  | divider      // An empty line that nothing closes up or merges away.
 
 // A text without its white space.
 pub spec fn ink(text: [u8]) -> [u8] { text.filter(byte => not byte.is_space()) }
@@ -29,13 +31,15 @@ pub spec fn ink_of(token: Token) -> [u8] {
     :words(words) => ink(words)
     :opening(label) => ['['] + ink(label) + [':']
     :closing => [']']
-    :gap(_) | :removal | :chosen(_) | :cut => []
+    :blank(name) => ['['] + ink(name) + ":____]".bytes
+    :gap(_) | :removal | :chosen(_) | :cut | :divider => []
   }
 }
 
 const closing_punctuation = ascii_set(".,;:!?)")
 
-fn Token.is_visible(self) -> Bool { self is :words(_) | :opening(_) | :closing }
+// A visible token is always written as it is. The others only decide the white space between those.
+fn Token.is_visible(self) -> Bool { self is not :gap(_) | :removal | :chosen(_) | :cut }
 
 pub fn lay_out(tokens: [Token]) -> Text {
   proved require every token in tokens {
@@ -81,6 +85,8 @@ fn write_token(edit text: Text, token: Token) {
     :words(words) => text.add(words)
     :opening(label) => text.add("[{label}:")
     :closing => text.add("]")
+    :blank(name) => text.add("[{name}: ____]")
+    :divider => text.add("\n\n")
     :gap(_) | :removal | :chosen(_) | :cut => {}
   }
 }
@@ -193,7 +199,8 @@ fn Seam.starts_with_closer(self, words: Str) -> Bool {
 // before. Markup may have split that word into several tokens, or left a blank in it.
 fn first_word_is_punctuation(tokens: [Token]) -> Bool {
   for token in tokens {
-    if token is :gap(_) | :chosen(true) { break }
+    if token is :gap(_) | :chosen(true) | :divider { break }
+    if token is :blank(_) { return false }
     :words(words) = token else continue
     (part, rest) = unicode.split_prefix_where(words, character => not character.is_space())
     if has_letter_or_number(part) or part.has('_') { return false }

@@ -86,6 +86,11 @@ pub data CrossReference { name: Text, inside: BracketId?, line: Int }
 // Something that's wrong with a master or a file of decisions.
 pub data Mistake { line: Int, message: Text }
 
+// Whether a piece is in the text of one of the headings.
+pub fn Piece.goes_with(self, headings: Set<NumberId>) -> Bool {
+  @place is :in_heading(id) and headings.has(id)
+}
+
 pub fn Question.is_blank(self) -> Bool { @options.is_empty() }
 
 pub fn Piece.line_breaks(self) -> Size {

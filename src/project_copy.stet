@@ -1,5 +1,6 @@
 // Writes the project copy.
 import ./copy_meaning { is_cited, is_removed, reference_to, shown, spelling, whole_copy }
+import ./draft { Element, draft_of, element_left }
 import ./heading_meaning { drops_safely, stays_safe }
 import ./headings { Listing, headings_to_drop }
 import ./layout { Token, ink, ink_of, is_white, lay_out }
@@ -22,12 +23,15 @@ pub fn project_copy(master: Master, outcome: Outcome) -> Text {
 
   listing = settle_listing(master, outcome)
   numerals = number_paragraphs(master, outcome, listing)
-  surviving = surviving_content(master, outcome, listing.dropped)
-  printed = surviving.map(content => as_printed(master, listing.cited, numerals, content))
-  prove printed.flat_map(content => spelling(master, outcome, content))
+  draft = draft_of(master, outcome, listing.dropped)
+  tokens = draft.map(element => as_printed(master, listing.cited, numerals, element))
+  prove tokens.flat_map(token => ink_of(token))
       == whole_copy(master, outcome, listing, numerals) by {
     spec pieces = master.pieces.filter(piece => not is_removed(outcome, piece))
-    prove identical(surviving, pieces.map(piece => content_left(listing.dropped, piece)))
+    prove identical(
+      draft,
+      pieces.map(piece => element_left(master, outcome, listing.dropped, piece)),
+    )
 
     filter_flat_map(
       master.pieces,
@@ -35,14 +39,14 @@ pub fn project_copy(master: Master, outcome: Outcome) -> Text {
       piece => shown(master, outcome, listing, numerals, piece),
     )
     flat_map_same(
-      printed,
-      content => spelling(master, outcome, content),
+      tokens,
+      token => ink_of(token),
       pieces,
       piece => shown(master, outcome, listing, numerals, piece),
     )
   }
 
-  lay_out(tokens_of(master, outcome, printed))
+  lay_out(tokens)
 }
 
 // A heading that goes cites nothing, so more entries and headings may follow it. Its going can also
@@ -74,50 +78,26 @@ fn settle_listing(master: Master, outcome: Outcome) -> Listing {
   }
 }
 
-fn surviving_content(master: Master, outcome: Outcome, dropped: Set<NumberId>) -> List<Content> {
-  master.pieces
-    .filter(piece => outcome.survives(piece.inside))
-    .map(piece => content_left(dropped, piece))
-}
-
-// A heading's text leaves a cut, as an entry does.
-fn content_left(dropped: Set<NumberId>, piece: Piece) -> Content {
-  if piece.place is :in_heading(id) and dropped.has(id) { :unprinted } else { piece.content }
-}
-
 fn named_documents(master: Master, outcome: Outcome, dropped: Set<NumberId>) -> Set<Text> {
   proved require is_well_formed(master)
 
   designations_in(wording(master, outcome, dropped), Set.of(master.documents.keys()))
 }
 
-fn tokens_of(master: Master, outcome: Outcome, contents: [Content]) -> List<Token> {
-  claim result.flat_map(token => ink_of(token))
-    == contents.flat_map(content => spelling(master, outcome, content))
-  claim every token in result {
-    if token is :gap(gap) { contents.has(:gap(gap)) }
-  }
-
-  contents.flat_map(content => tokens_for(master, outcome, content))
-}
-
 // The surviving text without the list of references or the labels of brackets, which cite nothing.
 fn wording(master: Master, outcome: Outcome, dropped: Set<NumberId>) -> Text {
   proved require is_well_formed(master)
 
-  prose = master.pieces
-    .filter(piece => outcome.survives(piece.inside))
-    .map(piece => as_prose(dropped, piece))
-  tokens = tokens_of(master, outcome, prose)
-  lay_out(tokens.map(token => if token is :opening(_) { Token.opening("") } else { token }))
+  lay_out(draft_of(master, outcome, dropped).map(as_searched))
 }
 
-// An entry, a number or a reference leaves an empty line that nothing closes up, so no name runs
-// across it, even if it isn't printed.
-fn as_prose(dropped: Set<NumberId>, piece: Piece) -> Content {
-  match piece.content {
-    :entry(_) | :number(_) | :cross_reference(_) => :words("\n\n")
-    else => content_left(dropped, piece)
+// No name runs across an entry, a number or a reference, even one that isn't printed.
+fn as_searched(element: Element) -> Token {
+  match element {
+    :entry(_) | :number(_) | :cross_reference(_) => :divider
+    :ready(:opening(_)) => :opening("")
+    :ready(:blank(_)) => :blank("")
+    :ready(token) => token
   }
 }
 
@@ -134,7 +114,9 @@ fn cited_documents(
 
   var cited = copy named
   for piece in master.pieces {
-    if content_left(dropped, piece) is :citation(designation) and outcome.survives(piece.inside) {
+    if piece.content is :citation(designation)
+        and outcome.survives(piece.inside)
+        and not piece.goes_with(dropped) {
       cited.add(designation)
     }
   }
@@ -144,52 +126,20 @@ fn cited_documents(
 
 // Settles what depends on the rest of the copy. A number or a reference becomes words, so that it's
 // spaced as if they were typed.
-fn as_printed(master: Master, cited: Set<Text>, numerals: [Numeral?], content: Content) -> Content {
-  claim if content is :cross_reference(id) {
+fn as_printed(master: Master, cited: Set<Text>, numerals: [Numeral?], element: Element) -> Token {
+  claim if element is :cross_reference(id) {
     result is :words(words)
       and ink(words) == reference_to(master, numerals, master.cross_references[id].name)
   }
 
-  match content {
-    :entry(designation) if not cited.has(designation) => :unprinted
+  match element {
+    :ready(token) => token
+    :entry(designation) if cited.has(designation) =>
+      :words("{designation}  {master.documents[designation].title}")
     :number(id) if numerals[Int(id)] is some(numeral) => :words(numeral.short)
-    :number(_) => :unprinted
+    :entry(_) | :number(_) => :cut
     :cross_reference(id) if numerals[Int(master.target_of(id))] is some(numeral) =>
       :words(numeral.full)
     :cross_reference(id) => :words("(removed: {master.cross_references[id].name})")
-    else => content
-  }
-}
-
-fn tokens_for(master: Master, outcome: Outcome, content: Content) -> List<Token> {
-  claim result.flat_map(token => ink_of(token)) == spelling(master, outcome, content)
-  claim every token in result {
-    if token is :gap(gap) { content == :gap(gap) }
-  }
-
-  // An undecided option and an empty blank stay visible.
-  claim if content is :opening(id) and master.brackets.get(Int(id)) is some(bracket) {
-    is_settled = outcome.facts.has(:removed(id)) or outcome.facts.has(:chosen(bracket.option))
-    result.size == 1 and (result[0] is :opening(_)) == not is_settled
-  }
-
-  claim if content is :blank(id) and not outcome.fillings.has(id) {
-    result.first() is some(:opening(_))
-  }
-
-  match content {
-    :words(words) | :citation(words) => [:words(words)]
-    :entry(designation) => [:words("{designation}  {master.documents[designation].title}")]
-    :gap(gap) => [:gap(gap)]
-    :opening(id) if outcome.is_bracketed(master, id) => [
-      :opening(master.label(master.brackets[id].option)),
-    ]
-    :closing(id) if outcome.is_bracketed(master, id) => [:closing]
-    :opening(id) | :closing(id) if not outcome.survives(id) => [:removal]
-    :opening(id) => [:chosen(master.brackets[id].has_space_after_colon)]
-    :closing(_) | :unprinted => [:cut]
-    :blank(id) if outcome.fillings.get(id)?.answer is some(:text(text)) => [:words(text)]
-    :blank(id) => [:opening(master.questions[id].name), :words("____"), :closing]
-    :number(_) | :cross_reference(_) => panic("these become words before they're laid out")
   }
 }
