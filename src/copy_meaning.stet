@@ -1,7 +1,7 @@
 // What the project copy should show, apart from its white space. Only claims use these.
 import ./heading_meaning { drops_safely }
-import ./headings { Listing }
 import ./layout { ink }
+import ./listing { Listing }
 import ./master { BracketId, Content, Master, NumberId, OptionId, Piece, QuestionId }
 import ./numbering { Numeral }
 import ./outcome { Outcome }

@@ -1,6 +1,6 @@
 // Which headings a copy may lose. Only claims use these.
 import ./copy_meaning { is_dropped, is_removed, is_undecided }
-import ./headings { Listing }
+import ./listing { Listing }
 import ./master { Master, Number, NumberId, Piece }
 import ./numbering { is_in_copy }
 import ./outcome { Outcome }

@@ -6,15 +6,12 @@ import ./heading_meaning {
   leads_up_to,
 }
 import ./inference { Reason, Rule, index_rules }
+import ./listing { Listing }
 import ./master { Master, Number, NumberId, Piece }
 import ./numbering { is_in_copy }
 import ./outcome { Outcome }
 import ./well_formed { is_well_formed }
 import ./well_numbered { is_well_numbered, parents_are_nearest }
-
-// What becomes of the list of references in one copy: the documents that it keeps, and the headings
-// that it loses.
-pub data Listing { cited: Set<Text>, dropped: Set<NumberId> }
 
 // The number `to` stays for as long as `from` is printed.
 data Tie { from: NumberId, to: NumberId }

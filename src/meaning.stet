@@ -3,7 +3,7 @@
 part proofs/meaning
 
 import ./decisions { Decision }
-import ./inference { Reason, applies, is_supported }
+import ./inference { Reason, is_supported }
 import ./master { BracketId, Effect, Mark, Master, OptionId }
 import ./rules { Fact, Rule, are_faithful, covers_bracket, covers_mark, covers_option }
 

@@ -5,8 +5,9 @@ import ./conflict_meaning { has_problem }
 import ./copy_meaning { is_dropped }
 import ./decisions { Decision }
 import ./heading_meaning { drops_safely }
-import ./headings { Listing, is_left }
-import ./master { BracketId, CrossReferenceId, Level, Master, Number, NumberId, Piece }
+import ./headings { is_left }
+import ./listing { Listing }
+import ./master { BracketId, CrossReferenceId, Level, Master, NumberId, Piece }
 import ./meaning { removes_as_told }
 import ./outcome { Outcome, resolve }
 import ./well_formed { is_well_formed }

@@ -6,8 +6,8 @@ import ./explanation { FileNames, steps_of }
 import ./inference { Reason, Rulebook, index_rules }
 import ./master { BracketId, Master, OptionId, QuestionId }
 import ./meaning {
-  chooses_as_told, closure_has_its_meaning, is_decided, keeps_as_told, removes_as_told,
-  rules_out_as_told, obeys_all, settles_no_more,
+  chooses_as_told, closure_has_its_meaning, is_decided, keeps_as_told, obeys_all, removes_as_told,
+  rules_out_as_told, settles_no_more,
 }
 import ./rules { Cause, Fact, Problem, all_are_true, no_problem_is_missed, rules_of }
 import ./well_formed { is_well_formed }
