@@ -1,4 +1,6 @@
 // Which headings a copy may lose. Only claims use these.
+part proofs/heading_meaning
+
 import ./copy_meaning { is_dropped, is_removed, is_undecided }
 import ./listing { Listing }
 import ./master { Master, Number, NumberId, Piece }
@@ -83,22 +85,5 @@ spec fn is_open_or_cited(master: Master, outcome: Outcome, cited: Set<Text>, pie
     :blank(id) => outcome.fillings.get(id)?.answer is not some(:text(_))
     :entry(designation) => cited.has(designation)
     else => false
-  }
-}
-
-// The order in which the headings were found doesn't matter.
-pub proof fn stays_safe(
-  master: Master,
-  outcome: Outcome,
-  listing: Listing,
-  dropped: Set<NumberId>,
-) {
-  require drops_safely(master, outcome, listing), dropped == listing.dropped
-  claim drops_safely(master, outcome, Listing { ..listing, dropped })
-
-  prove every id: NumberId { dropped.has(id) == listing.dropped.has(id) }
-  prove every at, _ in master.numbers {
-    is_in_copy(master, outcome, Listing { ..listing, dropped }, at)
-      == is_in_copy(master, outcome, listing, at)
   }
 }

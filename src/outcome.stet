@@ -1,4 +1,6 @@
 // What follows from a master and its decisions.
+part proofs/outcome
+
 import ./conflict_meaning { fills_a_blank_twice, has_problem, is_explained }
 import ./conflicts { Conflicts, find_conflicts }
 import ./decisions { Decision }
@@ -130,25 +132,6 @@ pub fn resolve(master: Master, decisions: [Decision]) -> Outcome {
   conflicts = find_conflicts(decisions, rulebook, facts, choices)
   if not conflicts.is_empty() { fail Conflicts { conflicts } }
   Outcome { rulebook, facts, choices, fillings }
-}
-
-// Neither the order of the decisions nor a repeated one changes what's refused or settled.
-pub proof fn order_is_ignored(master: Master, decisions: [Decision], others: [Decision]) {
-  require is_well_formed(master), says_no_more(decisions, others), says_no_more(others, decisions)
-  claim if resolve(master, decisions) returns outcome and resolve(master, others) returns other {
-    settles_no_more(outcome.facts, other.facts) and settles_no_more(other.facts, outcome.facts)
-  }
-
-  claim if resolve(master, others) fails Conflicts(_) { not (resolve(master, decisions) returns _) }
-}
-
-// Whether `others` has each of the decisions, on whatever line.
-pub spec fn says_no_more(decisions: [Decision], others: [Decision]) -> Bool {
-  every decision in decisions {
-    any other in others {
-      other.question == decision.question and other.answer == decision.answer
-    }
-  }
 }
 
 pub fn Outcome.is_chosen(self, option: OptionId) -> Bool { @facts.has(:chosen(option)) }

@@ -1,5 +1,7 @@
 // Finds where a sentence has lost all its options. A run is a longest row of brackets of one
 // question that stand side by side.
+part proofs/runs
+
 import ./master { BracketId, Master }
 import ./meaning { removes_as_told }
 import ./outcome { Outcome }
@@ -137,17 +139,4 @@ spec fn has_lost_all_options(master: Master, outcome: Outcome, run: [BracketId])
       any other in run { master.brackets[one].option != master.brackets[other].option }
     })
     and not (master.brackets[run[0]].parent is some(parent) and outcome.facts.has(:removed(parent)))
-}
-
-// A bracket follows at most one other, so only one row leads up to it.
-proof fn last_bracket_fixes_row(master: Master, one: [BracketId], other: [BracketId]) {
-  claim if starts_a_run(master, one)
-      and starts_a_run(master, other)
-      and one.last() == other.last() {
-    one == other
-  }
-
-  if one.size > 1 and other.size > 1 {
-    last_bracket_fixes_row(master, one[..one.size - 1], other[..other.size - 1])
-  }
 }
