@@ -5,7 +5,7 @@ import ./decisions { Decision }
 import ./explanation { Step }
 import ./inference { Reason }
 import ./master { CrossReferenceId, Master, OptionId, QuestionId }
-import ./meaning { is_marked, obeys_brackets, obeys_decision, obeys_mark }
+import ./meaning { is_in_kept_text, is_marked, obeys_brackets, obeys_decision, obeys_mark }
 import ./rules { Fact, Problem }
 
 // Whether a conflict shows real decisions and marks, and those alone are enough to cause it.
@@ -102,7 +102,7 @@ pub spec fn is_exhausted(master: Master, facts: Map<Fact, Reason>, id: QuestionI
 spec fn has_bracket_in_kept_text(master: Master, facts: Map<Fact, Reason>, id: QuestionId) -> Bool {
   any bracket in master.brackets {
     master.options.get(Int(bracket.option))?.question == id
-      and if bracket.parent is some(parent) { facts.has(:kept(parent)) } else { true }
+      and is_in_kept_text(facts, bracket.parent)
   }
 }
 
@@ -112,5 +112,5 @@ pub spec fn dangles(master: Master, facts: Map<Fact, Reason>, id: CrossReference
     and master.number_ids.get(reference.name) is some(target)
     and master.numbers.get(Int(target))?.inside is some(paragraph)
     and facts.has(:removed(paragraph))
-    and if reference.inside is some(inside) { facts.has(:kept(inside)) } else { true }
+    and is_in_kept_text(facts, reference.inside)
 }

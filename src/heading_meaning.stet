@@ -4,6 +4,7 @@ part proofs/heading_meaning
 import ./copy_meaning { is_dropped, is_removed, is_undecided }
 import ./listing { Listing }
 import ./master { Master, Number, NumberId, Piece }
+import ./meaning { is_in_kept_text }
 import ./numbering { is_in_copy }
 import ./outcome { Outcome }
 
@@ -76,7 +77,7 @@ pub spec fn is_kept_reference(
   piece.content is :cross_reference(id)
     and master.cross_references.get(Int(id)) is some(reference)
     and master.number_ids.get(reference.name) == to
-    and if piece.inside is some(bracket) { outcome.facts.has(:kept(bracket)) } else { true }
+    and is_in_kept_text(outcome.facts, piece.inside)
 }
 
 spec fn is_open_or_cited(master: Master, outcome: Outcome, cited: Set<Text>, piece: Piece) -> Bool {

@@ -26,11 +26,16 @@ pub spec fn rules_out_as_told(master: Master, facts: Map<Fact, Reason>) -> Bool 
   }
 }
 
+// Whether something that stands directly `inside` a bracket, or outside them all, is in kept text.
+pub spec fn is_in_kept_text(facts: Map<Fact, Reason>, inside: BracketId?) -> Bool {
+  if inside is some(bracket) { facts.has(:kept(bracket)) } else { true }
+}
+
 // A bracket is kept exactly when its option is chosen and any bracket around it is kept.
 pub spec fn keeps_as_told(master: Master, facts: Map<Fact, Reason>) -> Bool {
   every id: BracketId, bracket in master.brackets {
-    is_in_kept_text = if bracket.parent is some(parent) { facts.has(:kept(parent)) } else { true }
-    facts.has(:kept(id)) == (facts.has(:chosen(bracket.option)) and is_in_kept_text)
+    facts.has(:kept(id))
+      == (facts.has(:chosen(bracket.option)) and is_in_kept_text(facts, bracket.parent))
   }
 }
 

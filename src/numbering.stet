@@ -8,7 +8,7 @@ import ./heading_meaning { drops_safely }
 import ./headings { is_left }
 import ./listing { Listing }
 import ./master { BracketId, CrossReferenceId, Level, Master, NumberId, Piece }
-import ./meaning { removes_as_told }
+import ./meaning { is_in_kept_text, removes_as_told }
 import ./outcome { Outcome, resolve }
 import ./well_formed { is_well_formed }
 import ./well_numbered { encloses, is_well_numbered }

@@ -57,8 +57,7 @@ proof fn facts_have_grounds(
 
   claim every id: BracketId, bracket in master.brackets {
     if facts.has(:kept(id)) {
-      facts.has(:chosen(bracket.option))
-        and if bracket.parent is some(parent) { facts.has(:kept(parent)) } else { true }
+      facts.has(:chosen(bracket.option)) and is_in_kept_text(facts, bracket.parent)
     }
   }
 

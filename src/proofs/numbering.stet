@@ -115,7 +115,7 @@ pub proof fn kept_reference_has_its_paragraph(
   require not is_dropped(listing.dropped, piece)
   claim if resolve(master, decisions) returns outcome
       and drops_safely(master, outcome, listing)
-      and (if piece.inside is some(bracket) { outcome.facts.has(:kept(bracket)) } else { true }) {
+      and is_in_kept_text(outcome.facts, piece.inside) {
     is_in_copy(master, outcome, listing, Int(master.number_ids[master.cross_references[id].name]))
   }
 
