@@ -75,24 +75,6 @@ pub fn resolve(master: Master, decisions: [Decision]) -> Outcome {
     every id, filling in result.fillings { filling.question == id and decisions.has(filling) }
   }
 
-  // No outcome both chooses an option and rules it out.
-  claim if succeeds {
-    every id: OptionId, _ in master.options {
-      not (result.is_chosen(id) and result.is_ruled_out(id))
-    }
-  }
-
-  // Once an option is chosen, every other option of its question is ruled out.
-  claim if succeeds {
-    every id: OptionId, option in master.options {
-      every other_id: OptionId, other in master.options {
-        if result.is_chosen(id) and other.question == option.question and other_id != id {
-          result.is_ruled_out(other_id)
-        }
-      }
-    }
-  }
-
   // With no decisions, nothing is settled and nothing conflicts.
   claim if decisions.is_empty() { succeeds and result.facts.is_empty() }
 

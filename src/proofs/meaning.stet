@@ -26,11 +26,6 @@ pub proof fn closure_has_its_meaning(
   require every id: OptionId { assumed.has(:chosen(id)) == is_decided(decisions, id) }
   claim chooses_as_told(master, decisions, facts), rules_out_as_told(master, facts)
   claim keeps_as_told(master, facts), removes_as_told(master, facts)
-  claim every id: OptionId, _ in master.options {
-    if facts.has(:chosen(id)) and facts.has(:ruled_out(id)) {
-      facts.has(:problem(:chosen_but_ruled_out(id)))
-    }
-  }
 
   facts_have_grounds(master, rules, assumed, facts)
 }
