@@ -53,12 +53,11 @@ pub fn read_master(source: Str) -> Master {
   text = with_line_feeds(source)
   var reader = Reader { input: scan.new(text), lines: scan.LineIndex.new(text) }
   while reader.input.peek_byte() is some(next) {
-    line = reader.lines.line_at(reader.input.offset())
     match next {
-      '[' => reader.read_opening(line)
-      ']' => reader.read_closing(line)
-      '{' => reader.read_braces(line)
-      '}' => fail Mistake { line, message: "this } closes no mark or note" }
+      '[' => reader.read_opening(reader.line())
+      ']' => reader.read_closing(reader.line())
+      '{' => reader.read_braces(reader.line())
+      '}' => fail Mistake { line: reader.line(), message: "this } closes no mark or note" }
       ' ' | '\t' | '\n' => reader.read_gap()
       else => reader.read_words()
     }
@@ -85,6 +84,9 @@ pub fn read_master(source: Str) -> Master {
   check_cross_references(master)
   master
 }
+
+// This takes a search, so it's only asked for at markup.
+fn Reader.line(self) -> Int { @lines.line_at(@input.offset()) }
 
 // Adds a piece that needs no other change to the master.
 fn Reader.add(edit self, take content: Content) {
