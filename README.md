@@ -1,24 +1,67 @@
 # specedit
 
-Resolves the bracketed choices in a master construction specification, follows their consequences,
-prints the project copy, and lists the questions that are still open.
+specedit is a command that turns a master construction specification into the copy for one project.
+A master describes every way that the work might be done, with options and blanks in brackets. You
+write your decisions in a second file. specedit follows their consequences, prints the project copy,
+and lists the questions that are still open. It never chooses an option by default.
+
+## A first job
+Build the command in the project's folder:
 
     stet release -o out/specedit
-    cd example
-    ../out/specedit tower.master tower.decisions
 
-The copy goes to standard output, and the open questions to standard error, so `> copy.txt` saves
-one and shows the other. Leave out the decisions to start a job. `--questions` prints just the
-questions, and `--consequences` just the marks that settled something.
+Here is a small master, example/tank.master. It lists two documents and asks four questions.
 
-Decisions that conflict give no copy:
+    {document SSPC-SP 3: Power Tool Cleaning}
+    {document SSPC-SP 10: Near-White Blast Cleaning}
 
-    $ ../out/specedit tower.master conflict.decisions
+    Clean the steel to [cleaning=blast: SSPC-SP 10][cleaning=tool: SSPC-SP 3].
+    Prime it with [primer=zinc: zinc {requires cleaning=blast}][primer=epoxy: epoxy].
+    Paint it [color: ____]. [logo: Add the town's logo on two sides.]
+    {note logo: Ask the town for its artwork.}
+
+The file example/tank.decisions answers one of them:
+
+    primer = zinc
+
+Give the command both files:
+
+    out/specedit example/tank.master example/tank.decisions
+
+It prints the copy. Zinc requires blasting, so the cleaning is settled too, and SSPC-SP 3 is no longer
+listed. What's undecided keeps its brackets.
+
+    SSPC-SP 10  Near-White Blast Cleaning
+
+    Clean the steel to SSPC-SP 10.
+    Prime it with zinc.
+    Paint it [color: ____]. [logo: Add the town's logo on two sides.]
+
+Then it lists the open questions, with each answer written as you'd add it to the decisions:
+
+    Open questions, starting with those that control the most text:
+
+    1. logo (line 6) controls 7 words
+       Note: Ask the town for its artwork.
+       logo = yes
+       logo = no
+
+    2. color (line 6) controls 1 word
+       color = ____
+
+The copy goes to standard output and the questions go to standard error, so `> copy.txt` saves one
+and shows the other. To start a new job, leave out the file of decisions. `--questions` prints just
+the questions, and `--consequences` prints just the marks that settled something.
+
+Decisions that conflict give no copy. You're shown the lines that connect them, as with this larger
+master:
+
+    $ out/specedit example/tower.master example/conflict.decisions
     Conflict: containment is both chosen and ruled out.
-      conflict.decisions:2: coating = zinc
-      tower.master:40: coating=zinc requires preparation=blast
-      tower.master:69: preparation=blast requires containment
-      conflict.decisions:3: containment = no
+      example/conflict.decisions:2: coating = zinc
+      example/tower.master:40: coating=zinc requires preparation=blast
+      example/tower.master:69: preparation=blast requires containment
+      example/conflict.decisions:3: containment = no
 
 The exit code is 0 even if questions are open, 1 for a conflict, 2 for a mistake in the input, and 3
 if the output couldn't be written.
@@ -33,7 +76,7 @@ A master is UTF-8 text with this markup. example/tower.master has all of it.
 | `[color: ____]` | a blank |
 | `{requires logo, coating=zinc}` | a mark that chooses those options, once the text around it is kept |
 | `{removes logo, coating=zinc}` | a mark that rules them out, in the same way |
-| `{note: text}`, `{note coating: text}` | a note to the editor. One with a name is shown with that question |
+| `{note: text}`, `{note coating: text}` | a note to the editor, left out of the copy. One with a name is shown with that question |
 | `{document AWWA D102: Title}` | an entry in the list of references, printed there if it's cited |
 | `{cite AWWA D102}` | a citation, which has to have an entry. The bare name cites it too, unchecked |
 | `{#3}`, `{#3 dust}` | the number of a paragraph at level 3. The second also names it |
@@ -98,7 +141,50 @@ A heading that would go stays, even with nothing under it, while:
 - Its own text has an undecided option or an empty blank.
 - The entry of a cited document stands anywhere between it and the next number.
 
-### Spacing
+## The decisions
+Each line is `NAME = ANSWER`, where the answer is an option, `yes`, `no`, or the text for a blank.
+A line that starts with `#` is a comment, and one with no answer leaves its question open.
+
+They conflict in five ways:
+- A blank has two answers.
+- An option is both chosen and ruled out.
+- A question stands in kept text, and every option that it has anywhere in the master is ruled out.
+- An option's text is chosen, but all the brackets of its question stand in removed text. If a mark
+  requires it, it's enough that all of its own do.
+- Kept text refers to a paragraph that's removed. The report ends with the lines of the reference and
+  the number.
+
+So a sentence that has only some of a question's options can lose them all, with no conflict. You're
+warned of that after the list of questions, with a line for each emptied run, in the master's order:
+
+    Check line 12: every option of lining there is removed.
+
+A *run* is a longest row of brackets of one question, with only white space between them, and no
+empty line. So a word, a note or a mark ends it. It's *emptied* if it has two or more different
+options, all of them are ruled out, and no bracket around it is removed. The line is the one where
+its first bracket opens.
+
+A question *controls* the surviving words in its own brackets, and in every bracket that one of its
+answers would settle through marks. Each word counts once. A reference is one word, and a
+paragraph's number is none. An answer that would conflict is flagged.
+
+## Limits
+Read the copy before you send it out, since you aren't warned of any of these:
+- A misspelled option becomes a new option. So the text of `[coating=zink: …]` goes when you choose
+  `zinc`.
+- A removal can break a sentence without emptying a run, strand a comma, or take all of the text of
+  the option that you chose.
+- A heading that goes takes all of its text with it, even a whole sentence.
+- `[dry: at least ____ mils]` is optional text, so its underscores ask nothing. For a blank, write
+  `at least [dry: ____] mils`.
+- A nearly written name cites nothing, so its entry goes. That includes `ASTM D 4541` for
+  `ASTM D4541`, the 10 of `SP 6 or 10`, and a name that's broken by an undecided bracket or by a line
+  that ends at its slash. A document with no entry isn't listed either. Use `{cite}` to be sure.
+- A table that's lined up with spaces closes up like any other text, so use tabs.
+
+## Spacing
+The white space around anything that's left out closes up, and lines aren't refilled.
+
 Spaces after the colon of a chosen bracket are kept, as one space, if the copy just before ends with
 a letter, a number or one of `. , ; : ! ? ) %`. So `SP 6[w: or SP 10]` gives "SP 6 or SP 10", and
 `$[size=a: 500]` gives "$500". That space closes up before punctuation, as one at a removal does. To
@@ -128,33 +214,6 @@ above if that would move its later cells to other columns, or into another row o
 An emptied line goes, and so does white space at a line's end. A tab straight after an option's colon
 counts as a space, and one inside a removed bracket goes with it.
 
-## The decisions
-Each line is `NAME = ANSWER`, where the answer is an option, `yes`, `no`, or the text for a blank.
-A line that starts with `#` is a comment, and one with no answer leaves its question open.
-
-They conflict in five ways:
-- A blank has two answers.
-- An option is both chosen and ruled out.
-- A question stands in kept text, and every option that it has anywhere in the master is ruled out.
-- An option's text is chosen, but all the brackets of its question stand in removed text. If a mark
-  requires it, it's enough that all of its own do.
-- Kept text refers to a paragraph that's removed. The report ends with the lines of the reference and
-  the number.
-
-So a sentence that has only some of a question's options can lose them all, with no conflict. You're
-warned of that after the list of questions, with a line for each emptied run, in the master's order:
-
-    Check line 12: every option of lining there is removed.
-
-A *run* is a longest row of brackets of one question, with only white space between them, and no
-empty line. So a word, a note or a mark ends it. It's *emptied* if it has two or more different
-options, all of them are ruled out, and no bracket around it is removed. The line is the one where
-its first bracket opens.
-
-A question *controls* the surviving words in its own brackets, and in every bracket that one of its
-answers would settle through marks. Each word counts once. A reference is one word, and a
-paragraph's number is none. An answer that would conflict is flagged.
-
 ## What's proved, and what's tested
 The proofs cover the runs that finish, so they don't rule out a crash. No rule rests on a check at
 run time. Two jobs are only tested, and the rules below depend on them:
@@ -169,23 +228,23 @@ run time. Two jobs are only tested, and the rules below depend on them:
 nest properly, and each `{cite}` to have an entry outside every bracket. Splitting a mark at its
 commas is proved to give the right number of names, and each decision to answer its own question.
 
-**Consequences.** Proved:
+**Consequences.** These rules are proved:
 - An option is chosen exactly when a decision or a mark in kept text chooses it. It's ruled out
   exactly when another option of its question is chosen, or such a mark removes it.
 - A bracket is removed exactly when its option is ruled out or the bracket around it is removed.
 - No consequence is missed, and a circle of marks can't set itself off. With no decisions, nothing
   is settled. Their order doesn't change what's chosen, removed or refused.
 
-**Conflicts.** Proved:
+**Conflicts.** These rules are proved:
 - Decisions are refused exactly when they conflict in one of the five ways above, and then no copy
   is printed. A reference to a removed paragraph conflicts even in a heading that would go.
 - A refusal has at least one conflict. Each holds decisions and marks that were really given, and
   those alone are enough to cause it.
 
-Only tested: which of several conflicts are shown and in what order, the lines that say where things
-stand, and that marks with no part in a conflict are left out.
+Tests alone check which of several conflicts are shown and in what order, the lines that say where
+things stand, and that marks with no part in a conflict are left out.
 
-**The copy.** Proved:
+**The copy.** These rules are proved:
 - Apart from white space, uncited entries and the headings that go with them, the copy is all the
   surviving text, in order, and nothing else. An undecided option has its label and both of its
   brackets, and those brackets pair up. A blank has its answer, or else stays bracketed.
@@ -195,7 +254,7 @@ stand, and that marks with no part in a conflict are left out.
 Where white space goes is only tested. That includes that two words don't run together, and that a
 table's values keep their columns, which is tried on 3,000 random tables.
 
-**The numbers.** Proved:
+**The numbers.** These rules are proved:
 - Every number in surviving text is printed, unless it goes with an uncited entry or as a heading.
   No other number is.
 - The printed numbers under each parent count up from the first, with none skipped or repeated. That
@@ -204,35 +263,31 @@ table's values keep their columns, which is tried on 3,000 random tables.
   from the same counts as the paragraph's own number.
 - No copy has kept text that refers to a removed paragraph.
 
-Only tested: how the counts are spelled, so that a reference's `2.1.B` matches the `2.1` and `B.` on
-the page, and that a master's numbers are refused just for the mistakes above, with the right line.
+Tests alone check how the counts are spelled, so that a reference's `2.1.B` matches the `2.1` and `B.`
+on the page, and that a master's numbers are refused just for the mistakes above, with the right line.
 
-**The headings.** Proved:
+**The headings.** These rules are proved:
 - A heading never goes while a number under it is printed, at any depth.
 - It only goes if a number under it went with an uncited entry, and a part never does. So a master
   with no numbered entries loses no heading.
 - The text that goes with it stands between its number and the next, and has no undecided option,
   empty blank or cited entry.
-- Once a line that holds an entry has ended, nothing before the next number goes with it, apart from
-  uncited entries.
+- Once a line that holds an entry has ended, nothing before the next number goes with it.
 
-Only tested: that every heading that should go does, with all of its text, and that a master with
-no numbered entries otherwise gives the answers that it used to.
+It's only tested that every heading that should go does, with all of its text.
 
 **The documents.** An entry is proved to be printed exactly when its document has a `{cite}` in the
 text that's left in the copy, or was found by name. The search for names is proved to read each
 paragraph from the left, and to take the longest designation wherever one stands. That it's given
 the right wording and designations, which spellings count as the same, and where a word or a
-paragraph begins and ends, are only tested. So is that no name runs across an entry. A name isn't
-found if it's shortened, as in `SP 6 or 10`, or broken by an undecided bracket, or by a line that
-ends at its slash. Its entry then goes with no warning, so use `{cite}` to be sure.
+paragraph begins and ends, are only tested. So is that no name runs across an entry.
 
-**The questions.** Proved:
+**The questions.** These rules are proved:
 - A question is listed exactly when the copy has a bracket or a blank of it, and is listed once.
 - It offers exactly the options that haven't been ruled out.
 - The list is in order of the counts of words, and ties stay in the master's order.
 
-Only tested: counting the words, and flagging an answer that would conflict.
+Counting the words and flagging an answer that would conflict are only tested.
 
 **The warnings.** The runs that are found are proved to be exactly the emptied ones, each once and in
 the master's order. Seeing that two brackets have only white space and no empty line between them is
@@ -244,8 +299,9 @@ blanks, notes, escapes, mixed spacing, marks with several names, and documents w
 are broken by lines and brackets. Hundreds also have numbers and references, and mistakes in those
 are compared too. A thousand more have their entries grouped under headings.
 
+## Speed
 A 10 MB master with 60,000 questions takes about a second, and one with 60,000 numbers and as many
 references takes no longer. Every open answer is tried out, so the time grows with the square of a
 chain of open marks: a chain of 3,000 takes about 5 seconds. It does too with a chain of headings
-that each cite the next one's entry, since the text is read again as each goes: 3,000 take about 13
+that each cite the next one's entry, since the text is read again as each goes: 3,000 take about 10
 seconds.

@@ -239,3 +239,21 @@ test "the example gives its copy, and asks about the lead first" with scenarios 
     expect run.stderr.contains("\n1. lead (line 26) controls 26 words\n")
   })
 }
+
+const readme: [u8] = embed "../README.md"
+const tank_master: [u8] = embed "../example/tank.master"
+const tank_decisions: [u8] = embed "../example/tank.decisions"
+
+fn is_block_in_readme(text: Str) -> Bool {
+  indented = text.lines().map(line => "    {line}".trim_end() + "\n").join("")
+  not text.is_empty() and readme.contains("\n\n{indented}\n")
+}
+
+test "the first job in README.md runs as it's shown" with scenarios {
+  (master, decisions) = (tank_master.utf8_lossy(), tank_decisions.utf8_lossy())
+  expect is_block_in_readme(master) and is_block_in_readme(decisions)
+  with_files(master, decisions, () => {
+    run = run_command("master decisions")
+    expect run.exit_code == 0 and is_block_in_readme(run.stdout) and is_block_in_readme(run.stderr)
+  })
+}
