@@ -23,68 +23,64 @@
 16. Unnumbered text after an entry's line never goes with a heading.
 
 ## Other rules
-- A master is in the format of README.md, so a publisher's master has to be marked up first.
-- The last option left isn't chosen. When marks have removed all the others, it stays bracketed and
-  is still asked.
+### Decisions and conflicts
+- The last option left isn't chosen. It stays bracketed and is still asked.
 - Consequences don't run backward. If lead abatement requires containment, `containment = no` leaves
-  the abatement open, and the list of questions says that yes would conflict.
-- Choosing text that something else has removed is a conflict, so that it isn't dropped unseen.
-- The editor's notes never appear in the copy.
-- Typed numbers aren't changed and lines aren't refilled. The white space around a removal closes
-  up, even in a table that's lined up with spaces.
-- Closing punctuation, quotes too, closes up only if the rest of its word has no letter, number or
-  blank. So `.5` keeps the space before it, as does a comma that touches an undecided bracket.
-- A straight quote is still right after a removed bracket if only notes, marks or the ends of chosen
-  brackets come between them.
-- Choosing or requiring an inner bracket doesn't choose the one around it. Its marks wait for that.
-- A decision only conflicts with the removal of its text if every bracket of its question stands in
-  removed text. A `requires` mark conflicts once every bracket of its own option does.
-- Any kind of white space can stand between the brackets of a run, and a line of it is empty. Two
-  emptied runs on one line get a warning each.
-- Filling a blank in removed text is allowed, and so is choosing an option that has no bracket.
-- The same decision can be given twice. An answer for a blank is printed as written, with no markup.
-- A word is counted from one space or piece of markup to the next, if it has a letter or a number.
-  So text without spaces, such as Chinese, is one word.
+  the abatement open.
+- Choosing or requiring an inner bracket doesn't choose the one around it.
+- It's no conflict to repeat a decision, to fill a blank in removed text, or to choose an option
+  that has no bracket.
 - A conflict is shown by one of its chains of marks, and is left out if it involves all the
   decisions of another. So mending one may uncover another.
-- An answer that would conflict adds nothing to the text that its question controls. A blank counts
-  as one word, and questions that tie stay in the master's order.
-- Undecided text cites its documents. Notes, the labels of brackets and the titles of entries don't.
-- A name cites its document only when it's written out whole. `SP 6 or 10` cites only SP 6. Until
-  it's decided, `SP [grade=a: 6][grade=b: 10]` cites neither, and `SP 1[grade=a:0][grade=b:1]` cites
-  SP 1.
-- An entry that isn't cited leaves the rest of its line, such as the "1." of `1. {document A: Title}`.
-  Only a number such as `{#4}` goes with it. The two can be in either order, with notes and any kind
-  of white space around them, and a line break inside their braces doesn't end the line.
-- A number that's alone with an entry can't have a name or be a parent, even if the document is
-  always cited. No document's name runs across it, even when it goes.
-- No name runs across an entry, whether or not that entry is printed.
-- A name that touches a number, a reference or an entry cites its document, so `SP 1{ref dust}` cites
-  SP 1.
-- A paragraph is removed when its number is, whatever happens to the words after the number.
-- Other entries and headings may follow a heading that goes, if only it cited them. But one that
-  cites an entry under itself stays, and so do headings that cite each other's.
-- If a heading's going would uncover a name in the text after it, the headings over that document's
-  entry stay.
-- A heading's text ends at the next number even if that one is removed. Empty lines within the text
-  go with it, and the widest of the gaps around it is left. No name runs across its place.
-- An entry ends a heading's text with its line even if it stands before the heading's number there.
-- The marks, notes, conflicts and warnings of a heading's text count even when it goes.
-- A bare name has to match an entry's designation as whole words, in the same case and within one
-  paragraph. Of two that overlap, the one that starts first wins, and then the longer.
-- A bare name is matched as it looks. Any space or hyphen will do, a line can end at either, and
-  invisible characters don't count. A paragraph ends at a line that looks empty.
-- An en dash, a minus sign and the full-width and small hyphens are hyphens, in the text or in a
-  designation. An em dash isn't. A `{cite}` has to have the same hyphens as its entry.
-- The digits 0 to 9 and letters that have a case continue a word, so `ÖNORM 1` doesn't cite
-  `NORM 1`. So does a stop before a digit, after a name. Chinese characters don't, since they're
-  written without spaces. What touches either end of a name only matters if the name's own character
-  there is such a digit or letter, so `建築基準法20条` cites `建築基準法`.
-- An escaped bracket, or one in an answer, is printed like an undecided one, but asks nothing.
-- A document with no entry can't be listed, and only `{cite}` reports that.
+
+### Blanks
 - A blank is two or more underscores, with any kind of white space around them. Underscores outside
   a blank's brackets are plain text, as for a signature.
 - An answer that's only underscores and white space, of any kind, leaves its question open. So an
   option's name can't be just underscores.
+- An answer for a blank is printed as written, with no markup. A bracket in it, like an escaped one,
+  looks undecided but asks nothing.
+
+### Questions and warnings
+- A word is counted from one space or piece of markup to the next, if it has a letter or a number.
+  So text without spaces, such as Chinese, is one word. So is a blank.
+- An answer that would conflict adds nothing to the text that its question controls.
+- Any kind of white space can stand between the brackets of a run, and a line of it is empty.
+
+### Citing a document
+- Undecided text cites its documents. Notes, the labels of brackets and the titles of entries don't.
+- A bare name has to match a designation as whole words, in the same case. Of two that overlap, the
+  one that starts first wins, and then the longer.
+- A name runs into its neighbor only if the characters on both sides are digits from 0 to 9 or
+  letters that have a case. After a name, a stop before a digit counts as one too. So `ÖNORM 1` and
+  `NORM 1.5` don't cite `NORM 1`, but `建築基準法20条` cites `建築基準法`.
+- A name stops at a line that looks empty, at an undecided bracket, and at any number, reference or
+  entry in surviving text, even one that goes with an uncited document. It may touch any of those,
+  so `SP 1{ref dust}` cites SP 1, and so does `SP 1[grade=a:0][grade=b:1]` until it's decided.
+- A bare name is matched as it looks. Any space or hyphen will do, a line can end at either, and
+  invisible characters don't count. An en dash, a minus sign and the full-width and small hyphens
+  are hyphens, but an em dash isn't. A `{cite}` has to have the same hyphens as its entry.
+
+### Numbers and headings
+- A paragraph is removed when its number is, whatever happens to the words after the number.
+- An uncited entry leaves the rest of its line, such as the "1." of `1. {document A: Title}`. A number
+  that's alone with it can be on either side, with any kind of white space, and a line break inside
+  their braces doesn't end the line.
+- A heading's text ends at the next number even if that's removed, and with an entry's line even if
+  the entry stands before the heading's own number. Empty lines within the text go with it, and the
+  widest of the gaps around it is left.
+- The marks, notes, conflicts and warnings of a heading's text count even when it goes.
+- Other entries and headings may follow a heading that goes, if only it cited them. But one that
+  cites an entry under itself stays, and so do headings that cite each other's.
+- If a heading's going would uncover a name in the text after it, the headings over that document's
+  entry stay.
+
+### Spacing
+- Closing punctuation, quotes too, closes up only if the rest of its word has no letter, number or
+  blank. So `.5` keeps the space before it, as does a comma that touches an undecided bracket.
+- A straight quote is still right after a removed bracket if only notes, marks or the ends of chosen
+  brackets come between them.
+
+### The files
 - In either file, a line can end with LF, CR LF or CR.
 - Only the first mistake in the input is reported.
