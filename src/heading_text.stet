@@ -17,7 +17,6 @@ pub fn mark_headings(edit pieces: List<Piece>, numbers: [Number]) {
 
   var place = Place.elsewhere, line_has_entry = false
   for at in 0..pieces.size {
-    invariant only_places_differ(pieces, old pieces)
     invariant if is_after_entry_on_line(old pieces, at) { line_has_entry }
     invariant if at > 0 {
       is_allowed(old pieces, numbers, at - 1, place)

@@ -86,6 +86,13 @@ fn sure_to_stay(
 
   var staying = List<NumberId>()
   for id: NumberId, number in master.numbers {
+    // This keeps the proof quick.
+    invariant every done: NumberId {
+      staying.has(done)
+        == (Int(done) < id
+          and is_in_copy(master, outcome, Listing { cited, dropped: candidates }, Int(done)))
+    }
+
     if is_left(outcome, cited, number) and not candidates.has(id) { staying.push(id) }
   }
 
