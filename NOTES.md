@@ -63,9 +63,10 @@
 
 ### Numbers and headings
 - A paragraph is removed when its number is, whatever happens to the words after the number.
-- An uncited entry leaves the rest of its line, such as the "1." of `1. {document A: Title}`. A number
-  that's alone with it can be on either side, with any kind of white space, and a line break inside
-  their braces doesn't end the line.
+- An uncited entry leaves the rest of its line, such as the "1." of `1. {document A: Title}`. A
+  number that's alone with it can be on either side, with any kind of white space, and a line break
+  inside their braces doesn't end the line. That number can't have a name or be a parent, even if
+  the document is always cited.
 - A heading's text ends at the next number even if that's removed, and with an entry's line even if
   the entry stands before the heading's own number. Empty lines within the text go with it, and the
   widest of the gaps around it is left.

@@ -28,8 +28,8 @@ Give the command both files:
 
     out/specedit example/tank.master example/tank.decisions
 
-It prints the copy. Zinc requires blasting, so the cleaning is settled too, and SSPC-SP 3 is no longer
-listed. What's undecided keeps its brackets.
+It prints the copy. Zinc requires blasting, so the cleaning is settled too, and SSPC-SP 3 is no
+longer listed. What's undecided keeps its brackets.
 
     SSPC-SP 10  Near-White Blast Cleaning
 
@@ -177,9 +177,9 @@ Read the copy before you send it out, since you aren't warned of any of these:
 - A heading that goes takes all of its text with it, even a whole sentence.
 - `[dry: at least ____ mils]` is optional text, so its underscores ask nothing. For a blank, write
   `at least [dry: ____] mils`.
-- A nearly written name cites nothing, so its entry goes. That includes `ASTM D 4541` for
-  `ASTM D4541`, the 10 of `SP 6 or 10`, and a name that's broken by an undecided bracket or by a line
-  that ends at its slash. A document with no entry isn't listed either. Use `{cite}` to be sure.
+- A nearly written name cites nothing, so its entry goes. That includes `ASTM D 4541` for `ASTM
+  D4541`, the 10 of `SP 6 or 10`, and a name that's broken by an undecided bracket or by a line that
+  ends at its slash. A document with no entry isn't listed either. Use `{cite}` to be sure.
 - A table that's lined up with spaces closes up like any other text, so use tabs.
 
 ## Spacing
@@ -263,8 +263,9 @@ table's values keep their columns, which is tried on 3,000 random tables.
   from the same counts as the paragraph's own number.
 - No copy has kept text that refers to a removed paragraph.
 
-Tests alone check how the counts are spelled, so that a reference's `2.1.B` matches the `2.1` and `B.`
-on the page, and that a master's numbers are refused just for the mistakes above, with the right line.
+Tests alone check how the counts are spelled, so that a reference's `2.1.B` matches the `2.1` and
+`B.` on the page, and that a master's numbers are refused just for the mistakes above, with the
+right line.
 
 **The headings.** These rules are proved:
 - A heading never goes while a number under it is printed, at any depth.

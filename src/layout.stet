@@ -119,7 +119,7 @@ fn Seam.merged_gap(self) -> Gap {
   is_after_opener = @is_after_opener()
   for at, token in @between {
     match token {
-      :gap(gap) if at == 0 => merged = gap
+      :gap(gap) if at == 0 => merged = gap  // No cut comes before this one.
       :gap(gap) if gap.line_breaks > 0 => merged = Gap {
         ..gap,
         line_breaks: max(merged.line_breaks, gap.line_breaks),
